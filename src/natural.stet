@@ -98,3 +98,89 @@ inline fn multiply_add(a: u64, b: u64, c: u64, d: u64) -> (u64, u64) {
   low = i128(a *% b) + c + d
   (u64.wrap(low), a.mul_high(b) + u64(low >> 64))
 }
+
+// Returns the quotient and the remainder.
+pub fn Natural.divided_by(take self, divisor: Natural) -> (Natural, Natural) {
+  require not divisor.is_zero()
+
+  var quotient = Natural(0), remainder = self
+  while not remainder.is_below(divisor) {
+    guess = underestimate_quotient(remainder, divisor)
+    remainder = remainder.minus(guess.times(divisor)) else panic("a guess is never too high")
+    quotient = quotient.plus(guess)
+  }
+
+  (quotient, remainder)
+}
+
+// Returns a number from 1 to dividend / divisor, which has about the first 60 bits of that right.
+// It divides the leading bits alone, with the divisor's rounded up.
+fn underestimate_quotient(dividend: Natural, divisor: Natural) -> Natural {
+  dropped = max(divisor.bit_width() - 63, 0)
+  shift = max(dividend.bit_width() - divisor.bit_width() - 63, 0)
+  rounded_up = divisor.word_at(dropped) + if dropped > 0 { 1 } else { 0 }
+  high = dividend.word_at(dropped + shift + 64)
+  (digit, _) = high.div_wide(dividend.word_at(dropped + shift), rounded_up)
+
+  shifted = i128(max(digit, 1)) << (shift % 64)
+  var limbs = List.filled(shift / 64, u64(0))
+  limbs.extend([u64.wrap(shifted), u64(shifted >> 64)])
+  Natural.from_words(limbs)
+}
+
+// Returns how many binary digits the number has, which is none for zero.
+pub fn Natural.bit_width(self) -> Int {
+  top = @limbs.last() else return 0
+  (@limbs.size - 1) * 64 + top.bit_width()
+}
+
+// Returns the 64 bits that start at this one.
+fn Natural.word_at(self, bit: Int) -> u64 {
+  low = @limbs.get(bit / 64) else 0
+  high = @limbs.get(bit / 64 + 1) else 0
+  if bit % 64 == 0 { low } else { (low >> (bit % 64)) | (high <<% (64 - bit % 64)) }
+}
+
+// Decimal digits are read and written in the largest groups that fit in a limb.
+const group_digits = 19
+const group_base: u64 = 10_000_000_000_000_000_000
+
+// Reads decimal digits. Returns none if there aren't any, or if the text has anything else.
+pub fn Natural.parse(text: Str) -> Natural? {
+  if text.is_empty() { return none }
+
+  var number = Natural(0)
+  for group in text.bytes.chunks(group_digits) {
+    scale = Natural(u64(10).pow(group.size))
+    number = Natural(try group.to_u64()).plus_product(scale, number)
+  }
+
+  number
+}
+
+pub Natural is Shown {
+  fn text(self) -> Text {
+    var groups = List<u64>(), rest = self
+    while not rest.is_zero() { groups.push(rest.remove_last_group()) }
+
+    var digits = "{groups.pop() else 0}"
+    for group in reverse groups { digits.add(group.zero_pad(group_digits)) }
+    digits
+  }
+}
+
+// This is how JSON and other formats hold a number: as a string of digits.
+pub Natural is FromText {
+  fn read(text: Str) -> Natural? { Natural.parse(text) }
+}
+
+// Divides by group_base, and returns the remainder.
+fn Natural.remove_last_group(edit self) -> u64 {
+  var limbs = replace(edit @limbs, []), remainder: u64 = 0
+  for at in reverse 0..limbs.size {
+    (limbs[at], remainder) = remainder.div_wide(limbs[at], group_base)
+  }
+
+  self = Natural.from_words(limbs)
+  remainder
+}

@@ -44,3 +44,44 @@ test "a word comes back as it went in" (word: u64) {
   expect Natural.from_words([word, 0, 0]) == Natural(word)
   expect Natural.from_words([word, 1]).to_u64() is none
 }
+
+fn expect_exact_division(dividend: Natural, divisor: Natural) {
+  (quotient, remainder) = dividend.divided_by(divisor)
+  expected = dividend.reference().div_rem(divisor.reference())
+  expect expected?.quotient == quotient.reference()
+  expect expected?.remainder == remainder.reference()
+}
+
+test "division agrees with the reference" (x: List<Limb>, y: List<Limb>) {
+  (a, divisor) = (natural(x), natural(y).plus(Natural(1)))
+  expect_exact_division(a, divisor)
+  expect_exact_division(a.times(divisor), divisor)
+  expect_exact_division(natural(y).plus_product(a, divisor), divisor)
+}
+
+test "division is exact around each power of two" {
+  var edges = List<Natural>(), power = Natural(1)
+  for exponent in 1..=193 {
+    power = power.plus(power)
+    if exponent % 64 is 0..=2 | 61..=63 {
+      below = power.minus(Natural(1)) else panic("a power is positive")
+      edges.extend([below, power, power.plus(Natural(1))])
+    }
+  }
+
+  for dividend in edges {
+    for divisor in edges { expect_exact_division(dividend, divisor) }
+  }
+}
+
+test "decimal digits agree with the reference, and read back" (limbs: List<Limb>) {
+  number = natural(limbs)
+  expect "{number}" == number.reference().decimal()
+  expect Natural.parse("{number}") == number
+  expect number.bit_width() == number.reference().bit_length()
+}
+
+test "only digits are read as a number" {
+  expect Natural.parse(each("", "-1", "+1", " 1", "1_000", "1.0", "1234567890123456789é")) is none
+  expect Natural.parse("0000000000000000000000007") == Natural(7)
+}
