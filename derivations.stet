@@ -2,6 +2,15 @@
 
 pub module
 
+import ./src/grammar
 import ./src/natural
+import ./src/refusal
+import ./src/skeleton
 
+pub type Symbol<Token: Owned> = grammar.Symbol<Token>
+pub type Rule<Token: Owned> = grammar.Rule<Token>
+pub type Grammar<Token: Owned> = grammar.Grammar<Token>
+pub type Piece<Token: Owned, Value: Owned> = grammar.Piece<Token, Value>
+pub type Derivation = skeleton.Derivation
 pub type Natural = natural.Natural
+pub type Refusal = refusal.Refusal

@@ -1,0 +1,98 @@
+// Grammars as users write them, and what a derivation spells.
+import ./refusal { Refusal }
+import ./skeleton { Derivation, Shape, Skeleton }
+
+// A name is a nonterminal, and a token is a terminal.
+pub type Symbol<Token: Owned> = token(Token) | name(Text)
+
+// Says that the name may be replaced by these symbols, of which there may be none.
+pub data Rule<Token: Owned> { name: Text, symbols: List<Symbol<Token>> }
+
+pub fn Rule.new(take name: Text, take symbols: List<Symbol<Token>>) -> Rule<Token> {
+  Rule { name, symbols }
+}
+
+pub type Grammar<Token: Owned> {
+  pub readonly rules: List<Rule<Token>>,
+  internal readonly skeleton: Skeleton,
+}
+
+// Fails if a name is used but has no rule. If a misspelled name just derived nothing, part of the
+// language would silently go untested.
+pub fn Grammar.new(start: Str, take rules: List<Rule<Token>>) -> Grammar<Token> fails Refusal {
+  if not rules.any(rule => rule.name == start) { fail :undefined_name(start) }
+
+  var positions = Map<Text, Size>()
+  positions[start] = skeleton.start
+  for rule in rules { _ = positions.get_or_insert(rule.name, positions.size) }
+
+  shapes = rules.map(rule => shape_of(rule, positions))
+  Grammar { rules, skeleton: Skeleton(positions.size, shapes) }
+}
+
+fn shape_of<Token: Owned>(rule: Rule<Token>, positions: Map<Text, Size>) -> Shape {
+  var children = List<Size>()
+  for symbol in reverse rule.symbols {
+    if symbol is :name(name) { children.push(position_of(name, positions)) }
+  }
+
+  Shape { name: position_of(rule.name, positions), children }
+}
+
+fn position_of(name: Str, positions: Map<Text, Size>) -> Size {
+  positions.get(name) else fail Refusal.undefined_name(name)
+}
+
+// Whether this is a whole derivation from the start name.
+pub fn Grammar.is_valid(self, derivation: Derivation) -> Bool {
+  @skeleton.is_valid(derivation.rules)
+}
+
+// Returns the string that a derivation spells.
+pub fn Grammar.tokens<Token: Owned + Copy>(self, derivation: Derivation) -> List<Token>
+    fails Refusal {
+  if not @is_valid(derivation) { fail :invalid_derivation }
+
+  // Each place is a rule and the position of one of its symbols. The leftmost is on top.
+  var tokens = List<Token>(), places = List<(Size, Size)>()
+  for applied in derivation.rules {
+    for at in reverse 0..@rules[applied].symbols.size { places.push((applied, at)) }
+    while places.pop() is some((rule, at)) {
+      match @rules[rule].symbols[at] {
+        :token(token) => tokens.push(token)
+        :name(_) => break  // The next rule replaces this name.
+      }
+    }
+  }
+
+  tokens
+}
+
+// One of a rule's symbols as fold sees it, with a value in place of a name.
+pub type Piece<Token: Owned, Value: Owned> = token(Token) | value(Value)
+
+// Works out a value for a derivation, such as a syntax tree or an expression's result. It calls
+// combine once for each rule that was applied, from the last to the first, so children come before
+// their parent.
+pub fn Grammar.fold<Token: Owned + Copy, Value: Owned, E>(
+  self,
+  derivation: Derivation,
+  combine: fn(Rule<Token>, take List<Piece<Token, Value>>) -> Value fails E,
+) -> Value fails Refusal | E {
+  if not @is_valid(derivation) { fail Refusal.invalid_derivation }
+
+  var values = List<Value>()
+  for rule in reverse derivation.rules {
+    var pieces = List<Piece<Token, Value>>()
+    for symbol in @rules[rule].symbols {
+      pieces.push(match symbol {
+        :token(token) => :token(token)
+        :name(_) => :value(values.pop() else panic("each name has a derivation"))
+      })
+    }
+
+    values.push(combine(@rules[rule], pieces))
+  }
+
+  values.pop() else panic("a derivation applies at least one rule")
+}

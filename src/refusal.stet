@@ -1,0 +1,12 @@
+// Why a call was refused.
+
+pub type Refusal = undefined_name(Text) | invalid_derivation
+
+pub Refusal is Shown {
+  fn text(self) -> Text {
+    match self {
+      :undefined_name(name) => "the grammar has no rule for the name \"{name}\""
+      :invalid_derivation => "that isn't a derivation of this grammar"
+    }
+  }
+}

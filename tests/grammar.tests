@@ -1,0 +1,50 @@
+import derivations { Derivation, Grammar, Piece, Rule }
+import ./grammars { arithmetic, brackets, grammar_of, spelling }
+
+test "a name without a rule is refused" {
+  expect grammar_of([]) fails :undefined_name("S")
+  expect grammar_of(["A=a"]) fails :undefined_name("S")
+  expect grammar_of(["S=a", "A=B"]) fails :undefined_name("B")
+}
+
+test "the start's rules needn't come first" {
+  expect spelling(grammar_of(["A=a", "B=b", "S=<A,B>"]), Derivation { rules: [2, 0, 1] }) == "<a,b>"
+}
+
+test "each rule replaces the leftmost name" {
+  expect spelling(brackets(), Derivation { rules: [0] }) == ""
+  expect spelling(brackets(), Derivation { rules: [1, 1, 0, 0, 0] }) == "(())"
+  expect spelling(brackets(), Derivation { rules: [1, 0, 1, 0, 0] }) == "()()"
+}
+
+test "what isn't a whole derivation from the start is refused" {
+  // Empty, unfinished, too long, from another name, with the wrong rule, and with an unknown one.
+  rules = each<List<Size>>([], [0, 2], [0, 2, 4, 4], [2, 4], [0, 4], [0, 2, 8])
+  derivation = Derivation { rules }
+  expect not arithmetic().is_valid(derivation)
+  expect arithmetic().tokens(derivation) fails :invalid_derivation
+  expect arithmetic().fold(derivation, (_, _) => 0) fails :invalid_derivation
+}
+
+type Word = minus | number(Int)
+data Negative {}
+
+fn subtract(_rule: Rule<Word>, pieces: [Piece<Word, Int>]) -> Int {
+  match pieces {
+    [:value(a), :token(:minus), :value(b)] => if a >= b { a - b } else { fail Negative {} }
+    [:token(:number(n))] => n
+    else => panic("there's no such rule")
+  }
+}
+
+test "fold evaluates a tree of the user's own tokens, and passes on their failure" {
+  grammar = Grammar<Word>.new("e", [
+    Rule("e", [:name("e"), :token(:minus), :name("e")]),
+    Rule("e", [:token(:number(9))]),
+    Rule("e", [:token(:number(2))]),
+  ])
+
+  expect grammar.fold(Derivation { rules: [0, 0, 1, 2, 2] }, subtract) == 5
+  expect grammar.fold(Derivation { rules: [0, 1, 0, 2, 2] }, subtract) == 9
+  expect grammar.fold(Derivation { rules: [0, 2, 1] }, subtract) fails Negative {}
+}
