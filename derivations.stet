@@ -4,6 +4,7 @@ pub module
 
 import ./src/grammar
 import ./src/natural
+import ./src/numbering
 import ./src/refusal
 import ./src/skeleton
 
@@ -12,5 +13,6 @@ pub type Rule<Token: Owned> = grammar.Rule<Token>
 pub type Grammar<Token: Owned> = grammar.Grammar<Token>
 pub type Piece<Token: Owned, Value: Owned> = grammar.Piece<Token, Value>
 pub type Derivation = skeleton.Derivation
+pub type Numbering = numbering.Numbering
 pub type Natural = natural.Natural
 pub type Refusal = refusal.Refusal

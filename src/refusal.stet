@@ -1,12 +1,13 @@
 // Why a call was refused.
 
-pub type Refusal = undefined_name(Text) | invalid_derivation
+pub type Refusal = undefined_name(Text) | invalid_derivation | too_large(Size, Size)
 
 pub Refusal is Shown {
   fn text(self) -> Text {
     match self {
       :undefined_name(name) => "the grammar has no rule for the name \"{name}\""
       :invalid_derivation => "that isn't a derivation of this grammar"
+      :too_large(size, max_size) => "size {size} is above the numbering's max_size of {max_size}"
     }
   }
 }

@@ -19,3 +19,24 @@ pub fn arithmetic() -> Grammar<Char> {
 pub fn spelling(grammar: Grammar<Char>, derivation: Derivation) -> Text {
   grammar.tokens(derivation).map(letter => "{letter}").join("")
 }
+
+// With so few names, generated grammars are often cyclic or ambiguous, repeat a rule, or have a
+// name that derives nothing or is never reached.
+pub type Name = s | a | b
+pub type Sketch = empty | token | one(Name) | two(Name, Name) | three(Name, Name, Name)
+pub data Sketches { s: (Sketch, Sketch), a: Sketch, b: Sketch, more: [(Name, Sketch); 3] }
+
+pub fn Sketches.grammar(self) -> Grammar<Char> {
+  all = [(Name.a, @a), (Name.s, @s.0), (Name.b, @b), (Name.s, @s.1)].list() + @more
+  grammar_of(all.map(((name, sketch)) => "{name}=".upper_ascii() + body_of(sketch)).map(x => x[..]))
+}
+
+fn body_of(sketch: Sketch) -> Text {
+  match sketch {
+    :empty => ""
+    :token => "x"
+    :one(only) => "{only}".upper_ascii()
+    :two(left, right) => "{left}+{right}".upper_ascii()
+    :three(left, middle, right) => "({left}{middle},{right})".upper_ascii()
+  }
+}
