@@ -1,9 +1,10 @@
-// Counts the derivations of each size.
+// Counts the derivations of each size, and numbers them.
 import ./counts { Counts }
 import ./grammar { Grammar }
 import ./natural { Natural }
+import ./order { Subtree }
 import ./refusal { Refusal }
-import ./skeleton { start }
+import ./skeleton { Derivation, start }
 
 // A grammar's counts, for every size up to max_size. It never changes once it's made.
 pub type Numbering { counts: Counts, pub readonly max_size: Size }
@@ -27,4 +28,33 @@ pub fn Numbering.sizes(self) -> List<Size> {
   }
 
   sizes
+}
+
+// Returns the derivation of this size that has this number. Numbers start at 0.
+pub fn Numbering.derivation(self, size: Size, number: Natural) -> Derivation fails Refusal {
+  if not number.is_below(@count(size)) { fail :number_too_large }
+
+  var rules = List<Size>(), pending: List<Subtree> = [Subtree { name: start, size, number }]
+  while pending.pop() is some(leftmost) {
+    (rule, children) = order.split(@counts, leftmost)
+    rules.push(rule)
+    pending.append(children)
+  }
+
+  Derivation { rules }
+}
+
+// Returns a derivation's number among those of its size.
+pub fn Numbering.number(self, derivation: Derivation) -> Natural fails Refusal {
+  if not @counts.skeleton.is_valid(derivation.rules) { fail :invalid_derivation }
+  if derivation.size() > @max_size { fail :too_large(derivation.size(), @max_size) }
+
+  // Going backward, a rule's children are the subtrees that were finished last.
+  var finished = List<Subtree>()
+  for rule in reverse derivation.rules {
+    children = finished.split_off(finished.size - @counts.skeleton.shapes[rule].children.size)
+    finished.push(order.join(@counts, rule, children))
+  }
+
+  finished[0].number
 }

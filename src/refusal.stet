@@ -1,6 +1,10 @@
 // Why a call was refused.
 
-pub type Refusal = undefined_name(Text) | invalid_derivation | too_large(Size, Size)
+pub type Refusal =
+  | undefined_name(Text)
+  | invalid_derivation
+  | too_large(Size, Size)
+  | number_too_large
 
 pub Refusal is Shown {
   fn text(self) -> Text {
@@ -8,6 +12,7 @@ pub Refusal is Shown {
       :undefined_name(name) => "the grammar has no rule for the name \"{name}\""
       :invalid_derivation => "that isn't a derivation of this grammar"
       :too_large(size, max_size) => "size {size} is above the numbering's max_size of {max_size}"
+      :number_too_large => "the number isn't below the count of its size"
     }
   }
 }
