@@ -1,10 +1,11 @@
-// Counts the derivations of each size, and numbers them.
+// Counts the derivations of each size, numbers them and samples them.
 import ./counts { Counts }
 import ./grammar { Grammar }
 import ./natural { Natural }
 import ./order { Subtree }
 import ./refusal { Refusal }
 import ./skeleton { Derivation, start }
+import ./uniform
 
 // A grammar's counts, for every size up to max_size. It never changes once it's made.
 pub type Numbering { counts: Counts, pub readonly max_size: Size }
@@ -57,4 +58,14 @@ pub fn Numbering.number(self, derivation: Derivation) -> Natural fails Refusal {
   }
 
   finished[0].number
+}
+
+// Returns a random derivation of this size. If each call of next_word gives 64 uniform bits, then
+// every derivation of the size is equally likely.
+pub fn Numbering.sample<E>(self, size: Size, next_word: fn() -> u64 fails E) -> Derivation
+    fails Refusal | E {
+  count = @count(size)
+  if count.is_zero() { fail Refusal.no_derivations(size) }
+  number = uniform.below(count, next_word) else fail Refusal.bits_not_random
+  @derivation(size, number)
 }

@@ -5,6 +5,8 @@ pub type Refusal =
   | invalid_derivation
   | too_large(Size, Size)
   | number_too_large
+  | no_derivations(Size)
+  | bits_not_random
 
 pub Refusal is Shown {
   fn text(self) -> Text {
@@ -13,6 +15,8 @@ pub Refusal is Shown {
       :invalid_derivation => "that isn't a derivation of this grammar"
       :too_large(size, max_size) => "size {size} is above the numbering's max_size of {max_size}"
       :number_too_large => "the number isn't below the count of its size"
+      :no_derivations(size) => "the grammar has no derivation of size {size}"
+      :bits_not_random => "the random bits seem stuck, since they never gave a number in range"
     }
   }
 }
