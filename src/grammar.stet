@@ -1,5 +1,6 @@
-// Grammars as users write them, and what a derivation spells.
+// Grammars as users write them, and what can be done with a derivation without counting.
 import ./refusal { Refusal }
+import ./shrinking
 import ./skeleton { Derivation, Shape, Skeleton }
 
 // A name is a nonterminal, and a token is a terminal.
@@ -95,4 +96,16 @@ pub fn Grammar.fold<Token: Owned + Copy, Value: Owned, E>(
   }
 
   values.pop() else panic("a derivation applies at least one rule")
+}
+
+// Returns a derivation that still fails the user's test and is no larger, though a smaller one may
+// exist. still_fails is asked about the given derivation first, and only ever about valid ones.
+pub fn Grammar.shrink<Token: Owned, E>(
+  self,
+  derivation: Derivation,
+  still_fails: fn(Derivation) -> Bool fails E,
+) -> Derivation fails Refusal | E {
+  if not @is_valid(derivation) { fail Refusal.invalid_derivation }
+  if not still_fails(derivation) { fail Refusal.does_not_fail }
+  shrinking.shrink(@skeleton, derivation, still_fails)
 }

@@ -7,6 +7,7 @@ pub type Refusal =
   | number_too_large
   | no_derivations(Size)
   | bits_not_random
+  | does_not_fail
 
 pub Refusal is Shown {
   fn text(self) -> Text {
@@ -17,6 +18,7 @@ pub Refusal is Shown {
       :number_too_large => "the number isn't below the count of its size"
       :no_derivations(size) => "the grammar has no derivation of size {size}"
       :bits_not_random => "the random bits seem stuck, since they never gave a number in range"
+      :does_not_fail => "the derivation to shrink doesn't fail the test"
     }
   }
 }

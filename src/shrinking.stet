@@ -1,0 +1,47 @@
+// The search for a simpler derivation that still fails. The moves only propose, and this decides.
+import ./moves { Moves, Tree }
+import ./skeleton { Derivation, Skeleton }
+
+// Starts from a valid derivation that fails, and goes on until no move finds a simpler one.
+pub fn shrink<E>(
+  skeleton: Skeleton,
+  failing: Derivation,
+  still_fails: fn(Derivation) -> Bool fails E,
+) -> Derivation fails E {
+  moves = Moves(skeleton, failing.size())
+  var best = failing, from: Size = 0
+  loop {
+    (simpler, at) = find_simpler(skeleton, moves, best, from, still_fails) else return best
+    best = simpler
+    from = at
+  }
+}
+
+// Returns the first simpler derivation that fails, and the position that was changed. It starts
+// where the last change was made and wraps around, since what came before that was just tried.
+fn find_simpler<E>(
+  skeleton: Skeleton,
+  moves: Moves,
+  best: Derivation,
+  from: Size,
+  still_fails: fn(Derivation) -> Bool fails E,
+) -> (Derivation, Size)? fails E {
+  tree = Tree(skeleton, best.rules)
+  for step in 0..best.size() {
+    at = (from + step) % best.size()
+    for replacement in moves.replacements(tree, at) {
+      candidate = Derivation { rules: tree.replaced(at, replacement) }
+      if not is_simpler(candidate.rules, best.rules) { continue }
+      if not skeleton.is_valid(candidate.rules) { panic("a move keeps a derivation valid") }
+      if still_fails(candidate) { return (candidate, at) }
+    }
+  }
+
+  none
+}
+
+// Fewer rules are simpler, and so are as many rules from earlier in the grammar. Neither can fall
+// forever, which is why shrinking ends whatever the test says.
+fn is_simpler(rules: [Size], than: [Size]) -> Bool {
+  rules.size < than.size or (rules.size == than.size and rules.sum() < than.sum())
+}
