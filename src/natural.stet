@@ -1,4 +1,5 @@
 // Whole numbers from zero up, of any size.
+part proofs/natural
 
 // The limbs are the number's digits in base 2^64, lowest first. The last is never 0, so each number
 // has one spelling, and == compares values.
@@ -6,14 +7,44 @@ pub type Natural { limbs: List<u64> } where limbs.size == 0 or limbs[limbs.size 
 
 pub Natural is Equal
 
+// The claims say what each operation does to this exact value.
+pub spec fn Natural.value(self) -> Int {
+  claim result >= 0
+
+  value_of(@limbs)
+}
+
+spec fn value_of(limbs: [u64]) -> Int {
+  claim result >= 0
+
+  top = limbs.last() else return 0
+  value_of(limbs[..limbs.size - 1]) + top * weight(limbs.size - 1)
+}
+
+// What a 1 is worth in this limb.
+spec fn weight(position: Int) -> Int {
+  claim result >= 1
+
+  if position <= 0 { 1 } else { (1 << 64) * weight(position - 1) }
+}
+
 pub fn Natural.new(number: u64) -> Natural {
+  claim result.value() == number
+
   Natural { limbs: if number == 0 { [] } else { [number] } }
 }
 
 // Returns the number that has these digits in base 2^64, lowest first.
 pub fn Natural.from_words(take words: List<u64>) -> Natural {
+  claim result.value() == value_of(old words)
+
   var limbs = words
-  while limbs.last() == 0 { _ = limbs.pop() }
+  while limbs.last() == 0 {
+    invariant value_of(limbs) == value_of(old words)
+
+    _ = limbs.pop()
+  }
+
   Natural { limbs }
 }
 
@@ -26,11 +57,22 @@ pub fn Natural.to_u64(self) -> u64? {
   }
 }
 
-pub fn Natural.is_zero(self) -> Bool { @limbs.is_empty() }
+pub fn Natural.is_zero(self) -> Bool {
+  claim result == (@value() == 0)
+
+  @limbs.is_empty()
+}
 
 pub fn Natural.is_below(self, other: Natural) -> Bool {
+  claim result == (@value() < other.value())
+
+  proof longer_is_larger(self, other)
+  proof longer_is_larger(other, self)
   if @limbs.size != other.limbs.size { return @limbs.size < other.limbs.size }
   for at in reverse 0..@limbs.size {
+    invariant @value() - value_of(@limbs[..at]) == other.value() - value_of(other.limbs[..at])
+
+    proof top_limb_decides(@limbs, other.limbs, at)
     if @limbs[at] != other.limbs[at] { return @limbs[at] < other.limbs[at] }
   }
 
@@ -38,6 +80,8 @@ pub fn Natural.is_below(self, other: Natural) -> Bool {
 }
 
 pub fn Natural.plus(take self, other: Natural) -> Natural {
+  claim result.value() == (old self).value() + other.value()
+
   var limbs = take @limbs
   add_multiple(edit limbs, other.limbs, 1, 0)
   Natural.from_words(limbs)
@@ -45,26 +89,44 @@ pub fn Natural.plus(take self, other: Natural) -> Natural {
 
 // Returns none if other is the larger.
 pub fn Natural.minus(take self, other: Natural) -> Natural? {
+  claim (result is none) == ((old self).value() < other.value())
+  claim if result is some(rest) { rest.value() == (old self).value() - other.value() }
+
   if @is_below(other) { return none }
 
+  proof longer_is_larger(self, other)
   var limbs = take @limbs, borrow = 0
   for at in 0..limbs.size {
+    invariant 0 <= borrow <= 1 and limbs.size == (old self).limbs.size
+    invariant value_of(limbs) - borrow * weight(at)
+      == (old self).value() - value_of(other.limbs[..min(at, other.limbs.size)])
+
     difference = i128(limbs[at]) - (other.limbs.get(at) else 0) - borrow
+    proof one_limb_changes(limbs, at, u64.wrap(difference))
     limbs[at] = u64.wrap(difference)
     borrow = if difference < 0 { 1 } else { 0 }
   }
 
+  proof is_below_next_weight(limbs)
   Natural.from_words(limbs)
 }
 
-pub fn Natural.times(self, other: Natural) -> Natural { Natural(0).plus_product(self, other) }
+pub fn Natural.times(self, other: Natural) -> Natural {
+  claim result.value() == @value() * other.value()
+
+  Natural(0).plus_product(self, other)
+}
 
 // Returns self + a * b, without storing the product. Counting spends nearly all of its time here.
 pub fn Natural.plus_product(take self, a: Natural, b: Natural) -> Natural {
+  claim result.value() == (old self).value() + a.value() * b.value()
+
   if a.is_zero() or b.is_zero() { return self }
 
   var limbs = take @limbs
   for shift, factor in a.limbs {
+    invariant value_of(limbs) == (old self).value() + value_of(a.limbs[..shift]) * b.value()
+
     if factor != 0 { add_multiple(edit limbs, b.limbs, factor, shift) }
   }
 
@@ -73,19 +135,32 @@ pub fn Natural.plus_product(take self, a: Natural, b: Natural) -> Natural {
 
 // Adds limbs * factor to the total, starting at the total's limb number shift.
 fn add_multiple(edit total: List<u64>, limbs: [u64], factor: u64, shift: Size) {
+  claim value_of(total) == value_of(old total) + value_of(limbs) * factor * weight(shift)
+
   end = shift + limbs.size
   if total.size < end { total.grow_to(end, 0) }
+  proof zeros_add_nothing(old total, total)
 
   var carry: u64 = 0
   for at, limb in limbs {
+    invariant total.size >= end
+    invariant value_of(total) + carry * weight(shift + at)
+      == value_of(old total) + value_of(limbs[..at]) * factor * weight(shift)
+
     (low, high) = multiply_add(limb, factor, total[shift + at], carry)
+    proof weights_multiply(shift, at)
+    proof one_limb_changes(total, shift + at, low)
     total[shift + at] = low
     carry = high
   }
 
   for at in end..total.size {
+    invariant value_of(total) + carry * weight(at)
+      == value_of(old total) + value_of(limbs) * factor * weight(shift)
+
     if carry == 0 { return }
     sum = i128(total[at]) + carry
+    proof one_limb_changes(total, at, u64.wrap(sum))
     total[at] = u64.wrap(sum)
     carry = u64(sum >> 64)
   }
@@ -95,6 +170,8 @@ fn add_multiple(edit total: List<u64>, limbs: [u64], factor: u64, shift: Size) {
 
 // Returns the low and high limbs of a * b + c + d, which always fits in two.
 inline fn multiply_add(a: u64, b: u64, c: u64, d: u64) -> (u64, u64) {
+  claim result.0 + (1 << 64) * result.1 == a * b + c + d
+
   low = i128(a *% b) + c + d
   (u64.wrap(low), a.mul_high(b) + u64(low >> 64))
 }
@@ -102,9 +179,13 @@ inline fn multiply_add(a: u64, b: u64, c: u64, d: u64) -> (u64, u64) {
 // Returns the quotient and the remainder.
 pub fn Natural.divided_by(take self, divisor: Natural) -> (Natural, Natural) {
   require not divisor.is_zero()
+  claim result.0.value() * divisor.value() + result.1.value() == (old self).value()
+  claim result.1.value() < divisor.value()
 
   var quotient = Natural(0), remainder = self
   while not remainder.is_below(divisor) {
+    invariant quotient.value() * divisor.value() + remainder.value() == (old self).value()
+
     guess = underestimate_quotient(remainder, divisor)
     remainder = remainder.minus(guess.times(divisor)) else panic("a guess is never too high")
     quotient = quotient.plus(guess)
