@@ -46,7 +46,13 @@ fn position_of(name: Str, positions: Map<Text, Size>) -> Size {
 
 // Whether this is a whole derivation from the start name.
 pub fn Grammar.is_valid(self, derivation: Derivation) -> Bool {
+  claim result == @derives(derivation)
+
   @skeleton.is_valid(derivation.rules)
+}
+
+pub spec fn Grammar.derives<Token: Owned>(self, derivation: Derivation) -> Bool {
+  @skeleton.derives(derivation.rules)
 }
 
 // Returns the string that a derivation spells.
@@ -105,6 +111,8 @@ pub fn Grammar.shrink<Token: Owned, E>(
   derivation: Derivation,
   still_fails: fn(Derivation) -> Bool fails E,
 ) -> Derivation fails Refusal | E {
+  claim if succeeds { @derives(result) and result.size() <= derivation.size() }
+
   if not @is_valid(derivation) { fail Refusal.invalid_derivation }
   if not still_fails(derivation) { fail Refusal.does_not_fail }
   shrinking.shrink(@skeleton, derivation, still_fails)

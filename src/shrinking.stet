@@ -8,9 +8,18 @@ pub fn shrink<E>(
   failing: Derivation,
   still_fails: fn(Derivation) -> Bool fails E,
 ) -> Derivation fails E {
+  proved require skeleton.derives(failing.rules)
+  claim terminates
+  claim if succeeds {
+    skeleton.derives(result.rules) and result.size() <= failing.size()
+  }
+
   moves = Moves(skeleton, failing.size())
   var best = failing, from: Size = 0
   loop {
+    invariant skeleton.derives(best.rules) and best.size() <= failing.size()
+    decreases (best.size(), best.rules.sum())
+
     (simpler, at) = find_simpler(skeleton, moves, best, from, still_fails) else return best
     best = simpler
     from = at

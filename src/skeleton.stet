@@ -14,24 +14,69 @@ pub data Shape { name: Size, children: List<Size> }
 
 // alternatives has the rules for each name, in the order in which they were written.
 pub type Skeleton { pub readonly shapes: List<Shape>, pub readonly alternatives: List<List<Size>> }
+  claim lists_alternatives(@shapes, @alternatives)
+
+// Each rule is listed once, under its own name.
+pub spec fn lists_alternatives(shapes: [Shape], alternatives: [List<Size>]) -> Bool {
+  (every rule, shape in shapes {
+    shape.name < alternatives.size and alternatives[shape.name].has(rule)
+  })
+    and every name, rules in alternatives {
+      every at, rule in rules {
+        rule < shapes.size
+          and shapes[rule].name == name
+          and every earlier in rules[..at] { earlier < rule }
+      }
+    }
+}
 
 // The name that every derivation starts from.
 pub const start: Size = 0
 
 pub fn Skeleton.new(name_count: Size, take shapes: List<Shape>) -> Skeleton {
   var alternatives = List.filled(name_count, List<Size>())
-  for rule, shape in shapes { alternatives[shape.name].push(rule) }
+  for rule, shape in shapes {
+    invariant lists_alternatives(shapes[..rule], alternatives)
+
+    alternatives[shape.name].push(rule)
+  }
+
   Skeleton { shapes, alternatives }
 }
 
-// Whether each of these rules fits the leftmost name that's left, and no name is left at the end.
+// What it means to be a derivation: each rule fits the leftmost name that's left, and no name is
+// left at the end.
+pub spec fn Skeleton.derives(self, rules: [Size]) -> Bool {
+  @names_left(rules) is some(names) and names.is_empty()
+}
+
+// The names that these rules leave, last first, or none if one of them doesn't fit.
+pub spec fn Skeleton.names_left(self, rules: [Size]) -> [Size]? {
+  rule = rules.last() else return [start]
+  names = try @names_left(rules[..rules.size - 1])
+  shape = try @shapes.get(rule)
+  if names.last() == shape.name { names[..names.size - 1] + shape.children } else { none }
+}
+
 pub fn Skeleton.is_valid(self, rules: [Size]) -> Bool {
+  claim result == @derives(rules)
+
   var pending: List<Size> = [start]
-  for rule in rules {
+  for at, rule in rules {
+    invariant @names_left(rules[..at]) is some(names) and names == pending
+
+    proof a_misfit_is_final(self, rules, at + 1)
     shape = @shapes.get(rule) else return false
     if pending.pop() != shape.name { return false }
     pending.extend(shape.children)
   }
 
   pending.is_empty()
+}
+
+proof fn a_misfit_is_final(skeleton: Skeleton, rules: [Size], end: Int) {
+  require 0 <= end <= rules.size
+  claim if skeleton.names_left(rules[..end]) is none { skeleton.names_left(rules) is none }
+
+  if end < rules.size { a_misfit_is_final(skeleton, rules[..rules.size - 1], end) }
 }
