@@ -2,18 +2,11 @@
 //
 // They're ordered by their first rule, then by the size of its leftmost child, then by that child's
 // number, and then in the same way by the other children.
-import ./counts { Counts }
+import ./counts { Counts, share_in }
 import ./natural { Natural }
 
 // Stands for the derivation of this name that has this size and number.
 pub data Subtree { name: Size, size: Size, number: Natural }
-
-// Returns the size that the leftmost name gets in each turn: 1, size - 1, 2, size - 2 and so on.
-// Working inward from both ends makes a search as short as the smaller side, so a whole derivation
-// takes n log n turns, where counting upward could take n squared.
-fn share_in(turn: Size, size: Size) -> Size {
-  if turn % 2 == 0 { 1 + turn / 2 } else { size - 1 - turn / 2 }
-}
 
 // Returns a subtree's first rule, and its children, last first.
 pub fn split(counts: Counts, subtree: Subtree) -> (Size, List<Subtree>) {
@@ -62,12 +55,9 @@ fn find_share(counts: Counts, run: [Size], size: Size, take number: Natural) -> 
 pub fn join(counts: Counts, rule: Size, children: [Subtree]) -> Subtree {
   shape = counts.skeleton.shapes[rule]
   size = children.sum(child => child.size)
-  var number = join_run(counts, shape.children, size, children)
-  for earlier in counts.skeleton.alternatives[shape.name] {
-    if earlier == rule { break }
-    number = number.plus(counts.of_run(counts.skeleton.shapes[earlier].children)[size])
-  }
-
+  alternatives = counts.skeleton.alternatives[shape.name]
+  earlier = alternatives[..alternatives.find(rule) else panic("a rule is listed under its name")]
+  number = counts.by_rules(earlier, size).plus(join_run(counts, shape.children, size, children))
   Subtree { name: shape.name, size: size + 1, number }
 }
 
@@ -79,20 +69,7 @@ fn join_run(counts: Counts, run: [Size], size: Size, subtrees: [Subtree]) -> Nat
   rest_size = size - leftmost.size
   join_run(counts, rest, rest_size, subtrees[..rest.size])
     .plus_product(leftmost.number, counts.of_run(rest)[rest_size])
-    .plus(count_before_share(counts, run, size, leftmost.size))
-}
-
-// Returns how many of a run's derivations come before those whose leftmost name has this size.
-fn count_before_share(counts: Counts, run: [Size], size: Size, share: Size) -> Natural {
-  leftmost = counts.of_run(run[run.size - 1..])
-  rest = counts.of_run(run[..run.size - 1])
-  var total = Natural(0)
-  for turn in 0..turn_of(share, size) {
-    earlier = share_in(turn, size)
-    total = total.plus_product(leftmost[earlier], rest[size - earlier])
-  }
-
-  total
+    .plus(counts.by_turns(run, size, turn_of(leftmost.size, size)))
 }
 
 // Undoes share_in.

@@ -44,6 +44,14 @@ pub fn Skeleton.new(name_count: Size, take shapes: List<Shape>) -> Skeleton {
   Skeleton { shapes, alternatives }
 }
 
+pub spec fn Skeleton.rules_for(self, name: Size) -> [Size] {
+  if name < @alternatives.size { @alternatives[name] } else { [] }
+}
+
+pub spec fn Skeleton.children_of(self, rule: Size) -> [Size] {
+  if rule < @shapes.size { @shapes[rule].children } else { [] }
+}
+
 // What it means to be a derivation: each rule fits the leftmost name that's left, and no name is
 // left at the end.
 pub spec fn Skeleton.derives(self, rules: [Size]) -> Bool {
