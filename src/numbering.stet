@@ -1,10 +1,12 @@
 // Counts the derivations of each size, numbers them and samples them.
-import ./counts { Counts }
+part proofs/numbering
+
+import ./counts { Counts, ways }
 import ./grammar { Grammar }
 import ./natural { Natural }
-import ./order { Subtree }
+import ./order { Label, Subtree, fits, label_of, labels_of, parent_of, size_of }
 import ./refusal { Refusal }
-import ./skeleton { Derivation, start }
+import ./skeleton { Derivation, Skeleton, start }
 import ./uniform
 
 // A grammar's counts, for every size up to max_size. It never changes once it's made.
@@ -12,11 +14,17 @@ pub type Numbering { counts: Counts, pub readonly max_size: Size }
 
 // This does all of the counting, so make one and keep it.
 pub fn Numbering.new<Token: Owned>(grammar: Grammar<Token>, max_size: Size) -> Numbering {
+  claim result.max_size == max_size
+  claim every derivation: Derivation { result.derives(derivation) == grammar.derives(derivation) }
+
   Numbering { counts: Counts(grammar.skeleton, max_size), max_size }
 }
 
 // Returns how many derivations apply exactly this many rules.
 pub fn Numbering.count(self, size: Size) -> Natural fails Refusal {
+  claim fails == (size > @max_size)
+  claim if succeeds { result.value() == @count_of(size) }
+
   if size > @max_size { fail :too_large(size, @max_size) }
   @counts.of_run([start])[size]
 }
@@ -33,28 +41,51 @@ pub fn Numbering.sizes(self) -> List<Size> {
 
 // Returns the derivation of this size that has this number. Numbers start at 0.
 pub fn Numbering.derivation(self, size: Size, number: Natural) -> Derivation fails Refusal {
+  claim succeeds == (size <= @max_size and number.value() < @count_of(size))
+  claim if succeeds { @derives(result) and result.size() == size }
+  claim if succeeds { @number_of(result) == number.value() }
+
   if not number.is_below(@count(size)) { fail :number_too_large }
 
   var rules = List<Size>(), pending: List<Subtree> = [Subtree { name: start, size, number }]
+  spec root = Label { name: start, size, number: number.value() }
+  prove labels_of(pending) == [root]
   while pending.pop() is some(leftmost) {
+    invariant completes(@counts.skeleton, rules, labels_of(pending))
+    invariant join_all(@counts.skeleton, rules, labels_of(pending)) == [root]
+
     (rule, children) = order.split(@counts, leftmost)
+    proof splitting_is_undone(@counts.skeleton, rules, pending, leftmost, rule, children)
     rules.push(rule)
     pending.append(children)
   }
 
+  proof joins_to_a_root(@counts.skeleton, rules, [])
   Derivation { rules }
 }
 
 // Returns a derivation's number among those of its size.
 pub fn Numbering.number(self, derivation: Derivation) -> Natural fails Refusal {
+  claim succeeds == (@derives(derivation) and derivation.size() <= @max_size)
+  claim if succeeds { result.value() == @number_of(derivation) }
+
   if not @counts.skeleton.is_valid(derivation.rules) { fail :invalid_derivation }
   if derivation.size() > @max_size { fail :too_large(derivation.size(), @max_size) }
 
   // Going backward, a rule's children are the subtrees that were finished last.
   var finished = List<Subtree>()
-  for rule in reverse derivation.rules {
+  for at, rule in reverse derivation.rules {
+    invariant completes(@counts.skeleton, derivation.rules[..at], labels_of(finished))
+    invariant join_all(@counts.skeleton, derivation.rules[..at], labels_of(finished))
+      == join_all(@counts.skeleton, derivation.rules, [])
+
+    spec before = labels_of(finished)
+    proof joining_keeps_the_fit(@counts.skeleton, derivation.rules[..at + 1], before)
     children = finished.split_off(finished.size - @counts.skeleton.shapes[rule].children.size)
+    prove labels_of(finished) == before[..finished.size]
+    prove labels_of(children) == before[finished.size..]
     finished.push(order.join(@counts, rule, children))
+    prove labels_of(finished) == join_top(@counts.skeleton, rule, before)
   }
 
   finished[0].number
@@ -64,8 +95,33 @@ pub fn Numbering.number(self, derivation: Derivation) -> Natural fails Refusal {
 // every derivation of the size is equally likely.
 pub fn Numbering.sample<E>(self, size: Size, next_word: fn() -> u64 fails E) -> Derivation
     fails Refusal | E {
+  claim if succeeds { @derives(result) and result.size() == size }
+
   count = @count(size)
   if count.is_zero() { fail Refusal.no_derivations(size) }
   number = uniform.below(count, next_word) else fail Refusal.bits_not_random
   @derivation(size, number)
+}
+
+// The terms that the claims use.
+
+pub spec fn Numbering.derives(self, derivation: Derivation) -> Bool {
+  @counts.skeleton.derives(derivation.rules)
+}
+
+pub spec fn Numbering.count_of(self, size: Size) -> Int { ways(@counts.skeleton, [start], size) }
+
+pub spec fn Numbering.number_of(self, derivation: Derivation) -> Int {
+  join_all(@counts.skeleton, derivation.rules, []).first()?.number else 0
+}
+
+// Joins each rule, from the last to the first, to its children on the top of the stack.
+spec fn join_all(skeleton: Skeleton, rules: [Size], stack: [Label]) -> [Label] {
+  rule = rules.last() else return stack
+  join_all(skeleton, rules[..rules.size - 1], join_top(skeleton, rule, stack))
+}
+
+spec fn join_top(skeleton: Skeleton, rule: Size, stack: [Label]) -> [Label] {
+  kept = max(stack.size - skeleton.children_of(rule).size, 0)
+  stack[..kept] + [parent_of(skeleton, rule, stack[kept..])]
 }

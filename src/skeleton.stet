@@ -48,6 +48,10 @@ pub spec fn Skeleton.rules_for(self, name: Size) -> [Size] {
   if name < @alternatives.size { @alternatives[name] } else { [] }
 }
 
+pub spec fn Skeleton.name_of(self, rule: Size) -> Size {
+  if rule < @shapes.size { @shapes[rule].name } else { start }
+}
+
 pub spec fn Skeleton.children_of(self, rule: Size) -> [Size] {
   if rule < @shapes.size { @shapes[rule].children } else { [] }
 }
