@@ -9,6 +9,7 @@ const max_tries = 128
 // remainder instead would favor the low numbers. Returns none if every try is too much.
 pub fn below<E>(bound: Natural, next_word: fn() -> u64 fails E) -> Natural? fails E {
   require not bound.is_zero()
+  claim if succeeds and result is some(number) { number.value() < bound.value() }
 
   largest = bound.minus(Natural(1)) else panic("the bound is at least 1")
   for _ in 0..max_tries {

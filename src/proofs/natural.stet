@@ -50,3 +50,22 @@ proof fn top_limb_decides(a: [u64], b: [u64], at: Int) {
   is_below_next_weight(a[..at])
   is_below_next_weight(b[..at])
 }
+
+pub proof fn equal_by_value(a: Natural, b: Natural) {
+  require a.value() == b.value()
+  claim a == b
+
+  longer_is_larger(a, b)
+  longer_is_larger(b, a)
+  limbs_follow_from_value(a.limbs, b.limbs)
+}
+
+proof fn limbs_follow_from_value(a: [u64], b: [u64]) {
+  require a.size == b.size, value_of(a) == value_of(b)
+  claim a == b
+
+  if a.size > 0 {
+    top_limb_decides(a, b, a.size - 1)
+    limbs_follow_from_value(a[..a.size - 1], b[..a.size - 1])
+  }
+}
