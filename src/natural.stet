@@ -179,12 +179,14 @@ inline fn multiply_add(a: u64, b: u64, c: u64, d: u64) -> (u64, u64) {
 // Returns the quotient and the remainder.
 pub fn Natural.divided_by(take self, divisor: Natural) -> (Natural, Natural) {
   require not divisor.is_zero()
+  claim terminates
   claim result.0.value() * divisor.value() + result.1.value() == (old self).value()
   claim result.1.value() < divisor.value()
 
   var quotient = Natural(0), remainder = self
   while not remainder.is_below(divisor) {
     invariant quotient.value() * divisor.value() + remainder.value() == (old self).value()
+    decreases remainder.value()
 
     guess = underestimate_quotient(remainder, divisor)
     remainder = remainder.minus(guess.times(divisor)) else panic("a guess is never too high")
@@ -197,6 +199,8 @@ pub fn Natural.divided_by(take self, divisor: Natural) -> (Natural, Natural) {
 // Returns a number from 1 to dividend / divisor, which has about the first 60 bits of that right.
 // It divides the leading bits alone, with the divisor's rounded up.
 fn underestimate_quotient(dividend: Natural, divisor: Natural) -> Natural {
+  claim result.value() >= 1
+
   dropped = max(divisor.bit_width() - 63, 0)
   shift = max(dividend.bit_width() - divisor.bit_width() - 63, 0)
   rounded_up = divisor.word_at(dropped) + if dropped > 0 { 1 } else { 0 }
@@ -242,7 +246,11 @@ pub fn Natural.parse(text: Str) -> Natural? {
 pub Natural is Shown {
   fn text(self) -> Text {
     var groups = List<u64>(), rest = self
-    while not rest.is_zero() { groups.push(rest.remove_last_group()) }
+    while not rest.is_zero() {
+      decreases rest.value()
+
+      groups.push(rest.remove_last_group())
+    }
 
     var digits = "{groups.pop() else 0}"
     for group in reverse groups { digits.add(group.zero_pad(group_digits)) }
@@ -257,9 +265,17 @@ pub Natural is FromText {
 
 // Divides by group_base, and returns the remainder.
 fn Natural.remove_last_group(edit self) -> u64 {
+  claim @value() * group_base + result == (old self).value()
+
   var limbs = replace(edit @limbs, []), remainder: u64 = 0
   for at in reverse 0..limbs.size {
-    (limbs[at], remainder) = remainder.div_wide(limbs[at], group_base)
+    invariant limbs.size == (old self).limbs.size and limbs[..at] == (old self).limbs[..at]
+    invariant (value_of(limbs) - value_of(limbs[..at])) * group_base + remainder * weight(at)
+      == (old self).value() - value_of(limbs[..at])
+
+    (quotient, rest) = remainder.div_wide(limbs[at], group_base)
+    proof one_limb_changes(limbs, at, quotient)
+    (limbs[at], remainder) = (quotient, rest)
   }
 
   self = Natural.from_words(limbs)

@@ -41,6 +41,7 @@ pub fn Numbering.sizes(self) -> List<Size> {
 
 // Returns the derivation of this size that has this number. Numbers start at 0.
 pub fn Numbering.derivation(self, size: Size, number: Natural) -> Derivation fails Refusal {
+  claim terminates
   claim succeeds == (size <= @max_size and number.value() < @count_of(size))
   claim if succeeds { @derives(result) and result.size() == size }
   claim if succeeds { @number_of(result) == number.value() }
@@ -53,11 +54,15 @@ pub fn Numbering.derivation(self, size: Size, number: Natural) -> Derivation fai
   while pending.pop() is some(leftmost) {
     invariant completes(@counts.skeleton, rules, labels_of(pending))
     invariant join_all(@counts.skeleton, rules, labels_of(pending)) == [root]
+    invariant rules.size <= size
+    decreases size - rules.size
 
     (rule, children) = order.split(@counts, leftmost)
     proof splitting_is_undone(@counts.skeleton, rules, pending, leftmost, rule, children)
     rules.push(rule)
     pending.append(children)
+    proof joins_to_a_root(@counts.skeleton, rules, labels_of(pending))
+    prove size_of(labels_of(pending)) >= 0
   }
 
   proof joins_to_a_root(@counts.skeleton, rules, [])
@@ -66,6 +71,7 @@ pub fn Numbering.derivation(self, size: Size, number: Natural) -> Derivation fai
 
 // Returns a derivation's number among those of its size.
 pub fn Numbering.number(self, derivation: Derivation) -> Natural fails Refusal {
+  claim terminates
   claim succeeds == (@derives(derivation) and derivation.size() <= @max_size)
   claim if succeeds { result.value() == @number_of(derivation) }
 

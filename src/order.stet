@@ -37,6 +37,7 @@ pub fn split(counts: Counts, subtree: Subtree) -> (Size, List<Subtree>) {
 
 fn split_run(counts: Counts, run: [Size], size: Size, take number: Natural) -> List<Subtree> {
   proved require number.value() < ways(counts.skeleton, run, size)
+  claim terminates
   claim fits(counts.skeleton, run, labels_of(result)) and size_of(labels_of(result)) == size
   claim run_number(counts.skeleton, run, labels_of(result)) == (old number).value()
 
@@ -46,6 +47,8 @@ fn split_run(counts: Counts, run: [Size], size: Size, take number: Natural) -> L
   rest = run[..run.size - 1]
   (share, within) = find_share(counts, run, size, number)
   (leftmost_number, rest_number) = within.divided_by(counts.of_run(rest)[size - share])
+
+  // allow(deep-input): It goes one level down for each name in one rule, whatever the derivation.
   var subtrees = split_run(counts, rest, size - share, rest_number)
   spec rest_labels = labels_of(subtrees)
   subtrees.push(Subtree { name, size: share, number: leftmost_number })
@@ -94,6 +97,7 @@ pub fn join(counts: Counts, rule: Size, children: [Subtree]) -> Subtree {
 // Returns the subtrees' total size, and their number among the run's derivations of that size.
 fn join_run(counts: Counts, run: [Size], subtrees: [Subtree]) -> (Size, Natural) {
   proved require fits(counts.skeleton, run, labels_of(subtrees))
+  claim terminates
   claim result.0 == size_of(labels_of(subtrees))
   claim result.1.value() == run_number(counts.skeleton, run, labels_of(subtrees))
 
@@ -102,6 +106,8 @@ fn join_run(counts: Counts, run: [Size], subtrees: [Subtree]) -> (Size, Natural)
 
   rest = run[..run.size - 1]
   prove labels_of(subtrees[..rest.size]) == labels_of(subtrees)[..rest.size]
+
+  // allow(deep-input): It goes one level down for each name in one rule, whatever the derivation.
   (rest_size, rest_number) = join_run(counts, rest, subtrees[..rest.size])
   size = leftmost.size + rest_size
   within = rest_number.plus_product(leftmost.number, counts.of_run(rest)[rest_size])
