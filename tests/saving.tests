@@ -1,0 +1,9 @@
+import derivations { Natural }
+import json
+
+test "a number can be saved as JSON, and kept in a Set" {
+  number = Natural.from_words([0, 1])
+  expect json.encode(number) == `"18446744073709551616"`
+  expect json.decode<Natural>(json.encode(number)) == number
+  expect Set.of([number, Natural(1), number]).size == 2
+}
