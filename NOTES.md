@@ -13,3 +13,13 @@
 3. If my bits are uniform, every derivation of the size is equally likely.
 4. Shrinking always ends, with a valid derivation that still fails my test and is no larger.
 5. Arithmetic on counts is exact, however large they get.
+
+## Other rules that a user would notice
+- `sample` draws again when its bits give a number that's too large, and is refused after 128 such
+  draws in a row. Random bits do that less than once in 2^128 calls, and stuck ones would hang it.
+- `sample` asks for no bits when the size has just one derivation.
+- `shrink` first asks the test about the derivation that it was given, and is refused if that passes.
+  It may ask about the same candidate more than once.
+- `fold` visits the rules from last to first, so children come before their parent, right to left.
+- A name that can't be reached, or that derives nothing, is allowed. No derivation has size 0.
+- Dividing a `Natural` by zero is the caller's mistake, and panics.
