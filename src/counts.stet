@@ -69,9 +69,7 @@ pub fn Counts.by_rules(self, rules: [Size], size: Size) -> Natural {
   claim result.value() == ways_by_rules(@skeleton, rules, size)
 
   var total = Natural(0)
-  for at, rule in rules {
-    invariant total.value() == ways_by_rules(@skeleton, rules[..at], size)
-
+  for rule in rules {
     total = total.plus(@of_run(@skeleton.shapes[rule].children)[size])
   }
 

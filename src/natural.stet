@@ -39,11 +39,7 @@ pub fn Natural.from_words(take words: List<u64>) -> Natural {
   claim result.value() == value_of(old words)
 
   var limbs = words
-  while limbs.last() == 0 {
-    invariant value_of(limbs) == value_of(old words)
-
-    _ = limbs.pop()
-  }
+  while limbs.last() == 0 { _ = limbs.pop() }
 
   Natural { limbs }
 }
@@ -125,8 +121,6 @@ pub fn Natural.plus_product(take self, a: Natural, b: Natural) -> Natural {
 
   var limbs = take @limbs
   for shift, factor in a.limbs {
-    invariant value_of(limbs) == (old self).value() + value_of(a.limbs[..shift]) * b.value()
-
     if factor != 0 { add_multiple(edit limbs, b.limbs, factor, shift) }
   }
 
@@ -139,11 +133,9 @@ fn add_multiple(edit total: List<u64>, limbs: [u64], factor: u64, shift: Size) {
 
   end = shift + limbs.size
   if total.size < end { total.grow_to(end, 0) }
-  proof zeros_add_nothing(old total, total)
 
   var carry: u64 = 0
   for at, limb in limbs {
-    invariant total.size >= end
     invariant value_of(total) + carry * weight(shift + at)
       == value_of(old total) + value_of(limbs[..at]) * factor * weight(shift)
 
@@ -185,6 +177,7 @@ pub fn Natural.divided_by(take self, divisor: Natural) -> (Natural, Natural) {
 
   var quotient = Natural(0), remainder = self
   while not remainder.is_below(divisor) {
+    // This holds whatever the guesses are, so nothing has to be proved about how they're made.
     invariant quotient.value() * divisor.value() + remainder.value() == (old self).value()
     decreases remainder.value()
 
@@ -269,7 +262,6 @@ fn Natural.remove_last_group(edit self) -> u64 {
 
   var limbs = replace(edit @limbs, []), remainder: u64 = 0
   for at in reverse 0..limbs.size {
-    invariant limbs.size == (old self).limbs.size and limbs[..at] == (old self).limbs[..at]
     invariant (value_of(limbs) - value_of(limbs[..at])) * group_base + remainder * weight(at)
       == (old self).value() - value_of(limbs[..at])
 

@@ -81,6 +81,7 @@ pub fn Numbering.number(self, derivation: Derivation) -> Natural fails Refusal {
   // Going backward, a rule's children are the subtrees that were finished last.
   var finished = List<Subtree>()
   for at, rule in reverse derivation.rules {
+    // There's a finished subtree for each name that the earlier rules leave.
     invariant completes(@counts.skeleton, derivation.rules[..at], labels_of(finished))
     invariant join_all(@counts.skeleton, derivation.rules[..at], labels_of(finished))
       == join_all(@counts.skeleton, derivation.rules, [])
@@ -88,7 +89,6 @@ pub fn Numbering.number(self, derivation: Derivation) -> Natural fails Refusal {
     spec before = labels_of(finished)
     proof joining_keeps_the_fit(@counts.skeleton, derivation.rules[..at + 1], before)
     children = finished.split_off(finished.size - @counts.skeleton.shapes[rule].children.size)
-    prove labels_of(finished) == before[..finished.size]
     prove labels_of(children) == before[finished.size..]
     finished.push(order.join(@counts, rule, children))
     prove labels_of(finished) == join_top(@counts.skeleton, rule, before)

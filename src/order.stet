@@ -27,7 +27,6 @@ pub fn split(counts: Counts, subtree: Subtree) -> (Size, List<Subtree>) {
 
     run = counts.skeleton.shapes[rule].children
     count = counts.of_run(run)[size]
-    prove earlier_rules(counts.skeleton, rule) == alternatives[..at]
     if number.is_below(count) { return (rule, split_run(counts, run, size, number)) }
     number = number.minus(count) else panic("the number isn't below the count")
   }
@@ -73,7 +72,6 @@ fn find_share(counts: Counts, run: [Size], size: Size, take number: Natural) -> 
       == (old number).value()
 
     share = share_in(turn, size)
-    prove turn_for(share, size) == turn
     count = leftmost[share].times(rest[size - share])
     if within.is_below(count) { return (share, within) }
     within = within.minus(count) else panic("the number isn't below the count")

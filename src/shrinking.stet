@@ -17,7 +17,6 @@ pub fn shrink<E>(
   moves = Moves(skeleton, failing.size())
   var best = failing, from: Size = 0
   loop {
-    invariant skeleton.derives(best.rules) and best.size() <= failing.size()
     decreases (best.size(), best.rules.sum())
 
     (simpler, at) = find_simpler(skeleton, moves, best, from, still_fails) else return best

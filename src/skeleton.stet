@@ -35,11 +35,7 @@ pub const start: Size = 0
 
 pub fn Skeleton.new(name_count: Size, take shapes: List<Shape>) -> Skeleton {
   var alternatives = List.filled(name_count, List<Size>())
-  for rule, shape in shapes {
-    invariant lists_alternatives(shapes[..rule], alternatives)
-
-    alternatives[shape.name].push(rule)
-  }
+  for rule, shape in shapes { alternatives[shape.name].push(rule) }
 
   Skeleton { shapes, alternatives }
 }
@@ -75,8 +71,6 @@ pub fn Skeleton.is_valid(self, rules: [Size]) -> Bool {
 
   var pending: List<Size> = [start]
   for at, rule in rules {
-    invariant @names_left(rules[..at]) is some(names) and names == pending
-
     proof a_misfit_is_final(self, rules, at + 1)
     shape = @shapes.get(rule) else return false
     if pending.pop() != shape.name { return false }

@@ -26,13 +26,6 @@ proof fn one_limb_changes(limbs: [u64], at: Int, limb: u64) {
   if at < limbs.size - 1 { one_limb_changes(limbs[..limbs.size - 1], at, limb) }
 }
 
-proof fn zeros_add_nothing(limbs: [u64], padded: [u64]) {
-  require limbs.is_prefix_of(padded), every at in limbs.size..padded.size { padded[at] == 0 }
-  claim value_of(padded) == value_of(limbs)
-
-  if padded.size > limbs.size { zeros_add_nothing(limbs, padded[..padded.size - 1]) }
-}
-
 proof fn longer_is_larger(a: Natural, b: Natural) {
   claim if a.limbs.size > b.limbs.size { a.value() > b.value() }
 
@@ -48,7 +41,6 @@ proof fn top_limb_decides(a: [u64], b: [u64], at: Int) {
   claim if a[at] > b[at] { value_of(a[..at + 1]) > value_of(b[..at + 1]) }
 
   is_below_next_weight(a[..at])
-  is_below_next_weight(b[..at])
 }
 
 pub proof fn equal_by_value(a: Natural, b: Natural) {

@@ -25,8 +25,6 @@ proof fn splitting_is_undone(
   after = labels_of(below + children)
   prove labels_of(below + [top]) == labels_of(below) + [label_of(top)]
   prove after == labels_of(below) + labels_of(children)
-  prove after[..below.size] == labels_of(below) and after[below.size..] == labels_of(children)
-  prove (rules + [rule])[..rules.size] == rules
 }
 
 proof fn joining_keeps_the_fit(skeleton: Skeleton, rules: [Size], stack: [Label]) {
@@ -71,9 +69,7 @@ proof fn roots_differ(
     joining_keeps_the_fit(skeleton, b, stack_b)
     roots_differ(skeleton, a[..last], top_a, b[..last], top_b)
     kept = top_a.size - 1
-    prove top_a[kept] == top_b[kept]
     order.parents_differ(skeleton, a[last], stack_a[kept..], b[last], stack_b[kept..])
-    prove stack_a[..kept] == top_a[..kept] and stack_b[..kept] == top_b[..kept]
   }
 }
 

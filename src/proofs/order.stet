@@ -16,9 +16,6 @@ proof fn share_blocks_follow(skeleton: Skeleton, run: [Size], size: Int, share: 
   claim ways_before_share(skeleton, run, size, share) + ways_with_share(skeleton, run, size, share)
     <= ways_by_turns(skeleton, run, size, later)
 
-  prove nth_share(turn_for(share, size), size) == share
-  prove run[run.size - 1..] == [run[run.size - 1]]
-
   if turn_for(share, size) + 1 < later {
     share_blocks_follow(skeleton, run, size, share, later - 1)
   }
@@ -75,8 +72,10 @@ pub proof fn parent_is_in_range(skeleton: Skeleton, rule: Size, children: [Label
   require rule < skeleton.shapes.size, fits(skeleton, skeleton.children_of(rule), children)
   claim is_in_range(skeleton, parent_of(skeleton, rule, children))
 
-  rules = skeleton.rules_for(skeleton.name_of(rule))
   run_number_is_in_range(skeleton, skeleton.children_of(rule), children)
+
+  // The number is inside its rule's block, and that ends by the end of the name's last block.
+  rules = skeleton.rules_for(skeleton.name_of(rule))
   rule_blocks_follow(skeleton, rules, size_of(children), rules.find(rule) else 0, rules.size)
 }
 
@@ -98,6 +97,5 @@ pub proof fn parents_differ(
   run_number_is_in_range(skeleton, skeleton.children_of(rule_b), b)
   if at_a < at_b { rule_blocks_follow(skeleton, rules, size_of(a), at_a, at_b) }
   if at_b < at_a { rule_blocks_follow(skeleton, rules, size_of(a), at_b, at_a) }
-  prove rule_a == rule_b
   run_numbers_differ(skeleton, skeleton.children_of(rule_a), a, b)
 }
