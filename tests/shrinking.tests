@@ -33,11 +33,13 @@ test "if everything fails, the result has the smallest size" (sketches: Sketches
   }
 }
 
+data NeverSampled {}
+
 // Shrinks a random derivation whose spelling has this part, and returns what's left.
 fn shrunk_around(grammar: Grammar<Char>, size: Size, part: Str, seed: Int) -> Text {
   numbering = Numbering(grammar, size)
   var rng = random.new(seed)
-  loop {
+  for _ in 0..100 {
     found = numbering.sample(size, () => rng.next())
     if spelling(grammar, found).contains(part) {
       return spelling(
@@ -46,6 +48,8 @@ fn shrunk_around(grammar: Grammar<Char>, size: Size, part: Str, seed: Int) -> Te
       )
     }
   }
+
+  fail NeverSampled {}
 }
 
 test "all that a failure doesn't need is taken away" {
