@@ -49,6 +49,7 @@ pub fn shrink_by_any_test(grammar: Grammar<Int>, failing: Derivation) -> Derivat
   claim terminates
   claim if succeeds { grammar.derives(result) and result.size() <= failing.size() }
   claim if succeeds { UsersTest.still_fails(result) returned true }
+  claim if fails and grammar.derives(failing) { UsersTest.still_fails(failing) returned false }
 
   grammar.shrink(failing, candidate => UsersTest.still_fails(candidate))
 }
