@@ -68,13 +68,13 @@ A `Derivation` has one field, `rules`, which lists the positions of the rules th
 - **Shrinking** replaces a subtree with its name's smallest derivation, with a subtree of the same name from inside it, or with another rule that keeps what children it can. Between derivations of one size it prefers earlier rules, so list the simplest first.
 
 ## Speed
-Doubling `max_size` makes counting 4 to 16 times slower, since there are more products and the numbers are longer. These times are from test/large.stet, on one core.
+Doubling `max_size` makes counting 4 to 16 times slower, since there are more products and the numbers are longer. These times are from test/large.stet, on one core, and were up to twice as long when the machine was busy.
 
 | Grammar | Size | Counting, once | One sample |
 |-|-:|-:|-:|
 | Arithmetic, 7 rules | 100 | 0.2 ms | 13 µs |
-| Arithmetic, 7 rules | 2,000 | 0.8 s | 1.1 ms |
-| 1,000 rules | 200 | 0.5 s | 73 µs |
+| Arithmetic, 7 rules | 2,000 | 0.9 s | 1.1 ms |
+| 1,000 rules | 200 | 0.6 s | 73 µs |
 
 ## What's proved
 These hold for every grammar, size and number, of calls that return. That no call panics is only tested. proved.stet states the first three on the calls above, with Int as the token type, since none of this code looks at a token.

@@ -82,13 +82,22 @@ pub fn Counts.by_turns(self, run: [Size], size: Size, turns: Size) -> Natural {
   require run.size >= 2, turns < size
   claim result.value() == ways_by_turns(@skeleton, run, size, turns)
 
+  // The turns take shares from both ends, but adding up each end in order is faster.
+  proof turns_are_two_ranges(@skeleton, run, size, turns)
+  @by_shares(run, size, 1, 1 + (turns + 1) / 2).plus(@by_shares(run, size, size - turns / 2, size))
+}
+
+// Counts a run's derivations whose leftmost name has a size in from..to.
+fn Counts.by_shares(self, run: [Size], size: Size, from: Size, to: Size) -> Natural {
+  require run.size >= 2, from <= to <= size
+  claim result.value() == ways_by_shares(@skeleton, run, size, from, to)
+
   leftmost = @of_run(run[run.size - 1..])
   rest = @of_run(run[..run.size - 1])
   var total = Natural(0)
-  for turn in 0..turns {
-    invariant total.value() == ways_by_turns(@skeleton, run, size, turn)
+  for share in from..to {
+    invariant total.value() == ways_by_shares(@skeleton, run, size, from, share)
 
-    share = share_in(turn, size)
     total = total.plus_product(leftmost[share], rest[size - share])
   }
 
@@ -143,4 +152,32 @@ pub spec fn ways_by_turns(skeleton: Skeleton, run: [Size], size: Int, turns: Int
 
 pub spec fn nth_share(turn: Int, size: Int) -> Int {
   if turn % 2 == 0 { 1 + turn / 2 } else { size - 1 - turn / 2 }
+}
+
+spec fn ways_by_shares(skeleton: Skeleton, run: [Size], size: Int, from: Int, to: Int) -> Int {
+  decreases max(to - from, 0)
+
+  if run.is_empty() or to <= from { return 0 }
+  share = to - 1
+  ways_by_shares(skeleton, run, size, from, share)
+    + ways(skeleton, run[run.size - 1..], share) * ways(skeleton, run[..run.size - 1], size - share)
+}
+
+proof fn shares_add_up(skeleton: Skeleton, run: [Size], size: Int, from: Int, to: Int) {
+  require from < to
+  claim ways_by_shares(skeleton, run, size, from, to)
+    == ways_by_shares(skeleton, run, size, from, from + 1)
+      + ways_by_shares(skeleton, run, size, from + 1, to)
+}
+
+proof fn turns_are_two_ranges(skeleton: Skeleton, run: [Size], size: Int, turns: Int) {
+  require run.size >= 2, 0 <= turns < size
+  claim ways_by_turns(skeleton, run, size, turns)
+    == ways_by_shares(skeleton, run, size, 1, 1 + (turns + 1) / 2)
+      + ways_by_shares(skeleton, run, size, size - turns / 2, size)
+
+  if turns > 0 {
+    turns_are_two_ranges(skeleton, run, size, turns - 1)
+    if turns % 2 == 0 { shares_add_up(skeleton, run, size, size - turns / 2, size) }
+  }
 }
