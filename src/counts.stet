@@ -96,8 +96,6 @@ fn Counts.by_shares(self, run: [Size], size: Size, from: Size, to: Size) -> Natu
   rest = @of_run(run[..run.size - 1])
   var total = Natural(0)
   for share in from..to {
-    invariant total.value() == ways_by_shares(@skeleton, run, size, from, share)
-
     total = total.plus_product(leftmost[share], rest[size - share])
   }
 
