@@ -1,5 +1,5 @@
-import derivations { Natural, Numbering }
-import ./grammars { Sketches, arithmetic, brackets, grammar_of, spelling }
+import derivations { Natural, Numbering, Piece, Rule }
+import ./grammars { Sketches, arithmetic, brackets, grammar_of, roomy, spelling }
 import ./slow
 
 test "counts and spellings agree with slow enumeration" (sketches: Sketches) {
@@ -11,6 +11,45 @@ test "counts and spellings agree with slow enumeration" (sketches: Sketches) {
     expect numbering.sizes().has(size) == (all.size > 0)
     for found in all { expect spelling(grammar, found.derivation) == found.spelling }
   }
+}
+
+test "so do those of grammars with many names and long rules" (seed: u32) {
+  grammar = roomy(seed)
+  sizes = slow.enumerate_sizes(grammar.rules)
+  numbering = Numbering(grammar, sizes.size - 1)
+  for size, all in sizes {
+    expect numbering.count(size) == Natural(u64(all.size))
+    expect numbering.sizes().has(size) == (all.size > 0)
+    for found in all {
+      expect spelling(grammar, found.derivation) == found.spelling
+      expect grammar.fold(found.derivation, joined) == found.spelling
+    }
+  }
+}
+
+fn joined(_rule: Rule<Char>, pieces: [Piece<Char, Text>]) -> Text {
+  parts = pieces.map(piece => match piece {
+    :token(letter) => "{letter}"
+    :value(text) => text
+  })
+
+  parts.join("")
+}
+
+test "the generated grammars do use their longest rules at the sizes that are enumerated" {
+  var lengths = Set<Int>()
+  for seed in 0..u32(40) {
+    rules = roomy(seed).rules
+    for all in slow.enumerate_sizes(rules) {
+      for found in all {
+        for rule in found.derivation.rules {
+          lengths.add(rules[rule].symbols.count(symbol => symbol is :name(_)))
+        }
+      }
+    }
+  }
+
+  expect lengths.keys().sorted() == [0, 1, 2, 3, 4, 5, 6, 7]
 }
 
 test "arithmetic is counted as slow enumeration counts it" {

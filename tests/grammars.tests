@@ -1,5 +1,6 @@
 // Grammars for the other tests.
 import derivations { Derivation, Grammar, Rule, Symbol }
+import random
 
 // Reads rules such as "S=(S)S", in which capital letters are names. S is the start.
 pub fn grammar_of(lines: [Str]) -> Grammar<Char> {
@@ -39,4 +40,30 @@ fn body_of(sketch: Sketch) -> Text {
     :two(left, right) => "{left}+{right}".upper_ascii()
     :three(left, middle, right) => "({left}{middle},{right})".upper_ascii()
   }
+}
+
+// Some of these differ only in case, in a space or in how an accent is written.
+const odd_names: List<Text> = ["S", "s", "", " ", "S ", "SS", "\u{e9}", "e\u{301}", "0", "00"]
+
+// A grammar with up to 10 names and 30 rules, in any order, and up to 7 names in a rule. No two of
+// its tokens are the same, so one that's out of place changes the spelling.
+pub fn roomy(seed: u32) -> Grammar<Char> {
+  var rng = random.new(seed), rules = List<Rule<Char>>(), letter: u32 = 0x100
+  names = odd_names[..1 + rng.below(odd_names.size)]
+  for name in names {
+    // Each name has a rule with no names, so that the long rules are used at small sizes.
+    for children in [0, rng.below(4), rng.below(8)][..2 + rng.below(2)] {
+      var symbols = List<Symbol<Char>>.filled_by(children, _ => :name(names[rng.below(names.size)]))
+      for _ in 0..rng.below(4) {
+        letter += 1
+        symbols.push(:token(Char.of(letter) else panic("these are all letters")))
+      }
+
+      rng.shuffle(edit symbols)
+      rules.push(Rule(name, symbols))
+    }
+  }
+
+  rng.shuffle(edit rules)
+  Grammar("S", rules)
 }

@@ -9,6 +9,16 @@ pub fn enumerate(rules: [Rule<Char>], size: Size) -> List<Found> {
   rewrite(rules, [:name("S")], [], size)
 }
 
+// Returns the derivations of each size from 0 to 14, but stops at a size that brings them to 300.
+pub fn enumerate_sizes(rules: [Rule<Char>]) -> List<List<Found>> {
+  var sizes = List<List<Found>>()
+  while sizes.size <= 14 and sizes.sum(all => all.size) < 300 {
+    sizes.push(enumerate(rules, sizes.size))
+  }
+
+  sizes
+}
+
 fn rewrite(
   rules: [Rule<Char>],
   symbols: [Symbol<Char>],
