@@ -13,6 +13,8 @@
 3. If my bits are uniform, every derivation of the size is equally likely.
 4. Shrinking always ends, with a valid derivation that still fails my test and is no larger.
 5. Arithmetic on counts is exact, however large they get.
+6. A size and a number that I saved name the same derivation for as long as my grammar is unchanged,
+   in later versions of the package too.
 
 ## Other rules that a user would notice
 - `sample` draws again when its bits give a number that's too large, and is refused after 128 such

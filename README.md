@@ -64,7 +64,7 @@ A call that's refused fails with a `Refusal`, which prints as a sentence. A fail
 A `Derivation` has one field, `rules`, which lists the positions of the rules that it applies, each to the leftmost name that's left. Counts and numbers are `Natural`s, of any size. Make one with `Natural(5)`, `Natural.parse("123")` or `Natural.from_words`. It prints in decimal, and has `to_u64`, `is_zero`, `is_below`, `bit_width`, `plus`, `minus`, `times` and `divided_by`.
 
 - **It's derivations that are uniform.** An ambiguous grammar favors the strings that have several parses, and a rule that's written twice counts twice.
-- **The order.** Derivations of a size are ordered by their first rule, as you listed them. Then come the size of that rule's leftmost child (smallest, largest, second smallest, second largest and so on), that child's own number, and the other children in the same way. A size and a number name the same derivation for as long as the grammar is unchanged.
+- **The order.** Derivations of a size are ordered by their first rule, as you listed them. Then come the size of that rule's leftmost child, that child's own number, and the other children in the same way. If a child and those to its right have n rules between them, its sizes go 1, n − 1, 2, n − 2 and so on, and a size with no derivations is passed over. A size and a number name the same derivation for as long as the grammar is unchanged.
 - **Shrinking** replaces a subtree with its name's smallest derivation, with a subtree of the same name from inside it, or with another rule that keeps what children it can. Between derivations of one size it prefers earlier rules, so list the simplest first.
 
 ## Speed

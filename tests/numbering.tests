@@ -1,5 +1,5 @@
 import derivations { Derivation, Natural, Numbering }
-import ./grammars { Sketches, arithmetic, brackets, grammar_of, spelling }
+import ./grammars { Sketches, arithmetic, brackets, grammar_of }
 import ./slow
 
 test "the numbers below the count give every derivation once" (sketches: Sketches) {
@@ -32,13 +32,6 @@ test "large numbers come back" (words: [u64; 3]) {
     expect grammar.is_valid(derivation) and derivation.size() == 70
     expect numbering.number(derivation) == number
   }
-}
-
-// Users save numbers to replay a failure, so the order mustn't change by accident.
-test "the order is the one in the README" {
-  numbering = Numbering(brackets(), 7)
-  spellings = List.filled_by(5, n => spelling(brackets(), numbering.derivation(7, Natural(u64(n)))))
-  expect spellings == ["()()()", "()(())", "(()())", "((()))", "(())()"]
 }
 
 test "a number doesn't depend on max_size" {

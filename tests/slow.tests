@@ -52,3 +52,45 @@ fn letters(symbols: [Symbol<Char>]) -> Text {
 
   text
 }
+
+// Derivations of one size are numbered in the order of these keys, as the README describes it.
+pub fn sort_key(rules: [Rule<Char>], derivation: Derivation) -> List<Int> {
+  key_of(rules, derivation.rules)
+}
+
+fn key_of(rules: [Rule<Char>], subtree: [Size]) -> List<Int> {
+  var key: List<Int> = [subtree[0]], rest = subtree[1..]
+  while not rest.is_empty() {
+    size = size_of_first(rules, rest)
+    if size < rest.size {
+      key.push(sizes_in_turn(rest.size).find(size) else panic("it's listed"))
+    }
+
+    key.append(key_of(rules, rest[..size]))
+    rest = rest[size..]
+  }
+
+  key
+}
+
+// Returns 1, shared - 1, 2, shared - 2 and so on.
+fn sizes_in_turn(shared: Size) -> List<Int> {
+  var left = List.filled_by(shared - 1, at => at + 1), sizes = List<Int>()
+  while not left.is_empty() {
+    sizes.push(left.remove(0))
+    left.reverse()
+  }
+
+  sizes
+}
+
+// Returns the size of the first of some subtrees that follow one another.
+fn size_of_first(rules: [Rule<Char>], subtrees: [Size]) -> Size {
+  var size = 0, names = 1
+  while names > 0 {
+    names += rules[subtrees[size]].symbols.count(symbol => symbol is :name(_)) - 1
+    size += 1
+  }
+
+  size
+}
