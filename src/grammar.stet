@@ -1,4 +1,6 @@
 // Grammars as users write them, and what can be done with a derivation without counting.
+part proofs/grammar
+
 import ./refusal { Refusal }
 import ./shrinking
 import ./skeleton { Derivation, Shape, Skeleton }
@@ -16,24 +18,50 @@ pub fn Rule.new(take name: Text, take symbols: List<Symbol<Token>>) -> Rule<Toke
 pub type Grammar<Token: Owned> {
   pub readonly rules: List<Rule<Token>>,
   internal readonly skeleton: Skeleton,
+  pub readonly start: ProofOnly<Text>,
+  positions: ProofOnly<Map<Text, Size>>,
 }
+  claim is_skeleton_of(@skeleton, @start, @rules, @positions)
 
 // Fails if a name is used but has no rule. If a misspelled name just derived nothing, part of the
 // language would silently go untested.
 pub fn Grammar.new(start: Str, take rules: List<Rule<Token>>) -> Grammar<Token> fails Refusal {
+  claim succeeds == defines_every_name(start, old rules)
+  claim if succeeds { result.start == start and identical(result.rules, old rules) }
+
   if not rules.any(rule => rule.name == start) { fail :undefined_name(start) }
 
   var positions = Map<Text, Size>()
   positions[start] = skeleton.start
-  for rule in rules { _ = positions.get_or_insert(rule.name, positions.size) }
+  for at, rule in rules {
+    invariant positions.get(start) == skeleton.start and are_distinct(positions)
+    invariant every earlier in rules[..at] { positions.has(earlier.name) }
+    invariant every name, _ in positions { is_defined(name, rules) }
+
+    _ = positions.get_or_insert(rule.name, positions.size)
+  }
 
   shapes = rules.map(rule => shape_of(rule, positions))
-  Grammar { rules, skeleton: Skeleton(positions.size, shapes) }
+  Grammar {
+    rules,
+    skeleton: Skeleton(positions.size, shapes),
+    start: proof_only(start),
+    positions: proof_only(positions),
+  }
 }
 
 fn shape_of<Token: Owned>(rule: Rule<Token>, positions: Map<Text, Size>) -> Shape {
+  claim succeeds
+    == (positions.has(rule.name) and every symbol in rule.symbols {
+      if symbol is :name(name) { positions.has(name) }
+    })
+
+  claim if succeeds { is_shape_of(result, rule, positions) }
+
   var children = List<Size>()
-  for symbol in reverse rule.symbols {
+  for at, symbol in reverse rule.symbols {
+    invariant children == names_in(rule.symbols[at..], positions)
+
     if symbol is :name(name) { children.push(position_of(name, positions)) }
   }
 
@@ -49,10 +77,6 @@ pub fn Grammar.is_valid(self, derivation: Derivation) -> Bool {
   claim result == @derives(derivation)
 
   @skeleton.is_valid(derivation.rules)
-}
-
-pub spec fn Grammar.derives<Token: Owned>(self, derivation: Derivation) -> Bool {
-  @skeleton.derives(derivation.rules)
 }
 
 // Returns the string that a derivation spells.
@@ -116,4 +140,41 @@ pub fn Grammar.shrink<Token: Owned, E>(
   if not @is_valid(derivation) { fail Refusal.invalid_derivation }
   if not still_fails(derivation) { fail Refusal.does_not_fail }
   shrinking.shrink(@skeleton, derivation, still_fails)
+}
+
+// The terms that the claims use. They're a textbook's, and only about what the user wrote.
+
+pub spec fn Grammar.derives<Token: Owned>(self, derivation: Derivation) -> Bool {
+  claim result == @skeleton.derives(derivation.rules) by {
+    skeleton_follows_rules(self, derivation.rules)
+    tokens_have_no_names(@rewritten(derivation.rules) else [], @positions)
+  }
+
+  @rewritten(derivation.rules) is some(symbols) and every symbol in symbols { symbol is :token(_) }
+}
+
+// What the start name becomes when each of these rules in turn replaces the leftmost name. It's
+// none if one of them isn't a rule for that name.
+pub spec fn Grammar.rewritten<Token: Owned>(self, applied: [Size]) -> [Symbol<Token>]? {
+  position = applied.last() else return [:name(@start)]
+  symbols = try @rewritten(applied[..applied.size - 1])
+  rule = try @rules.get(position)
+  at = try symbols.find_where(symbol => symbol is :name(_))
+  if symbols[at] is :name(name) and name == rule.name {
+    return symbols[..at] + rule.symbols + symbols[at + 1..]
+  }
+
+  none
+}
+
+pub spec fn defines_every_name<Token: Owned>(start: Str, rules: [Rule<Token>]) -> Bool {
+  is_defined(start, rules) and every rule in rules {
+    every symbol in rule.symbols {
+      if symbol is :name(name) { is_defined(name, rules) }
+    }
+  }
+}
+
+spec fn is_defined<Token: Owned>(name: Str, rules: [Rule<Token>]) -> Bool {
+  any rule in rules { rule.name == name }
 }

@@ -1,0 +1,77 @@
+// Shows that the skeleton, which the other proofs are about, stands for the user's rules.
+part of grammar
+
+spec fn is_skeleton_of<Token: Owned>(
+  bones: Skeleton,
+  start: Str,
+  rules: [Rule<Token>],
+  positions: Map<Text, Size>,
+) -> Bool {
+  positions.get(start) == skeleton.start
+    and are_distinct(positions)
+    and bones.shapes.size == rules.size
+    and every at, rule in rules { is_shape_of(bones.shapes[at], rule, positions) }
+}
+
+spec fn are_distinct(positions: Map<Text, Size>) -> Bool {
+  every name, position in positions {
+    position < positions.size and every other, same in positions {
+      if position == same { name == other }
+    }
+  }
+}
+
+spec fn is_shape_of<Token: Owned>(
+  shape: Shape,
+  rule: Rule<Token>,
+  positions: Map<Text, Size>,
+) -> Bool {
+  positions.get(rule.name) == shape.name and shape.children == names_in(rule.symbols, positions)
+}
+
+// The positions of the names among these symbols, last first.
+spec fn names_in<Token: Owned>(symbols: [Symbol<Token>], positions: Map<Text, Size>) -> [Size] {
+  first = symbols.first() else return []
+  rest = names_in(symbols[1..], positions)
+  if first is :name(name) { rest + [positions.get(name) else positions.size] } else { rest }
+}
+
+proof fn names_in_parts<Token: Owned>(
+  a: [Symbol<Token>],
+  b: [Symbol<Token>],
+  positions: Map<Text, Size>,
+) {
+  claim names_in(a + b, positions) == names_in(b, positions) + names_in(a, positions)
+
+  if a.size > 0 {
+    names_in_parts(a[1..], b, positions)
+    prove (a + b)[1..] == a[1..] + b
+  }
+}
+
+proof fn tokens_have_no_names<Token: Owned>(symbols: [Symbol<Token>], positions: Map<Text, Size>) {
+  claim names_in(symbols, positions).is_empty() == every symbol in symbols { symbol is :token(_) }
+
+  if symbols.size > 0 { tokens_have_no_names(symbols[1..], positions) }
+}
+
+proof fn skeleton_follows_rules<Token: Owned>(grammar: Grammar<Token>, applied: [Size]) {
+  claim (grammar.rewritten(applied) is none) == (grammar.skeleton.names_left(applied) is none)
+  claim if grammar.rewritten(applied) is some(symbols) {
+    grammar.skeleton.names_left(applied) == names_in(symbols, grammar.positions)
+  }
+
+  if applied.last() is some(position) {
+    earlier = applied[..applied.size - 1]
+    skeleton_follows_rules(grammar, earlier)
+    if grammar.rewritten(earlier) is some(symbols) and grammar.rules.get(position) is some(rule) {
+      tokens_have_no_names(symbols, grammar.positions)
+      if symbols.find_where(symbol => symbol is :name(_)) is some(at) {
+        tokens_have_no_names(symbols[..at], grammar.positions)
+        names_in_parts(symbols[..at], symbols[at..], grammar.positions)
+        names_in_parts(symbols[..at], rule.symbols, grammar.positions)
+        names_in_parts(symbols[..at] + rule.symbols, symbols[at + 1..], grammar.positions)
+      }
+    }
+  }
+}
