@@ -82,13 +82,37 @@ pub fn Grammar.is_valid(self, derivation: Derivation) -> Bool {
 // Returns the string that a derivation spells.
 pub fn Grammar.tokens<Token: Owned + Copy>(self, derivation: Derivation) -> List<Token>
     fails Refusal {
+  claim terminates
+  claim never panics
+  claim succeeds == @derives(derivation)
+  claim if succeeds {
+    @rewritten(derivation.rules) is some(symbols) and identical(symbols, as_symbols(result))
+  }
+
   if not @is_valid(derivation) { fail :invalid_derivation }
 
   // Each place is a rule and the position of one of its symbols. The leftmost is on top.
   var tokens = List<Token>(), places = List<(Size, Size)>()
-  for applied in derivation.rules {
-    for at in reverse 0..@rules[applied].symbols.size { places.push((applied, at)) }
+  for step, applied in derivation.rules {
+    invariant are_places(@rules, places)
+    invariant @rewritten(derivation.rules[..step]) is some(symbols)
+      and stops_at_name(symbols, as_symbols(tokens), symbols_at(@rules, places))
+
+    spec waiting = symbols_at(@rules, places)
+    spec rewritten = @rewritten(derivation.rules[..step + 1]) else []
+    proof next_rule_replaces_the_name(self, derivation.rules, step, as_symbols(tokens), waiting)
+    for at in reverse 0..@rules[applied].symbols.size {
+      invariant are_places(@rules, places)
+      invariant identical(symbols_at(@rules, places), @rules[applied].symbols[at..] + waiting)
+
+      places.push((applied, at))
+    }
+
     while places.pop() is some((rule, at)) {
+      invariant are_places(@rules, places)
+      invariant identical(rewritten, as_symbols(tokens) + symbols_at(@rules, places))
+      decreases places.size
+
       match @rules[rule].symbols[at] {
         :token(token) => tokens.push(token)
         :name(_) => break  // The next rule replaces this name.
@@ -165,6 +189,10 @@ pub spec fn Grammar.rewritten<Token: Owned>(self, applied: [Size]) -> [Symbol<To
   }
 
   none
+}
+
+pub spec fn as_symbols<Token: Owned>(tokens: [Token]) -> [Symbol<Token>] {
+  tokens.map(token => :token(token))
 }
 
 pub spec fn defines_every_name<Token: Owned>(start: Str, rules: [Rule<Token>]) -> Bool {

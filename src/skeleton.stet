@@ -80,7 +80,7 @@ pub fn Skeleton.is_valid(self, rules: [Size]) -> Bool {
   pending.is_empty()
 }
 
-proof fn a_misfit_is_final(skeleton: Skeleton, rules: [Size], end: Int) {
+pub proof fn a_misfit_is_final(skeleton: Skeleton, rules: [Size], end: Int) {
   require 0 <= end <= rules.size
   claim if skeleton.names_left(rules[..end]) is none { skeleton.names_left(rules) is none }
 

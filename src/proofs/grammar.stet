@@ -75,3 +75,49 @@ proof fn skeleton_follows_rules<Token: Owned>(grammar: Grammar<Token>, applied: 
     }
   }
 }
+
+// What `tokens` has on its stack.
+
+spec fn are_places<Token: Owned>(rules: [Rule<Token>], places: [(Size, Size)]) -> Bool {
+  every place in places {
+    place.0 < rules.size and place.1 < rules[place.0].symbols.size
+  }
+}
+
+// The symbols at these places, from the top of the stack down.
+spec fn symbols_at<Token: Owned>(rules: [Rule<Token>], places: [(Size, Size)]) -> [Symbol<Token>] {
+  (rule, at) = places.last() else return []
+  symbol = rules.get(rule)?.symbols.get(at) else return []
+  [symbol] + symbols_at(rules, places[..places.size - 1])
+}
+
+// Whether the symbols are those that are done, then a name, and then those that are waiting, or
+// else are all done.
+spec fn stops_at_name<Token: Owned>(
+  symbols: [Symbol<Token>],
+  done: [Symbol<Token>],
+  waiting: [Symbol<Token>],
+) -> Bool {
+  next = symbols.get(done.size) else return identical(symbols, done) and waiting.is_empty()
+  next is :name(_) and identical(symbols, done + [next] + waiting)
+}
+
+proof fn next_rule_replaces_the_name<Token: Owned>(
+  grammar: Grammar<Token>,
+  applied: [Size],
+  step: Int,
+  done: [Symbol<Token>],
+  waiting: [Symbol<Token>],
+) {
+  require 0 <= step < applied.size, grammar.skeleton.derives(applied)
+  require every symbol in done { symbol is :token(_) }
+  require grammar.rewritten(applied[..step]) is some(symbols)
+    and stops_at_name(symbols, done, waiting)
+  claim applied[step] < grammar.rules.size
+  claim grammar.rewritten(applied[..step + 1]) is some(symbols)
+    and identical(symbols, done + grammar.rules[applied[step]].symbols + waiting)
+
+  skeleton.a_misfit_is_final(grammar.skeleton, applied, step + 1)
+  skeleton_follows_rules(grammar, applied[..step + 1])
+  prove applied[..step + 1][..step] == applied[..step]
+}
