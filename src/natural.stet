@@ -172,12 +172,12 @@ inline fn multiply_add(a: u64, b: u64, c: u64, d: u64) -> (u64, u64) {
 pub fn Natural.divided_by(take self, divisor: Natural) -> (Natural, Natural) {
   require not divisor.is_zero()
   claim terminates
+  claim never panics
   claim result.0.value() * divisor.value() + result.1.value() == (old self).value()
   claim result.1.value() < divisor.value()
 
   var quotient = Natural(0), remainder = self
   while not remainder.is_below(divisor) {
-    // This holds whatever the guesses are, so nothing has to be proved about how they're made.
     invariant quotient.value() * divisor.value() + remainder.value() == (old self).value()
     decreases remainder.value()
 
@@ -192,31 +192,59 @@ pub fn Natural.divided_by(take self, divisor: Natural) -> (Natural, Natural) {
 // Returns a number from 1 to dividend / divisor, which has about the first 60 bits of that right.
 // It divides the leading bits alone, with the divisor's rounded up.
 fn underestimate_quotient(dividend: Natural, divisor: Natural) -> Natural {
-  claim result.value() >= 1
+  proved require 0 < divisor.value() <= dividend.value()
+  claim never panics
+  claim result.value() >= 1 and result.value() * divisor.value() <= dividend.value()
 
   dropped = max(divisor.bit_width() - 63, 0)
   shift = max(dividend.bit_width() - divisor.bit_width() - 63, 0)
+  proof leading_bits_fit(dividend, divisor, dropped, shift)
   rounded_up = divisor.word_at(dropped) + if dropped > 0 { 1 } else { 0 }
   high = dividend.word_at(dropped + shift + 64)
   (digit, _) = high.div_wide(dividend.word_at(dropped + shift), rounded_up)
+  proof leading_quotient_is_low(dividend, divisor, 1 << dropped, 1 << shift, rounded_up, digit)
+  shifted_left(max(digit, 1), shift)
+}
 
-  shifted = i128(max(digit, 1)) << (shift % 64)
+fn shifted_left(word: u64, shift: Int) -> Natural {
+  require shift >= 0
+  claim result.value() == word * (1 << shift)
+
+  shifted = i128(word) << (shift % 64)
   var limbs = List.filled(shift / 64, u64(0))
+  prove value_of(limbs) == 0
   limbs.extend([u64.wrap(shifted), u64(shifted >> 64)])
+  prove value_of(limbs) == shifted * weight(shift / 64)
+  proof weight_is_a_shift(shift / 64, shift % 64)
   Natural.from_words(limbs)
 }
 
 // Returns how many binary digits the number has, which is none for zero.
 pub fn Natural.bit_width(self) -> Int {
+  claim result >= 0 and @value() < 1 << result
+  claim result == 0 or 1 << (result - 1) <= @value()
+
   top = @limbs.last() else return 0
+  proof top_limb_gives_the_width(@limbs, top.bit_width())
   (@limbs.size - 1) * 64 + top.bit_width()
 }
 
 // Returns the 64 bits that start at this one.
 fn Natural.word_at(self, bit: Int) -> u64 {
+  require bit >= 0
+  claim result == @value() / (1 << bit) % (1 << 64)
+
+  proof word_spans_two_limbs(@limbs, bit)
   low = @limbs.get(bit / 64) else 0
   high = @limbs.get(bit / 64 + 1) else 0
-  if bit % 64 == 0 { low } else { (low >> (bit % 64)) | (high <<% (64 - bit % 64)) }
+  shifted_pair(low, high, bit % 64)
+}
+
+inline fn shifted_pair(low: u64, high: u64, shift: Int) -> u64 {
+  require 0 <= shift < 64
+  claim result == (low + high * (1 << 64)) / (1 << shift) % (1 << 64) by { cases shift }
+
+  if shift == 0 { low } else { (low >> shift) | (high <<% (64 - shift)) }
 }
 
 // Decimal digits are read and written in the largest groups that fit in a limb.

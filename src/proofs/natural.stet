@@ -61,3 +61,130 @@ proof fn limbs_follow_from_value(a: [u64], b: [u64]) {
     limbs_follow_from_value(a[..a.size - 1], b[..a.size - 1])
   }
 }
+
+// Lemmas about bits.
+
+proof fn weight_is_a_shift(position: Int, bits: Int) {
+  require position >= 0, bits >= 0
+  claim weight(position) * (1 << bits) == 1 << (64 * position + bits)
+
+  if position > 0 {
+    weight_is_a_shift(position - 1, bits)
+    shift_of_sum(64, 64 * (position - 1) + bits)
+  }
+}
+
+proof fn top_limb_gives_the_width(limbs: [u64], width: Int) {
+  require limbs.size > 0, width > 0, 1 << (width - 1) <= limbs[limbs.size - 1] < 1 << width
+
+  spec last = limbs.size - 1
+  claim 1 << (64 * last + width - 1) <= value_of(limbs) < 1 << (64 * last + width)
+
+  is_below_next_weight(limbs[..last])
+  weight_is_a_shift(last, width - 1)
+  weight_is_a_shift(last, width)
+}
+
+proof fn value_splits(limbs: [u64], at: Int) {
+  require 0 <= at <= limbs.size
+  claim value_of(limbs) == value_of(limbs[..at]) + weight(at) * value_of(limbs[at..])
+
+  if at < limbs.size {
+    value_splits(limbs[..limbs.size - 1], at)
+    weights_multiply(at, limbs.size - 1 - at)
+  }
+}
+
+proof fn dividing_drops_limbs(limbs: [u64], at: Int) {
+  require at >= 0
+  claim value_of(limbs) / weight(at) == value_of(limbs[min(at, limbs.size)..])
+
+  is_below_next_weight(limbs[..min(at, limbs.size)])
+  if at <= limbs.size { value_splits(limbs, at) } else { weights_grow(limbs.size, at) }
+}
+
+proof fn dividing_twice(number: Int, a: Int, b: Int) {
+  require number >= 0, a > 0, b > 0
+  claim number / a / b == number / (a * b)
+}
+
+proof fn higher_limbs_are_ignored(pair: Int, rest: Int, shift: Int) {
+  require pair >= 0, rest >= 0, 0 <= shift < 64
+  claim (pair + (1 << 128) * rest) / (1 << shift) % (1 << 64) == pair / (1 << shift) % (1 << 64)
+
+  shift_of_sum(shift, 64 - shift)
+  multiples_are_ignored(pair, 1 << shift, (1 << (64 - shift)) * rest)
+}
+
+proof fn multiples_are_ignored(number: Int, unit: Int, times: Int) {
+  require number >= 0, unit > 0, times >= 0
+  claim (number + unit * (1 << 64) * times) / unit % (1 << 64) == number / unit % (1 << 64)
+
+  prove (number + unit * (1 << 64) * times) / unit == number / unit + (1 << 64) * times
+}
+
+proof fn word_spans_two_limbs(limbs: [u64], bit: Int) {
+  require bit >= 0
+
+  spec pair = (limbs.get(bit / 64) else 0) + (limbs.get(bit / 64 + 1) else 0) * (1 << 64)
+  claim value_of(limbs) / (1 << bit) % (1 << 64) == pair / (1 << (bit % 64)) % (1 << 64)
+
+  upper = limbs[min(bit / 64, limbs.size)..]
+  split = min(2, upper.size)
+  dividing_drops_limbs(limbs, bit / 64)
+  weight_is_a_shift(bit / 64, bit % 64)
+  dividing_twice(value_of(limbs), weight(bit / 64), 1 << (bit % 64))
+  value_splits(upper, split)
+  prove value_of(upper[..split]) == pair
+  prove value_of(upper) == pair + (1 << 128) * value_of(upper[split..])
+  higher_limbs_are_ignored(pair, value_of(upper[split..]), bit % 64)
+}
+
+// Lemmas about underestimate_quotient.
+
+proof fn leading_bits_fit(dividend: Natural, divisor: Natural, dropped: Int, shift: Int) {
+  require 0 < divisor.value() <= dividend.value()
+  require dropped == max(divisor.bit_width() - 63, 0)
+  require shift == max(dividend.bit_width() - divisor.bit_width() - 63, 0)
+
+  spec high = dividend.value() / (1 << (dropped + shift + 64))
+  claim high < divisor.value() / (1 << dropped) < 1 << 63
+  claim high == dividend.value() / (1 << (dropped + shift)) / (1 << 64)
+  claim 1 << (dropped + shift) == (1 << dropped) * (1 << shift)
+  claim (1 << shift) * divisor.value() <= dividend.value()
+
+  kept = divisor.bit_width() - dropped - 1
+  shift_of_sum(dropped, kept)
+  shift_of_sum(dropped, shift)
+  shift_of_sum(dropped + shift, 64)
+  shift_of_sum(shift, divisor.bit_width())
+  dividing_twice(dividend.value(), 1 << (dropped + shift), 1 << 64)
+  dropping_bits(divisor.value(), divisor.bit_width(), dropped, 63)
+  dropping_bits(dividend.value(), dividend.bit_width(), dropped + shift + 64, kept)
+  prove divisor.value() / (1 << dropped) >= 1 << kept
+}
+
+proof fn dropping_bits(number: Int, width: Int, dropped: Int, kept: Int) {
+  require dropped >= 0, kept >= 0, 0 <= width <= dropped + kept, 0 <= number < 1 << width
+  claim number / (1 << dropped) < 1 << kept
+
+  shift_of_sum(width, dropped + kept - width)
+  shift_of_sum(dropped, kept)
+}
+
+proof fn leading_quotient_is_low(
+  dividend: Natural,
+  divisor: Natural,
+  unit: Int,
+  scale: Int,
+  rounded_up: Int,
+  digit: Int,
+) {
+  require unit > 0, scale > 0, digit >= 0
+  require divisor.value() <= rounded_up * unit,
+    digit * rounded_up <= dividend.value() / (unit * scale)
+  claim digit * scale * divisor.value() <= dividend.value()
+
+  prove digit * scale * divisor.value() <= digit * scale * (rounded_up * unit)
+  prove digit * rounded_up * (unit * scale) <= dividend.value() / (unit * scale) * (unit * scale)
+}
