@@ -2,6 +2,7 @@
 import ./derivations { Derivation, Grammar, Natural, Numbering }
 import ./src/natural { equal_by_value }
 import ./src/numbering { number_is_below_count, numbers_differ }
+import ./src/uniform { bits_for, pick, words_for, words_heard }
 
 // The first two laws pair off the derivations of a size with the numbers below its count, so the
 // count is exactly how many there are.
@@ -38,6 +39,40 @@ pub fn every_derivation_has_a_number(
   back = numbering.derivation(derivation.size(), number)
   proof numbers_differ(numbering, back, derivation)
   number.is_below(numbering.count(derivation.size())) and back == derivation
+}
+
+// Stands for the user's source of random bits.
+pub port UsersBits {
+  next_word() -> u64
+}
+
+spec fn words_given() -> [u64] { UsersBits.next_word.calls.map(call => call.result else 0) }
+
+// Whatever words the source has ready, the sample is the derivation whose number they pick, and
+// it's refused only if they pick none in 128 tries.
+pub fn sample_by_any_bits(numbering: Numbering, size: Size) -> Derivation {
+  require size <= numbering.max_size
+
+  spec count = numbering.count_of(size)
+  claim if succeeds { numbering.derives(result) and result.size() == size }
+  claim words_given().size <= 128 * words_for(bits_for(count))
+  claim every words: List<u64> {
+    if count > 0 and words_given().is_prefix_of(words) {
+      if succeeds {
+        pick(words, count, 128) == numbering.number_of(result)
+      } else {
+        pick(words, count, 128) is none
+      }
+    }
+  }
+
+  derivation = numbering.sample(size, () => UsersBits.next_word()) catch refusal {
+    prove words_given() == words_heard()
+    fail refusal
+  }
+
+  prove words_given() == words_heard()
+  derivation
 }
 
 // Stands for the user's test. Nothing is known about its answers, which needn't even be consistent.

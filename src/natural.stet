@@ -14,7 +14,7 @@ pub spec fn Natural.value(self) -> Int {
   value_of(@limbs)
 }
 
-spec fn value_of(limbs: [u64]) -> Int {
+pub spec fn value_of(limbs: [u64]) -> Int {
   claim result >= 0
 
   top = limbs.last() else return 0

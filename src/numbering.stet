@@ -7,7 +7,7 @@ import ./natural { Natural }
 import ./order { Label, Subtree, fits, label_of, labels_of, parent_of, size_of }
 import ./refusal { Refusal }
 import ./skeleton { Derivation, Skeleton, start }
-import ./uniform
+import ./uniform { bits_for, max_tries, pick, words_for, words_heard }
 
 // A grammar's counts, for every size up to max_size. It never changes once it's made.
 pub type Numbering { counts: Counts, pub readonly max_size: Size }
@@ -102,6 +102,11 @@ pub fn Numbering.number(self, derivation: Derivation) -> Natural fails Refusal {
 pub fn Numbering.sample<E>(self, size: Size, next_word: fn() -> u64 fails E) -> Derivation
     fails Refusal | E {
   claim if succeeds { @derives(result) and result.size() == size }
+  claim every words: List<u64> {
+    if succeeds and words_heard().is_prefix_of(words) {
+      pick(words, @count_of(size), max_tries) == @number_of(result)
+    }
+  }
 
   count = @count(size)
   if count.is_zero() { fail Refusal.no_derivations(size) }

@@ -1,19 +1,38 @@
 // Turns random words into a uniform number below a bound.
-import ./natural { Natural }
+part proofs/uniform
+
+import ./natural { Natural, value_of }
 
 // Each try succeeds more than half of the time, so random bits fail this many in a row less than
 // once in 2^128 calls. Without a limit, a source that's stuck could hang its caller.
-const max_tries = 128
+pub const max_tries = 128
 
 // Draws as many bits as the bound needs, and draws again if they come to too much. Taking a
 // remainder instead would favor the low numbers. Returns none if every try is too much.
 pub fn below<E>(bound: Natural, next_word: fn() -> u64 fails E) -> Natural? fails E {
   require not bound.is_zero()
   claim if succeeds and result is some(number) { number.value() < bound.value() }
+  claim every words: List<u64> {
+    if succeeds and words_heard().is_prefix_of(words) {
+      match result {
+        some(number) => pick(words, bound.value(), max_tries) == number.value()
+        none => pick(words, bound.value(), max_tries) is none
+      }
+    }
+  }
+
+  claim if succeeds {
+    words_heard().size <= max_tries * words_for(bits_for(bound.value()))
+  }
 
   largest = bound.minus(Natural(1)) else panic("the bound is at least 1")
-  for _ in 0..max_tries {
+  proof only_one_width_fits(bound.value(), largest.bit_width())
+  for tries in 0..max_tries {
+    invariant are_too_large(words_heard(), bound.value(), tries)
+
+    spec earlier = words_heard()
     number = draw(largest.bit_width(), next_word)
+    proof one_more_try(earlier, words_heard()[earlier.size..], bound.value(), tries)
     if number.is_below(bound) { return number }
   }
 
@@ -22,8 +41,58 @@ pub fn below<E>(bound: Natural, next_word: fn() -> u64 fails E) -> Natural? fail
 
 // Returns a number of this many bits. The lowest come from the first word.
 fn draw<E>(bits: Int, next_word: fn() -> u64 fails E) -> Natural fails E {
+  require bits >= 0
+  claim if succeeds { words_heard().size == words_for(bits) }
+  claim if succeeds { result.value() == number_in(words_heard(), bits) }
+
   var words = List<u64>()
-  for _ in 0..bits / 64 { words.push(next_word()) }
-  if bits % 64 > 0 { words.push(next_word() >> (64 - bits % 64)) }
+  for _ in 0..bits / 64 {
+    invariant words == words_heard()
+
+    words.push(ask(next_word))
+  }
+
+  if bits % 64 > 0 { words.push(ask(next_word) >> (64 - bits % 64)) }
+  proof words_are_limbs(words_heard(), words, bits)
   Natural.from_words(words)
+}
+
+// Every word comes through here, since a claim can't name the calls of a closure.
+fn ask<E>(next_word: fn() -> u64 fails E) -> u64 fails E { next_word() }
+
+// The terms that the claims use.
+
+pub spec fn words_heard() -> [u64] { ask.calls.map(call => call.result else 0) }
+
+// The first number below the bound that these words hold, if it's within this many tries.
+pub spec fn pick(words: [u64], bound: Int, tries: Int) -> Int? {
+  decreases max(tries, 0)
+
+  bits = bits_for(bound)
+  if tries <= 0 or words.size < words_for(bits) { return none }
+  number = number_in(words, bits)
+  if number < bound { number } else { pick(words[words_for(bits)..], bound, tries - 1) }
+}
+
+// Every number below the bound fits in this many bits, and more than half of those that fit are
+// below it.
+pub spec fn bits_for(bound: Int) -> Int {
+  decreases max(bound, 0)
+  claim result >= 0
+  claim if bound > 0 { bound <= 1 << result < 2 * bound }
+
+  if bound <= 1 { 0 } else { 1 + bits_for((bound + 1) / 2) }
+}
+
+pub spec fn words_for(bits: Int) -> Int { (max(bits, 0) + 63) / 64 }
+
+// The number of this many bits that the words start with. It takes whole words, lowest first, and
+// then the high bits of one more.
+spec fn number_in(words: [u64], bits: Int) -> Int {
+  claim result >= 0
+
+  first = words.first() else return 0
+  if bits <= 0 { return 0 }
+  if bits < 64 { return first / (1 << (64 - bits)) }
+  first + (1 << 64) * number_in(words[1..], bits - 64)
 }

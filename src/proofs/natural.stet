@@ -95,6 +95,13 @@ proof fn value_splits(limbs: [u64], at: Int) {
   }
 }
 
+pub proof fn lowest_limb_comes_first(limbs: [u64]) {
+  require limbs.size > 0
+  claim value_of(limbs) == limbs[0] + (1 << 64) * value_of(limbs[1..])
+
+  value_splits(limbs, 1)
+}
+
 proof fn dividing_drops_limbs(limbs: [u64], at: Int) {
   require at >= 0
   claim value_of(limbs) / weight(at) == value_of(limbs[min(at, limbs.size)..])
