@@ -2,7 +2,7 @@
 import ./derivations { Derivation, Grammar, Natural, Numbering }
 import ./src/natural { equal_by_value }
 import ./src/numbering { number_is_below_count, numbers_differ }
-import ./src/uniform { bits_for, pick, words_for, words_heard }
+import ./src/uniform { bits_for, exchanged, exchanging_is_fair, pick, words_for, words_heard }
 
 // The first two laws pair off the derivations of a size with the numbers below its count, so the
 // count is exactly how many there are.
@@ -73,6 +73,28 @@ pub fn sample_by_any_bits(numbering: Numbering, size: Size) -> Derivation {
 
   prove words_given() == words_heard()
   derivation
+}
+
+// The lists of words that pick one derivation pair off with those, of the same length, that pick
+// any other of its size. Uniform bits make all such lists equally likely, and so the derivations.
+pub proof fn no_derivation_is_favored(
+  numbering: Numbering,
+  a: Derivation,
+  b: Derivation,
+  words: [u64],
+) {
+  require numbering.derives(a), numbering.derives(b), a.size() == b.size()
+
+  spec count = numbering.count_of(a.size())
+  spec number_a = numbering.number_of(a)
+  spec number_b = numbering.number_of(b)
+  spec partner = exchanged(words, count, 128, number_a, number_b)
+  claim partner.size == words.size and exchanged(partner, count, 128, number_a, number_b) == words
+  claim (pick(words, count, 128) == number_a) == (pick(partner, count, 128) == number_b)
+
+  number_is_below_count(numbering, a)
+  number_is_below_count(numbering, b)
+  exchanging_is_fair(words, count, 128, number_a, number_b)
 }
 
 // Stands for the user's test. Nothing is known about its answers, which needn't even be consistent.

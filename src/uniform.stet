@@ -1,5 +1,5 @@
 // Turns random words into a uniform number below a bound.
-part proofs/uniform
+part proofs/fairness, proofs/uniform
 
 import ./natural { Natural, value_of }
 
