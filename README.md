@@ -80,11 +80,9 @@ Doubling `max_size` makes counting 4 to 16 times slower, since there are more pr
 These hold for every grammar, size and number, of calls that return. That no call panics is only tested. proved.stet states the first three on the calls above, with Int as the token type, since none of this code looks at a token.
 - Every number below a size's count gives a valid derivation of that size, and turning it back gives the same number.
 - Every valid derivation up to `max_size` has a number below its size's count, which gives that derivation back. So the count is exactly how many there are.
-- Shrinking ends as long as each call of your test does, whatever it answers. The result is no larger, and your test said that it fails. It refuses only a derivation that's invalid or passes your test.
+- Shrinking ends as long as each call of your test does, whatever it answers. Your test only sees valid derivations. The result is no larger, and your test said that it fails. It refuses only a derivation that's invalid or passes your test.
 - Any sample that's returned is a valid derivation of the size that you asked for.
 - `Natural`'s `is_below`, `plus`, `minus`, `times` and `divided_by` are exact.
-
-**Checked on every call:** that each derivation which shrinking tries or returns is valid. A bug in a move would panic before your test saw it.
 
 **Only tested:**
 - Turning your rules' names into positions, which is the form of the grammar that the proofs are about, and `tokens` and `sizes`. These are compared, along with counts and numbers, with a slow enumeration of generated grammars.

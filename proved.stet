@@ -105,6 +105,10 @@ pub port UsersTest {
 pub fn shrink_by_any_test(grammar: Grammar<Int>, failing: Derivation) -> Derivation {
   claim terminates
   claim if succeeds { grammar.derives(result) and result.size() <= failing.size() }
+  claim before UsersTest.still_fails(candidate) {
+    grammar.derives(candidate) and candidate.size() <= failing.size()
+  }
+
   claim if succeeds { UsersTest.still_fails(result) returned true }
   claim if fails and grammar.derives(failing) { UsersTest.still_fails(failing) returned false }
 

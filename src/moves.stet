@@ -1,14 +1,36 @@
 // The shrinking moves. Each proposes another derivation of the same name in place of a subtree.
-import ./skeleton { Skeleton }
+part proofs/moves
+
+import ./skeleton { Skeleton, a_misfit_is_final, start }
 
 // A valid derivation's rules. The subtree that starts at a position is rules[at..ends[at]].
-pub type Tree { rules: [Size], ends: List<Size> }
+pub type Tree { pub readonly rules: [Size], pub readonly ends: List<Size> }
 
 pub fn Tree.new(skeleton: Skeleton, rules: [Size]) -> Tree {
+  proved require skeleton.derives(rules)
+  claim result.rules == rules and result.is_of(skeleton)
+
   var ends = List.filled(rules.size, Size(0))
   for at in reverse 0..rules.size {
+    invariant ends.size == rules.size
+    invariant every later in at..rules.size { ends_subtree(skeleton, rules, later, ends[later]) }
+
+    proof each_rule_fits(skeleton, rules, at)
+    children = skeleton.shapes[rules[at]].children
+    spec name = skeleton.name_of(rules[at])
     var end = at + 1
-    for _ in skeleton.shapes[rules[at]].children { end = ends[end] }
+    for child in reverse 0..children.size {
+      invariant at < end <= rules.size
+      invariant left_after(skeleton, [name], rules[at..end]) == children[..child]
+
+      spec left = children[..child + 1]
+      proof the_next_child_follows(skeleton, rules, at, end, left)
+      prove ends_subtree(skeleton, rules, end, ends[end])
+      proof a_subtree_takes_one_name(skeleton, [name], rules[at..end], left, rules[end..ends[end]])
+      prove rules[at..end] + rules[end..ends[end]] == rules[at..ends[end]]
+      end = ends[end]
+    }
+
     ends[at] = end
   }
 
@@ -23,10 +45,16 @@ pub fn Tree.replaced(self, at: Size, replacement: [Size]) -> List<Size> {
 }
 
 // smallest has a smallest derivation of each name, unless that would be too large to be of use.
-pub type Moves { skeleton: read Skeleton, smallest: List<List<Size>?> }
+pub type Moves { pub readonly skeleton: read Skeleton, smallest: List<List<Size>?> }
+  claim @smallest.size == @skeleton.alternatives.size
+  claim every name, known in @smallest {
+    if known is some(rules) { is_subtree(@skeleton, name, rules) }
+  }
 
 // A name's smallest derivation can be exponentially large, so none above max_size is built.
 pub fn Moves.new(skeleton: Skeleton, max_size: Size) -> Moves {
+  claim result.skeleton == skeleton
+
   var moves = Moves { skeleton, smallest: List.filled(skeleton.alternatives.size, none) }
 
   // No path down a smallest derivation repeats a name, so this many rounds find them all.
@@ -39,6 +67,8 @@ pub fn Moves.new(skeleton: Skeleton, max_size: Size) -> Moves {
 
 // Tries each rule on the smallest children that are known. Returns whether any did better.
 fn Moves.improve_smallest(edit self, max_size: Size) -> Bool {
+  claim @skeleton == old @skeleton
+
   var has_improved = false
   for rule in 0..@skeleton.shapes.size {
     shape = @skeleton.shapes[rule]
@@ -54,12 +84,17 @@ fn Moves.improve_smallest(edit self, max_size: Size) -> Bool {
 
 // Returns what to try in place of a subtree, boldest first, with no repeats.
 pub fn Moves.replacements(self, tree: Tree, at: Size) -> List<List<Size>> {
+  proved require tree.is_of(@skeleton) and at < tree.rules.size
+
+  spec name = @skeleton.name_of(tree.rules[at])
+  claim every rules in result { is_subtree(@skeleton, name, rules) }
+
   var found = Set<List<Size>>()
   if @smallest[@name_of(tree.rules[at])] is some(smallest) { found.add(smallest) }
   for inner in @descendants(tree, at) { found.add(tree.subtree(inner)) }
 
   // Another rule may have room for only some of the children, so each has a turn at coming first.
-  children = tree.children(at)
+  children = @children(tree, at)
   for rule in @skeleton.alternatives[@name_of(tree.rules[at])] {
     if rule == tree.rules[at] { continue }
     for first in 0..=children.size {
@@ -73,12 +108,15 @@ pub fn Moves.replacements(self, tree: Tree, at: Size) -> List<List<Size>> {
 fn Moves.name_of(self, rule: Size) -> Size { @skeleton.shapes[rule].name }
 
 // Returns the subtrees directly below this one, leftmost first.
-fn Tree.children(self, at: Size) -> List<[Size]> {
+fn Moves.children(self, tree: Tree, at: Size) -> List<[Size]> {
+  proved require tree.is_of(@skeleton) and at < tree.rules.size
+  claim are_subtrees(@skeleton, result)
+
   var children = List<[Size]>(), next = at + 1
-  for position in at + 1..@ends[at] {
+  for position in at + 1..tree.ends[at] {
     if position == next {
-      children.push(@subtree(position))
-      next = @ends[position]
+      children.push(tree.subtree(position))
+      next = tree.ends[position]
     }
   }
 
@@ -89,6 +127,12 @@ fn Tree.children(self, at: Size) -> List<[Size]> {
 // every depth would make a list of n items cost n squared tests. Those nearest to half of the
 // subtree's size come first, so that a long list is cut down by halves.
 fn Moves.descendants(self, tree: Tree, at: Size) -> List<Size> {
+  proved require tree.is_of(@skeleton) and at < tree.rules.size
+  claim every inner in result {
+    inner < tree.rules.size
+      and @skeleton.name_of(tree.rules[inner]) == @skeleton.name_of(tree.rules[at])
+  }
+
   name = @name_of(tree.rules[at])
   var found = List<Size>(), open_ends = List<Size>()
   for inner in at + 1..tree.ends[at] {
@@ -105,13 +149,58 @@ fn Moves.descendants(self, tree: Tree, at: Size) -> List<Size> {
 // Returns a derivation that starts with this rule. Each child is the first spare subtree of its
 // name that's left, or else the smallest. Returns none if a child has neither.
 fn Moves.apply(self, rule: Size, spares: [[Size]]) -> List<Size>? {
+  proved require rule < @skeleton.shapes.size and are_subtrees(@skeleton, spares)
+  claim if result is some(rules) { is_subtree(@skeleton, @skeleton.name_of(rule), rules) }
+
+  children = @skeleton.shapes[rule].children
   var rules: List<Size> = [rule], left = copy spares
-  for name in reverse @skeleton.shapes[rule].children {
+  for child, name in reverse children {
+    invariant are_subtrees(@skeleton, left) and rules.first() == rule
+    invariant left_after(@skeleton, [@skeleton.name_of(rule)], rules) == children[..child]
+
+    spec before = rules
     match left.find_where(spare => @name_of(spare[0]) == name) {
       some(at) => rules.extend(left.remove(at))
       none => rules.extend(try @smallest[name])
     }
+
+    spec added = rules[before.size..]
+    prove rules == before + added
+    proof a_subtree_takes_one_name(
+      @skeleton,
+      [@skeleton.name_of(rule)],
+      before,
+      children[..child + 1],
+      added,
+    )
   }
 
   rules
+}
+
+// The terms that the claims use.
+
+// Whether these rules are a whole derivation of the name.
+pub spec fn is_subtree(skeleton: Skeleton, name: Size, rules: [Size]) -> Bool {
+  rules.first() is some(first)
+    and first < skeleton.shapes.size
+    and skeleton.name_of(first) == name
+    and left_after(skeleton, [name], rules) is some(names)
+    and names.is_empty()
+}
+
+spec fn are_subtrees(skeleton: Skeleton, subtrees: [[Size]]) -> Bool {
+  every rules in subtrees {
+    rules.size > 0 and is_subtree(skeleton, skeleton.name_of(rules[0]), rules)
+  }
+}
+
+pub spec fn Tree.is_of(self, skeleton: Skeleton) -> Bool {
+  skeleton.derives(@rules)
+    and @ends.size == @rules.size
+    and every at, end in @ends { ends_subtree(skeleton, @rules, at, end) }
+}
+
+spec fn ends_subtree(skeleton: Skeleton, rules: [Size], at: Int, end: Int) -> Bool {
+  0 <= at < end <= rules.size and is_subtree(skeleton, skeleton.name_of(rules[at]), rules[at..end])
 }

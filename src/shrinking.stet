@@ -1,5 +1,5 @@
 // The search for a simpler derivation that still fails. The moves only propose, and this decides.
-import ./moves { Moves, Tree }
+import ./moves { Moves, Tree, replacing_keeps_it_valid }
 import ./skeleton { Derivation, Skeleton }
 
 // Starts from a valid derivation that fails, and goes on until no move finds a simpler one.
@@ -34,13 +34,15 @@ fn find_simpler<E>(
   from: Size,
   still_fails: fn(Derivation) -> Bool fails E,
 ) -> (Derivation, Size)? fails E {
+  proved require skeleton.derives(best.rules) and moves.skeleton == skeleton
+
   tree = Tree(skeleton, best.rules)
   for step in 0..best.size() {
     at = (from + step) % best.size()
     for replacement in moves.replacements(tree, at) {
       candidate = Derivation { rules: tree.replaced(at, replacement) }
       if not is_simpler(candidate.rules, best.rules) { continue }
-      if not skeleton.is_valid(candidate.rules) { panic("a move keeps a derivation valid") }
+      proof replacing_keeps_it_valid(skeleton, tree, at, replacement)
       if still_fails(candidate) { return (candidate, at) }
     }
   }
