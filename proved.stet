@@ -1,5 +1,5 @@
 // The package's laws, stated on the calls that its users make. Users can't import this file.
-import ./derivations { Derivation, Grammar, Natural, Numbering }
+import ./derivations { Derivation, Grammar, Natural, Numbering, Piece, Rule }
 import ./src/natural { equal_by_value }
 import ./src/numbering { number_is_below_count, numbers_differ }
 import ./src/uniform { bits_for, exchanged, exchanging_is_fair, pick, words_for, words_heard }
@@ -104,6 +104,7 @@ pub port UsersTest {
 
 pub fn shrink_by_any_test(grammar: Grammar<Int>, failing: Derivation) -> Derivation {
   claim terminates
+  claim never panics
   claim if succeeds { grammar.derives(result) and result.size() <= failing.size() }
   claim before UsersTest.still_fails(candidate) {
     grammar.derives(candidate) and candidate.size() <= failing.size()
@@ -113,4 +114,17 @@ pub fn shrink_by_any_test(grammar: Grammar<Int>, failing: Derivation) -> Derivat
   claim if fails and grammar.derives(failing) { UsersTest.still_fails(failing) returned false }
 
   grammar.shrink(failing, candidate => UsersTest.still_fails(candidate))
+}
+
+// Stands for the user's closure, which may give any value.
+pub port UsersFold {
+  combine(rule: Rule<Int>, pieces: [Piece<Int, Int>]) -> Int
+}
+
+pub fn fold_by_any_closure(grammar: Grammar<Int>, derivation: Derivation) -> Int {
+  claim terminates
+  claim never panics
+  claim succeeds == grammar.derives(derivation)
+
+  grammar.fold(derivation, (rule, pieces) => UsersFold.combine(rule, pieces))
 }

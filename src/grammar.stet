@@ -26,6 +26,8 @@ pub type Grammar<Token: Owned> {
 // Fails if a name is used but has no rule. If a misspelled name just derived nothing, part of the
 // language would silently go untested.
 pub fn Grammar.new(start: Str, take rules: List<Rule<Token>>) -> Grammar<Token> fails Refusal {
+  claim terminates
+  claim never panics
   claim succeeds == defines_every_name(start, old rules)
   claim if succeeds { result.start == start and identical(result.rules, old rules) }
 
@@ -57,6 +59,9 @@ fn shape_of<Token: Owned>(rule: Rule<Token>, positions: Map<Text, Size>) -> Shap
     })
 
   claim if succeeds { is_shape_of(result, rule, positions) }
+  claim if succeeds and are_distinct(positions) {
+    every child in result.children { child < positions.size }
+  }
 
   var children = List<Size>()
   for at, symbol in reverse rule.symbols {
@@ -137,9 +142,17 @@ pub fn Grammar.fold<Token: Owned + Copy, Value: Owned, E>(
   if not @is_valid(derivation) { fail Refusal.invalid_derivation }
 
   var values = List<Value>()
-  for rule in reverse derivation.rules {
+  for step, rule in reverse derivation.rules {
+    // There's a value for each name that the earlier rules leave.
+    invariant @skeleton.names_left(derivation.rules[..step]) is some(names)
+      and names.size == values.size
+
+    prove derivation.rules[..step + 1][..step] == derivation.rules[..step]
+    spec others = values.size - @skeleton.children_of(rule).size
     var pieces = List<Piece<Token, Value>>()
-    for symbol in @rules[rule].symbols {
+    for at, symbol in @rules[rule].symbols {
+      invariant values.size == others + names_in(@rules[rule].symbols[at..], @positions).size
+
       pieces.push(match symbol {
         :token(token) => :token(token)
         :name(_) => :value(values.pop() else panic("each name has a derivation"))

@@ -72,7 +72,7 @@ fn Moves.improve_smallest(edit self, max_size: Size) -> Bool {
   var has_improved = false
   for rule in 0..@skeleton.shapes.size {
     shape = @skeleton.shapes[rule]
-    size = 1 + shape.children.sum(child => @smallest[child]?.size else max_size)
+    size = 1 + shape.children.sum(child => i128(@smallest[child]?.size else max_size))
     if size < (@smallest[shape.name]?.size else max_size + 1) {
       @smallest[shape.name] = @apply(rule, [])
       has_improved = true

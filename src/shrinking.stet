@@ -53,5 +53,11 @@ fn find_simpler<E>(
 // Fewer rules are simpler, and so are as many rules from earlier in the grammar. Neither can fall
 // forever, which is why shrinking ends whatever the test says.
 fn is_simpler(rules: [Size], than: [Size]) -> Bool {
-  rules.size < than.size or (rules.size == than.size and rules.sum() < than.sum())
+  rules.size < than.size or (rules.size == than.size and total(rules) < total(than))
+}
+
+fn total(rules: [Size]) -> i128 {
+  claim result == rules.sum()
+
+  rules.sum(rule => i128(rule))
 }

@@ -15,6 +15,7 @@ pub data Shape { name: Size, children: List<Size> }
 // alternatives has the rules for each name, in the order in which they were written.
 pub type Skeleton { pub readonly shapes: List<Shape>, pub readonly alternatives: List<List<Size>> }
   claim lists_alternatives(@shapes, @alternatives)
+  claim uses_only_names_below(@shapes, @alternatives.size)
 
 // Each rule is listed once, under its own name.
 pub spec fn lists_alternatives(shapes: [Shape], alternatives: [List<Size>]) -> Bool {
@@ -30,10 +31,18 @@ pub spec fn lists_alternatives(shapes: [Shape], alternatives: [List<Size>]) -> B
     }
 }
 
+pub spec fn uses_only_names_below(shapes: [Shape], name_count: Int) -> Bool {
+  start < name_count and every shape in shapes {
+    shape.name < name_count and every child in shape.children { child < name_count }
+  }
+}
+
 // The name that every derivation starts from.
 pub const start: Size = 0
 
 pub fn Skeleton.new(name_count: Size, take shapes: List<Shape>) -> Skeleton {
+  proved require uses_only_names_below(shapes, name_count)
+
   var alternatives = List.filled(name_count, List<Size>())
   for rule, shape in shapes { alternatives[shape.name].push(rule) }
 
