@@ -3,16 +3,20 @@
 // A run is a rule's children, or the last few of them, or one name. Like the children, it's listed
 // last first. Rules that end with the same names share those counts.
 import ./natural { Natural }
-import ./skeleton { Skeleton }
+import ./skeleton { Skeleton, start }
 
 // Each run has a column, with a count for each size.
 pub type Counts { pub readonly skeleton: Skeleton, columns: Map<List<Size>, List<Natural>> }
+  claim every run: List<Size> { @columns.has(run) == is_run(@skeleton, run) }
   claim every run, column in @columns {
     every size, count in column { count.value() == ways(@skeleton, run, size) }
   }
 
 pub fn Counts.new(take skeleton: Skeleton, max_size: Size) -> Counts {
+  claim terminates
+  claim never panics
   claim result.skeleton == old skeleton
+  claim result.covers(max_size) and result.height([start]) == max_size + 1
 
   runs = runs_of(skeleton)
   var counts = Counts { skeleton, columns: Map<List<Size>, List<Natural>>() }
@@ -20,25 +24,58 @@ pub fn Counts.new(take skeleton: Skeleton, max_size: Size) -> Counts {
 
   // A count depends only on those of smaller sizes, even if rules are empty or cyclic, since every
   // name takes at least one rule.
-  for _ in 0..=max_size {
-    for run in runs { counts.extend_column(run) }
+  for size in 0..max_size + 1 {
+    invariant every run in runs { counts.height(run) == size }
+
+    for done, run in runs {
+      invariant every at, other in runs {
+        counts.height(other) == if at < done { size + 1 } else { size }
+      }
+
+      counts.extend_column(run)
+    }
   }
 
   counts
 }
 
 fn runs_of(skeleton: Skeleton) -> List<List<Size>> {
+  claim every run: List<Size> { result.has(run) == is_run(skeleton, run) }
+  claim every at, run in result { not result[..at].has(run) }
+
   var runs = Set<List<Size>>()
-  for shape in skeleton.shapes {
-    runs.add([shape.name])
-    for end in 0..=shape.children.size { runs.add(shape.children[..end]) }
+  for name in 0..skeleton.alternatives.size {
+    invariant every run: List<Size> { runs.has(run) == (run.size == 1 and run[0] < name) }
+
+    runs.add([name])
   }
 
+  for shape in skeleton.shapes { add_ends(edit runs, shape.children) }
   runs.keys()
 }
 
+// Adds a rule's children, and each run that they end with.
+fn add_ends(edit runs: Set<List<Size>>, children: [Size]) {
+  claim every run: List<Size> {
+    runs.has(run) == ((old runs).has(run) or run.is_prefix_of(children))
+  }
+
+  for end in 0..children.size + 1 {
+    invariant every run: List<Size> {
+      runs.has(run) == ((old runs).has(run) or (run.size < end and run.is_prefix_of(children)))
+    }
+
+    runs.add(children[..end])
+  }
+}
+
 fn Counts.extend_column(edit self, run: [Size]) {
+  proved require is_run(@skeleton, run) and @covers(@height(run) - 1)
+  claim never panics
   claim @skeleton == old @skeleton
+  claim every other: List<Size> {
+    @height(other) == (old self).height(other) + if other == run { 1 } else { 0 }
+  }
 
   count = @work_out(run, @of_run(run).size)
   edit column = @columns.get(run) else panic("every run has a column")
@@ -47,12 +84,17 @@ fn Counts.extend_column(edit self, run: [Size]) {
 
 // Returns a run's counts, by size.
 pub fn Counts.of_run(self, run: [Size]) -> [Natural] {
+  proved require is_run(@skeleton, run)
+  claim never panics
+  claim result.size == @height(run)
   claim every size, count in result { count.value() == ways(@skeleton, run, size) }
 
   @columns.get(run) else panic("every run has a column")
 }
 
 fn Counts.work_out(self, run: [Size], size: Size) -> Natural {
+  proved require is_run(@skeleton, run) and @covers(size - 1)
+  claim never panics
   claim result.value() == ways(@skeleton, run, size)
 
   if run.is_empty() {
@@ -66,6 +108,8 @@ fn Counts.work_out(self, run: [Size], size: Size) -> Natural {
 
 // Counts the derivations that start with one of these rules, and then take this many more.
 pub fn Counts.by_rules(self, rules: [Size], size: Size) -> Natural {
+  proved require @covers(size) and every rule in rules { rule < @skeleton.shapes.size }
+  claim never panics
   claim result.value() == ways_by_rules(@skeleton, rules, size)
 
   var total = Natural(0)
@@ -80,6 +124,8 @@ pub fn Counts.by_rules(self, rules: [Size], size: Size) -> Natural {
 // another way between the leftmost name and the rest.
 pub fn Counts.by_turns(self, run: [Size], size: Size, turns: Size) -> Natural {
   require run.size >= 2, turns < size
+  proved require is_run(@skeleton, run) and @covers(size - 1)
+  claim never panics
   claim result.value() == ways_by_turns(@skeleton, run, size, turns)
 
   // The turns take shares from both ends, but adding up each end in order is faster.
@@ -89,9 +135,12 @@ pub fn Counts.by_turns(self, run: [Size], size: Size, turns: Size) -> Natural {
 
 // Counts a run's derivations whose leftmost name has a size in from..to.
 fn Counts.by_shares(self, run: [Size], size: Size, from: Size, to: Size) -> Natural {
-  require run.size >= 2, from <= to <= size
+  require run.size >= 2, 0 < from <= to <= size
+  proved require is_run(@skeleton, run) and @covers(size - 1)
+  claim never panics
   claim result.value() == ways_by_shares(@skeleton, run, size, from, to)
 
+  proof parts_are_runs(@skeleton, run)
   leftmost = @of_run(run[run.size - 1..])
   rest = @of_run(run[..run.size - 1])
   var total = Natural(0)
@@ -109,6 +158,26 @@ pub fn share_in(turn: Size, size: Size) -> Size {
   claim result == nth_share(turn, size)
 
   if turn % 2 == 0 { 1 + turn / 2 } else { size - 1 - turn / 2 }
+}
+
+// Which counts there are, for the claims.
+
+pub spec fn is_run(skeleton: Skeleton, run: [Size]) -> Bool {
+  (run.size == 1 and run[0] < skeleton.alternatives.size)
+    or any shape in skeleton.shapes { run.is_prefix_of(shape.children) }
+}
+
+// How many sizes have been counted for a run.
+pub spec fn Counts.height(self, run: [Size]) -> Int { @columns.get(run)?.size else 0 }
+
+// Whether every run has been counted up to this size.
+pub spec fn Counts.covers(self, size: Int) -> Bool {
+  every _, column in @columns { size < column.size }
+}
+
+pub proof fn parts_are_runs(skeleton: Skeleton, run: [Size]) {
+  require is_run(skeleton, run), run.size >= 2
+  claim is_run(skeleton, run[run.size - 1..]) and is_run(skeleton, run[..run.size - 1])
 }
 
 // The same counts as exact numbers, for the claims.

@@ -11,9 +11,12 @@ import ./uniform { bits_for, max_tries, pick, words_for, words_heard }
 
 // A grammar's counts, for every size up to max_size. It never changes once it's made.
 pub type Numbering { counts: Counts, pub readonly max_size: Size }
+  claim @counts.covers(@max_size) and @counts.height([start]) == @max_size + 1
 
 // This does all of the counting, so make one and keep it.
 pub fn Numbering.new<Token: Owned>(grammar: Grammar<Token>, max_size: Size) -> Numbering {
+  claim terminates
+  claim never panics
   claim result.max_size == max_size
   claim every derivation: Derivation { result.derives(derivation) == grammar.derives(derivation) }
 
@@ -22,6 +25,7 @@ pub fn Numbering.new<Token: Owned>(grammar: Grammar<Token>, max_size: Size) -> N
 
 // Returns how many derivations apply exactly this many rules.
 pub fn Numbering.count(self, size: Size) -> Natural fails Refusal {
+  claim never panics
   claim fails == (size > @max_size)
   claim if succeeds { result.value() == @count_of(size) }
 
@@ -31,6 +35,9 @@ pub fn Numbering.count(self, size: Size) -> Natural fails Refusal {
 
 // Returns the sizes that have a derivation, smallest first. Many grammars skip some.
 pub fn Numbering.sizes(self) -> List<Size> {
+  claim never panics
+  claim result == range_list(0, @max_size + 1).filter(size => @count_of(size) > 0)
+
   var sizes = List<Size>()
   for size, count in @counts.of_run([start]) {
     if not count.is_zero() { sizes.push(size) }
@@ -42,6 +49,7 @@ pub fn Numbering.sizes(self) -> List<Size> {
 // Returns the derivation of this size that has this number. Numbers start at 0.
 pub fn Numbering.derivation(self, size: Size, number: Natural) -> Derivation fails Refusal {
   claim terminates
+  claim never panics except ["deep recursion"]
   claim succeeds == (size <= @max_size and number.value() < @count_of(size))
   claim if succeeds { @derives(result) and result.size() == size }
   claim if succeeds { @number_of(result) == number.value() }
@@ -57,6 +65,9 @@ pub fn Numbering.derivation(self, size: Size, number: Natural) -> Derivation fai
     invariant rules.size <= size
     decreases size - rules.size
 
+    proof joins_to_a_root(@counts.skeleton, rules, labels_of(pending + [leftmost]))
+    prove size_of(labels_of(pending)) >= 0
+    prove labels_of(pending + [leftmost]) == labels_of(pending) + [label_of(leftmost)]
     (rule, children) = order.split(@counts, leftmost)
     proof splitting_is_undone(@counts.skeleton, rules, pending, leftmost, rule, children)
     rules.push(rule)
@@ -72,6 +83,7 @@ pub fn Numbering.derivation(self, size: Size, number: Natural) -> Derivation fai
 // Returns a derivation's number among those of its size.
 pub fn Numbering.number(self, derivation: Derivation) -> Natural fails Refusal {
   claim terminates
+  claim never panics except ["deep recursion"]
   claim succeeds == (@derives(derivation) and derivation.size() <= @max_size)
   claim if succeeds { result.value() == @number_of(derivation) }
 
@@ -85,11 +97,14 @@ pub fn Numbering.number(self, derivation: Derivation) -> Natural fails Refusal {
     invariant completes(@counts.skeleton, derivation.rules[..at], labels_of(finished))
     invariant join_all(@counts.skeleton, derivation.rules[..at], labels_of(finished))
       == join_all(@counts.skeleton, derivation.rules, [])
+    invariant size_of(labels_of(finished)) == derivation.size() - at
 
     spec before = labels_of(finished)
     proof joining_keeps_the_fit(@counts.skeleton, derivation.rules[..at + 1], before)
     children = finished.split_off(finished.size - @counts.skeleton.shapes[rule].children.size)
     prove labels_of(children) == before[finished.size..]
+    prove size_of(before[..finished.size]) >= 0
+    prove size_of(labels_of(children)) <= size_of(before)
     finished.push(order.join(@counts, rule, children))
     prove labels_of(finished) == join_top(@counts.skeleton, rule, before)
   }
@@ -120,7 +135,7 @@ pub spec fn Numbering.derives(self, derivation: Derivation) -> Bool {
   @counts.skeleton.derives(derivation.rules)
 }
 
-pub spec fn Numbering.count_of(self, size: Size) -> Int { ways(@counts.skeleton, [start], size) }
+pub spec fn Numbering.count_of(self, size: Int) -> Int { ways(@counts.skeleton, [start], size) }
 
 pub spec fn Numbering.number_of(self, derivation: Derivation) -> Int {
   join_all(@counts.skeleton, derivation.rules, []).first()?.number else 0

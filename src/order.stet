@@ -4,7 +4,9 @@
 // number, and then in the same way by the other children.
 part proofs/order
 
-import ./counts { Counts, nth_share, share_in, ways, ways_by_rules, ways_by_turns }
+import ./counts {
+  Counts, is_run, nth_share, parts_are_runs, share_in, ways, ways_by_rules, ways_by_turns,
+}
 import ./natural { Natural }
 import ./skeleton { Skeleton }
 
@@ -14,6 +16,8 @@ pub data Subtree { name: Size, size: Size, number: Natural }
 // Returns a subtree's first rule, and its children, last first.
 pub fn split(counts: Counts, subtree: Subtree) -> (Size, List<Subtree>) {
   proved require is_in_range(counts.skeleton, label_of(subtree))
+  proved require counts.covers(subtree.size)
+  claim never panics except ["deep recursion"]
   claim counts.skeleton.rules_for(subtree.name).has(result.0)
   claim fits(counts.skeleton, counts.skeleton.children_of(result.0), labels_of(result.1))
   claim parent_of(counts.skeleton, result.0, labels_of(result.1)) == label_of(subtree)
@@ -36,13 +40,16 @@ pub fn split(counts: Counts, subtree: Subtree) -> (Size, List<Subtree>) {
 
 fn split_run(counts: Counts, run: [Size], size: Size, take number: Natural) -> List<Subtree> {
   proved require number.value() < ways(counts.skeleton, run, size)
+  proved require is_run(counts.skeleton, run) and counts.covers(size)
   claim terminates
+  claim never panics except ["deep recursion"]
   claim fits(counts.skeleton, run, labels_of(result)) and size_of(labels_of(result)) == size
   claim run_number(counts.skeleton, run, labels_of(result)) == (old number).value()
 
   name = run.last() else return []
   if run.size == 1 { return [Subtree { name, size, number }] }
 
+  proof parts_are_runs(counts.skeleton, run)
   rest = run[..run.size - 1]
   (share, within) = find_share(counts, run, size, number)
   (leftmost_number, rest_number) = within.divided_by(counts.of_run(rest)[size - share])
@@ -59,11 +66,14 @@ fn split_run(counts: Counts, run: [Size], size: Size, take number: Natural) -> L
 // Returns the size of the leftmost name, and the number among the derivations that share it.
 fn find_share(counts: Counts, run: [Size], size: Size, take number: Natural) -> (Size, Natural) {
   proved require run.size >= 2 and number.value() < ways(counts.skeleton, run, size)
+  proved require is_run(counts.skeleton, run) and counts.covers(size)
+  claim never panics
   claim 0 < result.0 < size
   claim result.1.value() < ways_with_share(counts.skeleton, run, size, result.0)
   claim ways_before_share(counts.skeleton, run, size, result.0) + result.1.value()
     == (old number).value()
 
+  proof parts_are_runs(counts.skeleton, run)
   leftmost = counts.of_run(run[run.size - 1..])
   rest = counts.of_run(run[..run.size - 1])
   var within = number
@@ -83,6 +93,9 @@ fn find_share(counts: Counts, run: [Size], size: Size, take number: Natural) -> 
 // Undoes split.
 pub fn join(counts: Counts, rule: Size, children: [Subtree]) -> Subtree {
   proved require fits(counts.skeleton, counts.skeleton.children_of(rule), labels_of(children))
+  proved require rule < counts.skeleton.shapes.size
+    and counts.covers(size_of(labels_of(children)) + 1)
+  claim never panics except ["deep recursion"]
   claim label_of(result) == parent_of(counts.skeleton, rule, labels_of(children))
 
   shape = counts.skeleton.shapes[rule]
@@ -95,15 +108,20 @@ pub fn join(counts: Counts, rule: Size, children: [Subtree]) -> Subtree {
 // Returns the subtrees' total size, and their number among the run's derivations of that size.
 fn join_run(counts: Counts, run: [Size], subtrees: [Subtree]) -> (Size, Natural) {
   proved require fits(counts.skeleton, run, labels_of(subtrees))
+  proved require is_run(counts.skeleton, run) and counts.covers(size_of(labels_of(subtrees)))
   claim terminates
+  claim never panics except ["deep recursion"]
   claim result.0 == size_of(labels_of(subtrees))
   claim result.1.value() == run_number(counts.skeleton, run, labels_of(subtrees))
 
   leftmost = subtrees.last() else return (0, Natural(0))
   if run.size == 1 { return (leftmost.size, leftmost.number) }
 
+  proof parts_are_runs(counts.skeleton, run)
   rest = run[..run.size - 1]
   prove labels_of(subtrees[..rest.size]) == labels_of(subtrees)[..rest.size]
+  proof run_number_is_in_range(counts.skeleton, rest, labels_of(subtrees[..rest.size]))
+  prove size_of(labels_of(subtrees)) == size_of(labels_of(subtrees[..rest.size])) + leftmost.size
 
   // allow(deep-input): It goes one level down for each name in one rule, whatever the derivation.
   (rest_size, rest_number) = join_run(counts, rest, subtrees[..rest.size])
