@@ -2,6 +2,9 @@
 
 pub module
 
+// Every index, sum and `never` in the package has to be proved safe.
+must only panic explicitly
+
 import ./src/grammar
 import ./src/natural
 import ./src/numbering

@@ -54,6 +54,8 @@ pub fn sample_by_any_bits(numbering: Numbering, size: Size) -> Derivation {
   require size <= numbering.max_size
 
   spec count = numbering.count_of(size)
+  claim terminates
+  claim never panics except ["deep recursion"]
   claim if succeeds { numbering.derives(result) and result.size() == size }
   claim words_given().size <= 128 * words_for(bits_for(count))
   claim every words: List<u64> {
@@ -66,13 +68,14 @@ pub fn sample_by_any_bits(numbering: Numbering, size: Size) -> Derivation {
     }
   }
 
-  derivation = numbering.sample(size, () => UsersBits.next_word()) catch refusal {
-    prove words_given() == words_heard()
-    fail refusal
-  }
+  sample_from_users_bits(numbering, size)
+}
 
-  prove words_given() == words_heard()
-  derivation
+// The sampler hears just the words that the user gave.
+fn sample_from_users_bits(numbering: Numbering, size: Size) -> Derivation {
+  claim words_given() == words_heard()
+
+  numbering.sample(size, () => UsersBits.next_word())
 }
 
 // The lists of words that pick one derivation pair off with those, of the same length, that pick

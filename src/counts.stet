@@ -78,7 +78,7 @@ fn Counts.extend_column(edit self, run: [Size]) {
   }
 
   count = @work_out(run, @of_run(run).size)
-  edit column = @columns.get(run) else panic("every run has a column")
+  edit column = @columns.get(run) else never
   column.push(count)
 }
 
@@ -89,7 +89,7 @@ pub fn Counts.of_run(self, run: [Size]) -> [Natural] {
   claim result.size == @height(run)
   claim every size, count in result { count.value() == ways(@skeleton, run, size) }
 
-  @columns.get(run) else panic("every run has a column")
+  @columns.get(run) else never
 }
 
 fn Counts.work_out(self, run: [Size], size: Size) -> Natural {
@@ -155,6 +155,7 @@ fn Counts.by_shares(self, run: [Size], size: Size, from: Size, to: Size) -> Natu
 // Working inward from both ends makes a search as short as the smaller side, so a whole derivation
 // takes n log n turns, where counting upward could take n squared.
 pub fn share_in(turn: Size, size: Size) -> Size {
+  proved require turn < size
   claim result == nth_share(turn, size)
 
   if turn % 2 == 0 { 1 + turn / 2 } else { size - 1 - turn / 2 }

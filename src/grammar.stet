@@ -155,14 +155,14 @@ pub fn Grammar.fold<Token: Owned + Copy, Value: Owned, E>(
 
       pieces.push(match symbol {
         :token(token) => :token(token)
-        :name(_) => :value(values.pop() else panic("each name has a derivation"))
+        :name(_) => :value(values.pop() else never)
       })
     }
 
     values.push(combine(@rules[rule], pieces))
   }
 
-  values.pop() else panic("a derivation applies at least one rule")
+  values.pop() else never
 }
 
 // Returns a derivation that still fails the user's test and is no larger, though a smaller one may

@@ -37,10 +37,16 @@ pub fn Tree.new(skeleton: Skeleton, rules: [Size]) -> Tree {
   Tree { rules, ends }
 }
 
-pub fn Tree.subtree(self, at: Size) -> [Size] { @rules[at..@ends[at]] }
+pub fn Tree.subtree(self, at: Size) -> [Size] {
+  proved require at < @ends.size and at <= @ends[at] <= @rules.size
+
+  @rules[at..@ends[at]]
+}
 
 // Returns all of the rules, with these in place of one subtree.
 pub fn Tree.replaced(self, at: Size, replacement: [Size]) -> List<Size> {
+  proved require at < @ends.size and at <= @ends[at] <= @rules.size
+
   @rules[..at] + replacement + @rules[@ends[at]..]
 }
 
@@ -105,7 +111,11 @@ pub fn Moves.replacements(self, tree: Tree, at: Size) -> List<List<Size>> {
   found.keys()
 }
 
-fn Moves.name_of(self, rule: Size) -> Size { @skeleton.shapes[rule].name }
+fn Moves.name_of(self, rule: Size) -> Size {
+  proved require rule < @skeleton.shapes.size
+
+  @skeleton.shapes[rule].name
+}
 
 // Returns the subtrees directly below this one, leftmost first.
 fn Moves.children(self, tree: Tree, at: Size) -> List<[Size]> {

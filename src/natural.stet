@@ -46,6 +46,8 @@ pub fn Natural.from_words(take words: List<u64>) -> Natural {
 
 // Returns none if the number doesn't fit.
 pub fn Natural.to_u64(self) -> u64? {
+  claim if @value() < 1 << 64 { result == @value() } else { result is none }
+
   match @limbs {
     [] => 0
     [only] => only
@@ -182,7 +184,7 @@ pub fn Natural.divided_by(take self, divisor: Natural) -> (Natural, Natural) {
     decreases remainder.value()
 
     guess = underestimate_quotient(remainder, divisor)
-    remainder = remainder.minus(guess.times(divisor)) else panic("a guess is never too high")
+    remainder = remainder.minus(guess.times(divisor)) else never
     quotient = quotient.plus(guess)
   }
 
@@ -253,6 +255,9 @@ const group_base: u64 = 10_000_000_000_000_000_000
 
 // Reads decimal digits. Returns none if there aren't any, or if the text has anything else.
 pub fn Natural.parse(text: Str) -> Natural? {
+  claim terminates
+  claim never panics
+
   if text.is_empty() { return none }
 
   var number = Natural(0)
@@ -266,6 +271,9 @@ pub fn Natural.parse(text: Str) -> Natural? {
 
 pub Natural is Shown {
   fn text(self) -> Text {
+    claim terminates
+    claim never panics
+
     var groups = List<u64>(), rest = self
     while not rest.is_zero() {
       decreases rest.value()

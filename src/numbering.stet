@@ -117,9 +117,22 @@ pub fn Numbering.number(self, derivation: Derivation) -> Natural fails Refusal {
 pub fn Numbering.sample<E>(self, size: Size, next_word: fn() -> u64 fails E) -> Derivation
     fails Refusal | E {
   claim if succeeds { @derives(result) and result.size() == size }
+  claim if fails Refusal or succeeds {
+    words_heard().size <= max_tries * words_for(bits_for(@count_of(size)))
+  }
+
   claim every words: List<u64> {
     if succeeds and words_heard().is_prefix_of(words) {
       pick(words, @count_of(size), max_tries) == @number_of(result)
+    }
+  }
+
+  claim every words: List<u64> {
+    if fails Refusal
+        and size <= @max_size
+        and @count_of(size) > 0
+        and words_heard().is_prefix_of(words) {
+      pick(words, @count_of(size), max_tries) is none
     }
   }
 

@@ -32,10 +32,10 @@ pub fn split(counts: Counts, subtree: Subtree) -> (Size, List<Subtree>) {
     run = counts.skeleton.shapes[rule].children
     count = counts.of_run(run)[size]
     if number.is_below(count) { return (rule, split_run(counts, run, size, number)) }
-    number = number.minus(count) else panic("the number isn't below the count")
+    number = number.minus(count) else never
   }
 
-  panic("the number is below the name's count")
+  never
 }
 
 fn split_run(counts: Counts, run: [Size], size: Size, take number: Natural) -> List<Subtree> {
@@ -84,10 +84,10 @@ fn find_share(counts: Counts, run: [Size], size: Size, take number: Natural) -> 
     share = share_in(turn, size)
     count = leftmost[share].times(rest[size - share])
     if within.is_below(count) { return (share, within) }
-    within = within.minus(count) else panic("the number isn't below the count")
+    within = within.minus(count) else never
   }
 
-  panic("the number is below the run's count")
+  never
 }
 
 // Undoes split.
@@ -101,7 +101,7 @@ pub fn join(counts: Counts, rule: Size, children: [Subtree]) -> Subtree {
   shape = counts.skeleton.shapes[rule]
   (size, within) = join_run(counts, shape.children, children)
   alternatives = counts.skeleton.alternatives[shape.name]
-  earlier = alternatives[..alternatives.find(rule) else panic("a rule is listed under its name")]
+  earlier = alternatives[..alternatives.find(rule) else never]
   Subtree { name: shape.name, size: size + 1, number: within.plus(counts.by_rules(earlier, size)) }
 }
 
@@ -132,6 +132,7 @@ fn join_run(counts: Counts, run: [Size], subtrees: [Subtree]) -> (Size, Natural)
 
 // Undoes share_in.
 fn turn_of(share: Size, size: Size) -> Size {
+  proved require 0 < share < size
   claim result == turn_for(share, size)
 
   if 2 * share <= size { 2 * (share - 1) } else { 2 * (size - 1 - share) + 1 }

@@ -25,18 +25,26 @@ pub fn below<E>(bound: Natural, next_word: fn() -> u64 fails E) -> Natural? fail
     words_heard().size <= max_tries * words_for(bits_for(bound.value()))
   }
 
-  largest = bound.minus(Natural(1)) else panic("the bound is at least 1")
-  proof only_one_width_fits(bound.value(), largest.bit_width())
+  bits = bits_needed(bound)
   for tries in 0..max_tries {
     invariant are_too_large(words_heard(), bound.value(), tries)
 
     spec earlier = words_heard()
-    number = draw(largest.bit_width(), next_word)
+    number = draw(bits, next_word)
     proof one_more_try(earlier, words_heard()[earlier.size..], bound.value(), tries)
     if number.is_below(bound) { return number }
   }
 
   none
+}
+
+fn bits_needed(bound: Natural) -> Int {
+  proved require bound.value() > 0
+  claim result >= 0 and result == bits_for(bound.value())
+
+  largest = bound.minus(Natural(1)) else never
+  proof only_one_width_fits(bound.value(), largest.bit_width())
+  largest.bit_width()
 }
 
 // Returns a number of this many bits. The lowest come from the first word.
