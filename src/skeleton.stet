@@ -6,7 +6,11 @@
 pub data Derivation { rules: List<Size> }
 
 // Returns how many rules were applied.
-pub fn Derivation.size(self) -> Size { @rules.size }
+pub fn Derivation.size(self) -> Size {
+  claim result == @rules.size
+
+  @rules.size
+}
 
 // One rule, which replaces a name with its children. They're listed last first, which is the order
 // in which they go on a stack.

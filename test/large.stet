@@ -33,6 +33,25 @@ fn deep() -> Grammar<Char> {
   Grammar("list", [Rule("list", [:token('y')]), Rule("list", [:token('x'), :name("list")])])
 }
 
+// Numbering recurses once for each name in a rule, and no proof shows that the stack has room.
+fn long_rule(names: Size) {
+  Console.print("A rule with {names} names")
+  grammar = Grammar<Char>.new("row", [
+    Rule("row", List.filled(names, :name("cell"))),
+    Rule("cell", [:token('x')]),
+    Rule("cell", [:token('y')]),
+  ])
+
+  numbering = timed("count", () => Numbering(grammar, names + 1))
+  check(numbering.count(names + 1).bit_width() == names + 1, "each name doubles the count")
+  second = numbering.derivation(names + 1, Natural(1))
+  check(
+    grammar.tokens(second) == List.filled(names - 1, 'x') + ['y'],
+    "the last name changes first",
+  )
+  check(numbering.number(second) == Natural(1), "its number comes back")
+}
+
 fn check(holds: Bool, rule: Str) {
   if not holds { panic("it isn't true that {rule}") }
 }
@@ -96,4 +115,5 @@ fn main() {
   exercise("1,000 rules", wide(), 200, 1000)
   exercise("A list", deep(), 200_000, 2)
   shrink_by_size(1000)
+  long_rule(500)
 }
