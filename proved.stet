@@ -95,6 +95,7 @@ pub proof fn no_derivation_is_favored(
   claim partner.size == words.size and exchanged(partner, count, 128, number_a, number_b) == words
   claim (pick(words, count, 128) == number_a) == (pick(partner, count, 128) == number_b)
 
+  // Both numbers are below the count, so either can be picked.
   number_is_below_count(numbering, a)
   number_is_below_count(numbering, b)
   exchanging_is_fair(words, count, 128, number_a, number_b)

@@ -25,8 +25,6 @@ pub fn Counts.new(take skeleton: Skeleton, max_size: Size) -> Counts {
   // A count depends only on those of smaller sizes, even if rules are empty or cyclic, since every
   // name takes at least one rule.
   for size in 0..max_size + 1 {
-    invariant every run in runs { counts.height(run) == size }
-
     for done, run in runs {
       invariant every at, other in runs {
         counts.height(other) == if at < done { size + 1 } else { size }
@@ -140,7 +138,6 @@ fn Counts.by_shares(self, run: [Size], size: Size, from: Size, to: Size) -> Natu
   claim never panics
   claim result.value() == ways_by_shares(@skeleton, run, size, from, to)
 
-  proof parts_are_runs(@skeleton, run)
   leftmost = @of_run(run[run.size - 1..])
   rest = @of_run(run[..run.size - 1])
   var total = Natural(0)

@@ -64,9 +64,7 @@ fn shape_of<Token: Owned>(rule: Rule<Token>, positions: Map<Text, Size>) -> Shap
   }
 
   var children = List<Size>()
-  for at, symbol in reverse rule.symbols {
-    invariant children == names_in(rule.symbols[at..], positions)
-
+  for symbol in reverse rule.symbols {
     if symbol is :name(name) { children.push(position_of(name, positions)) }
   }
 
@@ -114,7 +112,6 @@ pub fn Grammar.tokens<Token: Owned + Copy>(self, derivation: Derivation) -> List
     }
 
     while places.pop() is some((rule, at)) {
-      invariant are_places(@rules, places)
       invariant identical(rewritten, as_symbols(tokens) + symbols_at(@rules, places))
       decreases places.size
 

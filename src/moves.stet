@@ -166,6 +166,8 @@ fn Moves.apply(self, rule: Size, spares: [[Size]]) -> List<Size>? {
   var rules: List<Size> = [rule], left = copy spares
   for child, name in reverse children {
     invariant are_subtrees(@skeleton, left) and rules.first() == rule
+
+    // The rules so far leave just the children that are still to come.
     invariant left_after(@skeleton, [@skeleton.name_of(rule)], rules) == children[..child]
 
     spec before = rules
@@ -175,7 +177,6 @@ fn Moves.apply(self, rule: Size, spares: [[Size]]) -> List<Size>? {
     }
 
     spec added = rules[before.size..]
-    prove rules == before + added
     proof a_subtree_takes_one_name(
       @skeleton,
       [@skeleton.name_of(rule)],

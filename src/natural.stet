@@ -180,6 +180,7 @@ pub fn Natural.divided_by(take self, divisor: Natural) -> (Natural, Natural) {
 
   var quotient = Natural(0), remainder = self
   while not remainder.is_below(divisor) {
+    // This holds whatever the guesses are.
     invariant quotient.value() * divisor.value() + remainder.value() == (old self).value()
     decreases remainder.value()
 
@@ -244,7 +245,7 @@ fn Natural.word_at(self, bit: Int) -> u64 {
 
 inline fn shifted_pair(low: u64, high: u64, shift: Int) -> u64 {
   require 0 <= shift < 64
-  claim result == (low + high * (1 << 64)) / (1 << shift) % (1 << 64) by { cases shift }
+  claim result == (low + high * (1 << 64)) / (1 << shift) % (1 << 64)
 
   if shift == 0 { low } else { (low >> shift) | (high <<% (64 - shift)) }
 }

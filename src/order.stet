@@ -73,7 +73,6 @@ fn find_share(counts: Counts, run: [Size], size: Size, take number: Natural) -> 
   claim ways_before_share(counts.skeleton, run, size, result.0) + result.1.value()
     == (old number).value()
 
-  proof parts_are_runs(counts.skeleton, run)
   leftmost = counts.of_run(run[run.size - 1..])
   rest = counts.of_run(run[..run.size - 1])
   var within = number

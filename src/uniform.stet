@@ -43,7 +43,6 @@ fn bits_needed(bound: Natural) -> Int {
   claim result >= 0 and result == bits_for(bound.value())
 
   largest = bound.minus(Natural(1)) else never
-  proof only_one_width_fits(bound.value(), largest.bit_width())
   largest.bit_width()
 }
 

@@ -42,12 +42,6 @@ proof fn high_bits_read_back(word: u64, bits: Int, number: Int) {
   spec unit = 1 << (64 - bits)
   claim with_high_bits(word, unit, number) / unit == number
   claim with_high_bits(with_high_bits(word, unit, number), unit, word / unit) == word
-
-  shift_of_sum(bits, 64 - bits)
-  prove (number + 1) * unit <= (1 << bits) * unit
-  prove with_high_bits(word, unit, number) == number * unit + word % unit
-  prove (number * unit + word % unit) / unit == number
-  prove (number * unit + word % unit) % unit == word % unit
 }
 
 proof fn a_number_reads_back(words: [u64], bits: Int, number: Int) {
@@ -59,8 +53,6 @@ proof fn a_number_reads_back(words: [u64], bits: Int, number: Int) {
   if bits >= 64 {
     shift_of_sum(64, bits - 64)
     a_number_reads_back(words[1..], bits - 64, number / (1 << 64))
-    prove with_number(words, bits, number)[1..]
-      == with_number(words[1..], bits - 64, number / (1 << 64))
   }
 }
 
@@ -81,8 +73,6 @@ pub proof fn exchanging_is_fair(words: [u64], bound: Int, tries: Int, a: Int, b:
       exchanging_is_fair(words[used..], bound, tries - 1, a, b)
       later_words_are_unread(words[..used], words, bits)
       later_words_are_unread(words[..used], others, bits)
-      prove others[used..] == exchanged(words[used..], bound, tries - 1, a, b)
-      prove others[..used] == words[..used]
     }
   }
 }

@@ -43,10 +43,7 @@ proof fn names_in_parts<Token: Owned>(
 ) {
   claim names_in(a + b, positions) == names_in(b, positions) + names_in(a, positions)
 
-  if a.size > 0 {
-    names_in_parts(a[1..], b, positions)
-    prove (a + b)[1..] == a[1..] + b
-  }
+  if a.size > 0 { names_in_parts(a[1..], b, positions) }
 }
 
 proof fn tokens_have_no_names<Token: Owned>(symbols: [Symbol<Token>], positions: Map<Text, Size>) {
@@ -119,5 +116,4 @@ proof fn next_rule_replaces_the_name<Token: Owned>(
 
   skeleton.a_misfit_is_final(grammar.skeleton, applied, step + 1)
   skeleton_follows_rules(grammar, applied[..step + 1])
-  prove applied[..step + 1][..step] == applied[..step]
 }

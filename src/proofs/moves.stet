@@ -19,10 +19,7 @@ proof fn one_part_then_another(skeleton: Skeleton, names: [Size], a: [Size], b: 
     none => left_after(skeleton, names, a + b) is none
   }
 
-  if b.size > 0 {
-    one_part_then_another(skeleton, names, a, b[..b.size - 1])
-    prove (a + b)[..a.size + b.size - 1] == a + b[..b.size - 1]
-  }
+  if b.size > 0 { one_part_then_another(skeleton, names, a, b[..b.size - 1]) }
 }
 
 proof fn later_names_wait(skeleton: Skeleton, later: [Size], names: [Size], rules: [Size]) {
@@ -48,7 +45,6 @@ proof fn a_subtree_takes_one_name(
 
   one_part_then_another(skeleton, names, rules, subtree)
   later_names_wait(skeleton, left[..left.size - 1], [left[left.size - 1]], subtree)
-  prove left[..left.size - 1] + [left[left.size - 1]] == left
 }
 
 // In a valid derivation, each rule is for the leftmost name that those before it leave.
@@ -60,7 +56,6 @@ proof fn each_rule_fits(skeleton: Skeleton, rules: [Size], at: Int) {
 
   a_misfit_is_final(skeleton, rules, at + 1)
   starts_from_start(skeleton, rules[..at])
-  prove rules[..at + 1][..at] == rules[..at]
 }
 
 proof fn the_next_child_follows(
@@ -77,10 +72,8 @@ proof fn the_next_child_follows(
   each_rule_fits(skeleton, rules, at)
   names = left_after(skeleton, [start], rules[..at]) else []
   later = names[..names.size - 1]
-  prove later + [skeleton.name_of(rules[at])] == names
   later_names_wait(skeleton, later, [skeleton.name_of(rules[at])], rules[at..end])
   one_part_then_another(skeleton, [start], rules[..at], rules[at..end])
-  prove rules[..at] + rules[at..end] == rules[..end]
   starts_from_start(skeleton, rules[..end])
   if end < rules.size { each_rule_fits(skeleton, rules, end) }
 }
@@ -103,7 +96,5 @@ pub proof fn replacing_keeps_it_valid(
   a_subtree_takes_one_name(skeleton, [start], before, left, replacement)
   one_part_then_another(skeleton, [start], before + subtree, after)
   one_part_then_another(skeleton, [start], before + replacement, after)
-  prove before + subtree + after == tree.rules
   starts_from_start(skeleton, tree.rules)
-  starts_from_start(skeleton, before + replacement + after)
 }

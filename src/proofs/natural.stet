@@ -82,7 +82,6 @@ proof fn top_limb_gives_the_width(limbs: [u64], width: Int) {
 
   is_below_next_weight(limbs[..last])
   weight_is_a_shift(last, width - 1)
-  weight_is_a_shift(last, width)
 }
 
 proof fn value_splits(limbs: [u64], at: Int) {
@@ -98,8 +97,6 @@ proof fn value_splits(limbs: [u64], at: Int) {
 pub proof fn lowest_limb_comes_first(limbs: [u64]) {
   require limbs.size > 0
   claim value_of(limbs) == limbs[0] + (1 << 64) * value_of(limbs[1..])
-
-  value_splits(limbs, 1)
 }
 
 proof fn dividing_drops_limbs(limbs: [u64], at: Int) {
@@ -119,15 +116,12 @@ proof fn higher_limbs_are_ignored(pair: Int, rest: Int, shift: Int) {
   require pair >= 0, rest >= 0, 0 <= shift < 64
   claim (pair + (1 << 128) * rest) / (1 << shift) % (1 << 64) == pair / (1 << shift) % (1 << 64)
 
-  shift_of_sum(shift, 64 - shift)
   multiples_are_ignored(pair, 1 << shift, (1 << (64 - shift)) * rest)
 }
 
 proof fn multiples_are_ignored(number: Int, unit: Int, times: Int) {
   require number >= 0, unit > 0, times >= 0
   claim (number + unit * (1 << 64) * times) / unit % (1 << 64) == number / unit % (1 << 64)
-
-  prove (number + unit * (1 << 64) * times) / unit == number / unit + (1 << 64) * times
 }
 
 proof fn word_spans_two_limbs(limbs: [u64], bit: Int) {
@@ -143,7 +137,6 @@ proof fn word_spans_two_limbs(limbs: [u64], bit: Int) {
   dividing_twice(value_of(limbs), weight(bit / 64), 1 << (bit % 64))
   value_splits(upper, split)
   prove value_of(upper[..split]) == pair
-  prove value_of(upper) == pair + (1 << 128) * value_of(upper[split..])
   higher_limbs_are_ignored(pair, value_of(upper[split..]), bit % 64)
 }
 
@@ -161,8 +154,6 @@ proof fn leading_bits_fit(dividend: Natural, divisor: Natural, dropped: Int, shi
   claim (1 << shift) * divisor.value() <= dividend.value()
 
   kept = divisor.bit_width() - dropped - 1
-  shift_of_sum(dropped, kept)
-  shift_of_sum(dropped, shift)
   shift_of_sum(dropped + shift, 64)
   shift_of_sum(shift, divisor.bit_width())
   dividing_twice(dividend.value(), 1 << (dropped + shift), 1 << 64)
@@ -176,7 +167,6 @@ proof fn dropping_bits(number: Int, width: Int, dropped: Int, kept: Int) {
   claim number / (1 << dropped) < 1 << kept
 
   shift_of_sum(width, dropped + kept - width)
-  shift_of_sum(dropped, kept)
 }
 
 proof fn leading_quotient_is_low(
@@ -193,5 +183,4 @@ proof fn leading_quotient_is_low(
   claim digit * scale * divisor.value() <= dividend.value()
 
   prove digit * scale * divisor.value() <= digit * scale * (rounded_up * unit)
-  prove digit * rounded_up * (unit * scale) <= dividend.value() / (unit * scale) * (unit * scale)
 }

@@ -1,13 +1,6 @@
 // Shows that `below` returns what `pick` does.
 part of uniform
 
-proof fn only_one_width_fits(bound: Int, bits: Int) {
-  require bits >= 0, bound <= 1 << bits, if bits == 0 { bound > 0 } else { 1 << (bits - 1) < bound }
-  claim bits == bits_for(bound)
-
-  if bits > 0 { only_one_width_fits((bound + 1) / 2, bits - 1) }
-}
-
 proof fn words_are_limbs(words: [u64], limbs: [u64], bits: Int) {
   require bits >= 0, words.size == words_for(bits), limbs.size == words.size
   require limbs[..bits / 64] == words[..bits / 64]
