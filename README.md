@@ -77,14 +77,23 @@ Doubling `max_size` makes counting 4 to 16 times slower, since there are more pr
 | 1,000 rules | 200 | 0.6 s | 73 µs |
 
 ## What's proved
-These hold for every grammar, size and number, of calls that return. That no call panics is only tested. proved.stet states the first three on the calls above, with Int as the token type, since none of this code looks at a token.
-- Every number below a size's count gives a valid derivation of that size, and turning it back gives the same number.
-- Every valid derivation up to `max_size` has a number below its size's count, which gives that derivation back. So the count is exactly how many there are.
-- Shrinking ends as long as each call of your test does, whatever it answers. Your test only sees valid derivations. The result is no larger, and your test said that it fails. It refuses only a derivation that's invalid or passes your test.
-- Any sample that's returned is a valid derivation of the size that you asked for.
-- `Natural`'s `is_below`, `plus`, `minus`, `times` and `divided_by` are exact.
+These hold for every grammar, size and number. proved.stet states the main ones on the calls above, with Int as the token type, since none of this code looks at a token. A derivation is *valid* if each of its rules, as you wrote it, replaces the leftmost name, and only tokens are left at the end.
+- **Grammars.** A grammar is refused exactly when a name has no rule. `is_valid`, `tokens` and `fold` accept exactly the valid derivations, and `tokens` returns the tokens that are left.
+- **Numbers.** Every number below a size's count gives a valid derivation of that size, and turning it back gives the same number.
+- **Counts.** Every valid derivation up to `max_size` has a number below its size's count, which gives that derivation back. So the count is exactly how many there are, and `sizes` lists just the sizes that have any.
+- **Samples.** A sample is a valid derivation of the size that you asked for, and uniform words favor none: the lists of words that give one derivation pair off with equally long lists that give any other. A counted size that has derivations is refused only after 128 draws in a row are too large, and fewer than half of all possible draws are. The step from pairing off to probability is ordinary reasoning, which the prover doesn't see.
+- **Shrinking** ends whatever your test answers, and only shows it valid derivations. The result is valid and no larger, and your test said that it fails. It refuses only a derivation that's invalid or passes your test.
+- **Arithmetic.** `Natural`'s `is_below`, `plus`, `minus`, `times`, `divided_by`, `bit_width` and `to_u64` are exact.
+- **No call panics or runs forever,** unless you divide a `Natural` by zero.
+
+**Where the proofs stop.** They assume that your closures return an answer, that memory doesn't run out, and that Stet's own library does what it claims. They don't cover the stack: `derivation`, `number` and `sample` recurse once for each name in a rule, however large the derivation is.
+
+`stet add` still mentions 2 guards and 4 loops. The claims above cover those, apart from the stack, and `stet prove deps` proves them in your project. Your own release proves a few of them again, for your token type.
 
 **Only tested:**
-- Turning your rules' names into positions, which is the form of the grammar that the proofs are about, and `tokens` and `sizes`. These are compared, along with counts and numbers, with a slow enumeration of generated grammars.
-- When `sample` is refused, and that the random number behind a sample is uniform. That's tried on every pattern of bits for small counts, and statistically for samples.
-- `fold`, how far shrinking gets, and reading and writing decimal numbers.
+- That numbers follow the order given above. They're compared with a slow model on generated grammars, which have up to 10 names, 30 rules and 7 names in a rule, and with saved numbers of up to 23 digits.
+- That the stack has room for a long rule, with 500 names, as native code.
+- The pieces that `fold` passes to your closure, and the value that it returns.
+- How far shrinking gets. The proofs would allow it to return what it was given.
+- The digits that a `Natural` prints and reads, which are compared with Stet's own big numbers.
+- Which `Refusal` you get, and that a failure of your own closure is passed on.
