@@ -1,4 +1,9 @@
 // The package's laws, stated on the calls that its users make. Users can't import this file.
+
+// This covers every function in the package, and the stack. In derivations.stet it would also cover
+// the closures that the demo and the scripts pass in.
+must not panic
+
 import ./derivations { Derivation, Grammar, Natural, Numbering, Piece, Rule }
 import ./src/natural { equal_by_value }
 import ./src/numbering { number_is_below_count, numbers_differ }
@@ -55,7 +60,7 @@ pub fn sample_by_any_bits(numbering: Numbering, size: Size) -> Derivation {
 
   spec count = numbering.count_of(size)
   claim terminates
-  claim never panics except ["deep recursion"]
+  claim never panics
   claim if succeeds { numbering.derives(result) and result.size() == size }
   claim words_given().size <= 128 * words_for(bits_for(count))
   claim every words: List<u64> {

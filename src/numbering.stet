@@ -49,7 +49,7 @@ pub fn Numbering.sizes(self) -> List<Size> {
 // Returns the derivation of this size that has this number. Numbers start at 0.
 pub fn Numbering.derivation(self, size: Size, number: Natural) -> Derivation fails Refusal {
   claim terminates
-  claim never panics except ["deep recursion"]
+  claim never panics
   claim succeeds == (size <= @max_size and number.value() < @count_of(size))
   claim if succeeds { @derives(result) and result.size() == size }
   claim if succeeds { @number_of(result) == number.value() }
@@ -83,7 +83,7 @@ pub fn Numbering.derivation(self, size: Size, number: Natural) -> Derivation fai
 // Returns a derivation's number among those of its size.
 pub fn Numbering.number(self, derivation: Derivation) -> Natural fails Refusal {
   claim terminates
-  claim never panics except ["deep recursion"]
+  claim never panics
   claim succeeds == (@derives(derivation) and derivation.size() <= @max_size)
   claim if succeeds { result.value() == @number_of(derivation) }
 

@@ -17,7 +17,7 @@ pub data Subtree { name: Size, size: Size, number: Natural }
 pub fn split(counts: Counts, subtree: Subtree) -> (Size, List<Subtree>) {
   proved require is_in_range(counts.skeleton, label_of(subtree))
   proved require counts.covers(subtree.size)
-  claim never panics except ["deep recursion"]
+  claim never panics
   claim counts.skeleton.rules_for(subtree.name).has(result.0)
   claim fits(counts.skeleton, counts.skeleton.children_of(result.0), labels_of(result.1))
   claim parent_of(counts.skeleton, result.0, labels_of(result.1)) == label_of(subtree)
@@ -42,7 +42,7 @@ fn split_run(counts: Counts, run: [Size], size: Size, take number: Natural) -> L
   proved require number.value() < ways(counts.skeleton, run, size)
   proved require is_run(counts.skeleton, run) and counts.covers(size)
   claim terminates
-  claim never panics except ["deep recursion"]
+  claim never panics
   claim fits(counts.skeleton, run, labels_of(result)) and size_of(labels_of(result)) == size
   claim run_number(counts.skeleton, run, labels_of(result)) == (old number).value()
 
@@ -94,7 +94,7 @@ pub fn join(counts: Counts, rule: Size, children: [Subtree]) -> Subtree {
   proved require fits(counts.skeleton, counts.skeleton.children_of(rule), labels_of(children))
   proved require rule < counts.skeleton.shapes.size
     and counts.covers(size_of(labels_of(children)) + 1)
-  claim never panics except ["deep recursion"]
+  claim never panics
   claim label_of(result) == parent_of(counts.skeleton, rule, labels_of(children))
 
   shape = counts.skeleton.shapes[rule]
@@ -109,7 +109,7 @@ fn join_run(counts: Counts, run: [Size], subtrees: [Subtree]) -> (Size, Natural)
   proved require fits(counts.skeleton, run, labels_of(subtrees))
   proved require is_run(counts.skeleton, run) and counts.covers(size_of(labels_of(subtrees)))
   claim terminates
-  claim never panics except ["deep recursion"]
+  claim never panics
   claim result.0 == size_of(labels_of(subtrees))
   claim result.1.value() == run_number(counts.skeleton, run, labels_of(subtrees))
 
