@@ -84,15 +84,14 @@ These hold for every grammar, size and number. proved.stet states the main ones 
 - **Samples.** A sample is a valid derivation of the size that you asked for, and uniform words favor none: the lists of words that give one derivation pair off with equally long lists that give any other. A counted size that has derivations is refused only after 128 draws in a row are too large, and fewer than half of all possible draws are. The step from pairing off to probability is ordinary reasoning, which the prover doesn't see.
 - **Shrinking** ends whatever your test answers, and only shows it valid derivations. The result is valid and no larger, and your test said that it fails. It refuses only a derivation that's invalid or passes your test.
 - **Arithmetic.** `Natural`'s `is_below`, `plus`, `minus`, `times`, `divided_by`, `bit_width` and `to_u64` are exact.
-- **No call panics or runs forever,** unless you divide a `Natural` by zero.
+- **No call panics or runs forever,** unless you divide a `Natural` by zero. Nothing recurses, so a long rule or a deep derivation needs no more stack than a small one.
 
-**Where the proofs stop.** They assume that your closures return an answer, that memory doesn't run out, and that Stet's own library does what it claims. They don't cover the stack: `derivation`, `number` and `sample` recurse once for each name in a rule, however large the derivation is.
+**Where the proofs stop.** They assume that your closures return an answer, that memory doesn't run out, and that Stet's own library does what it claims.
 
-`stet add` still mentions 2 guards and 4 loops. The claims above cover those, apart from the stack, and `stet prove deps` proves them in your project. Your own release proves a few of them again, for your token type.
+`stet add` still mentions 4 loops. The claims above cover those, and `stet prove deps` proves them in your project. Your own release proves a few of them again, for your token type.
 
 **Only tested:**
 - That numbers follow the order given above. They're compared with a slow model on generated grammars, which have up to 10 names, 30 rules and 7 names in a rule, and with saved numbers of up to 23 digits.
-- That the stack has room for a long rule, with 500 names, as native code.
 - The pieces that `fold` passes to your closure, and the value that it returns.
 - How far shrinking gets. The proofs would allow it to return what it was given.
 - The digits that a `Natural` prints and reads, which are compared with Stet's own big numbers.

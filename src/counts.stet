@@ -178,6 +178,11 @@ pub proof fn parts_are_runs(skeleton: Skeleton, run: [Size]) {
   claim is_run(skeleton, run[run.size - 1..]) and is_run(skeleton, run[..run.size - 1])
 }
 
+pub proof fn ends_are_runs(skeleton: Skeleton, run: [Size], length: Int) {
+  require is_run(skeleton, run), 0 < length <= run.size
+  claim is_run(skeleton, run[..length])
+}
+
 // The same counts as exact numbers, for the claims.
 
 pub spec fn ways(skeleton: Skeleton, run: [Size], size: Int) -> Int {

@@ -5,7 +5,8 @@
 part proofs/order
 
 import ./counts {
-  Counts, is_run, nth_share, parts_are_runs, share_in, ways, ways_by_rules, ways_by_turns,
+  Counts, ends_are_runs, is_run, nth_share, parts_are_runs, share_in, ways, ways_by_rules,
+  ways_by_turns,
 }
 import ./natural { Natural }
 import ./skeleton { Skeleton }
@@ -46,20 +47,39 @@ fn split_run(counts: Counts, run: [Size], size: Size, take number: Natural) -> L
   claim fits(counts.skeleton, run, labels_of(result)) and size_of(labels_of(result)) == size
   claim run_number(counts.skeleton, run, labels_of(result)) == (old number).value()
 
-  name = run.last() else return []
-  if run.size == 1 { return [Subtree { name, size, number }] }
+  rightmost = run.first() else return []
 
-  proof parts_are_runs(counts.skeleton, run)
-  rest = run[..run.size - 1]
-  (share, within) = find_share(counts, run, size, number)
-  (leftmost_number, rest_number) = within.divided_by(counts.of_run(rest)[size - share])
+  // Each name takes its share, from the left, and the rightmost gets what remains.
+  var subtrees = List<Subtree>(), rest_size = size, rest_number = number
+  for at in reverse 1..run.size {
+    invariant is_run(counts.skeleton, run[..at]) and rest_size <= size
+    invariant rest_number.value() < ways(counts.skeleton, run[..at], rest_size)
+    invariant fits(counts.skeleton, run[at..], labels_of(subtrees))
+    invariant rest_size + size_of(labels_of(subtrees)) == size
+    invariant joined_number(
+      counts.skeleton,
+      run,
+      rest_size,
+      rest_number.value(),
+      labels_of(subtrees),
+    ) == (old number).value()
 
-  // allow(deep-input): It goes one level down for each name in one rule, whatever the derivation.
-  var subtrees = split_run(counts, rest, size - share, rest_number)
-  spec rest_labels = labels_of(subtrees)
-  subtrees.push(Subtree { name, size: share, number: leftmost_number })
-  prove labels_of(subtrees)[..rest.size] == rest_labels
-  prove run[run.size - 1..] == [name]
+    proof parts_are_runs(counts.skeleton, run[..at + 1])
+    (share, within) = find_share(counts, run[..at + 1], rest_size, rest_number)
+    rest_size -= share
+    (quotient, remainder) = within.divided_by(counts.of_run(run[..at])[rest_size])
+    spec before = labels_of(subtrees)
+    subtrees.insert(0, Subtree { name: run[at], size: share, number: quotient })
+    prove labels_of(subtrees) == [label_of(subtrees[0])] + before
+    prove run[..at + 1][at..] == [run[at]] and run[..at + 1][..at] == run[..at]
+    rest_number = remainder
+  }
+
+  spec others = labels_of(subtrees)
+  subtrees.insert(0, Subtree { name: rightmost, size: rest_size, number: rest_number })
+  prove labels_of(subtrees) == [label_of(subtrees[0])] + others
+  prove run[..1] == [rightmost]
+  proof joining_gives_the_run_number(counts.skeleton, run, labels_of(subtrees), 1)
   subtrees
 }
 
@@ -113,20 +133,28 @@ fn join_run(counts: Counts, run: [Size], subtrees: [Subtree]) -> (Size, Natural)
   claim result.0 == size_of(labels_of(subtrees))
   claim result.1.value() == run_number(counts.skeleton, run, labels_of(subtrees))
 
-  leftmost = subtrees.last() else return (0, Natural(0))
-  if run.size == 1 { return (leftmost.size, leftmost.number) }
+  rightmost = subtrees.first() else return (0, Natural(0))
 
-  proof parts_are_runs(counts.skeleton, run)
-  rest = run[..run.size - 1]
-  prove labels_of(subtrees[..rest.size]) == labels_of(subtrees)[..rest.size]
-  proof run_number_is_in_range(counts.skeleton, rest, labels_of(subtrees[..rest.size]))
-  prove size_of(labels_of(subtrees)) == size_of(labels_of(subtrees[..rest.size])) + leftmost.size
+  spec labels = labels_of(subtrees)
+  var size = rightmost.size, number = copy rightmost.number
+  for at in 1..run.size {
+    invariant size == size_of(labels[..at])
+    invariant number.value() == run_number(counts.skeleton, run[..at], labels[..at])
 
-  // allow(deep-input): It goes one level down for each name in one rule, whatever the derivation.
-  (rest_size, rest_number) = join_run(counts, rest, subtrees[..rest.size])
-  size = leftmost.size + rest_size
-  within = rest_number.plus_product(leftmost.number, counts.of_run(rest)[rest_size])
-  (size, within.plus(counts.by_turns(run, size, turn_of(leftmost.size, size))))
+    proof ends_are_runs(counts.skeleton, run, at)
+    proof ends_are_runs(counts.skeleton, run, at + 1)
+    proof run_number_is_in_range(counts.skeleton, run[..at], labels[..at])
+    prove size_of(labels[at + 1..]) >= 0
+    prove size_of(labels[..at + 1]) == size + subtrees[at].size
+    prove size_of(labels[..at + 1]) <= size_of(labels)
+    prove run[..at + 1][..at] == run[..at] and labels[..at + 1][..at] == labels[..at]
+    leftmost = subtrees[at]
+    within = number.plus_product(leftmost.number, counts.of_run(run[..at])[size])
+    size += leftmost.size
+    number = within.plus(counts.by_turns(run[..at + 1], size, turn_of(leftmost.size, size)))
+  }
+
+  (size, number)
 }
 
 // Undoes share_in.

@@ -33,7 +33,6 @@ fn deep() -> Grammar<Char> {
   Grammar("list", [Rule("list", [:token('y')]), Rule("list", [:token('x'), :name("list")])])
 }
 
-// Numbering recurses once for each name in a rule, and no proof shows that the stack has room.
 fn long_rule(names: Size) {
   Console.print("A rule with {names} names")
   grammar = Grammar<Char>.new("row", [

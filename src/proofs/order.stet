@@ -99,3 +99,35 @@ pub proof fn parents_differ(
   if at_b < at_a { rule_blocks_follow(skeleton, rules, size_of(a), at_b, at_a) }
   run_numbers_differ(skeleton, skeleton.children_of(rule_a), a, b)
 }
+
+// A run's number, given the size and number of the names on the right and labels for the others.
+spec fn joined_number(
+  skeleton: Skeleton,
+  run: [Size],
+  size: Int,
+  number: Int,
+  others: [Label],
+) -> Int {
+  if others.is_empty() or others.size > run.size { return number }
+  (at, next) = (run.size - others.size, others[0])
+  joined = ways_before_share(skeleton, run[..at + 1], size + next.size, next.size)
+    + next.number * ways(skeleton, run[..at], size)
+    + number
+
+  joined_number(skeleton, run, size + next.size, joined, others[1..])
+}
+
+proof fn joining_gives_the_run_number(skeleton: Skeleton, run: [Size], labels: [Label], at: Int) {
+  require labels.size == run.size, 0 < at <= run.size
+  decreases run.size - at
+
+  spec number = run_number(skeleton, run[..at], labels[..at])
+  claim joined_number(skeleton, run, size_of(labels[..at]), number, labels[at..])
+    == run_number(skeleton, run, labels)
+
+  if at < run.size {
+    joining_gives_the_run_number(skeleton, run, labels, at + 1)
+    prove size_of(labels[..at + 1]) == size_of(labels[..at]) + labels[at].size
+    prove run[..at + 1][..at] == run[..at] and labels[..at + 1][..at] == labels[..at]
+  }
+}
