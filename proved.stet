@@ -1,8 +1,9 @@
 // The package's laws, stated on the calls that its users make. Users can't import this file.
 
-// This covers every function in the package, and the stack. In derivations.stet it would also cover
-// the closures that the demo and the scripts pass in.
+// These cover every function in the package, and the stack. In derivations.stet they would also
+// cover the closures that the demo and the scripts pass in.
 must not panic
+must terminate
 
 import ./derivations { Derivation, Grammar, Natural, Numbering, Piece, Rule }
 import ./src/natural { equal_by_value }
