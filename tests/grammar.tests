@@ -1,5 +1,6 @@
-import derivations { Derivation, Grammar, Piece, Rule }
-import ./grammars { arithmetic, brackets, grammar_of, spelling }
+import derivations { Derivation, Grammar, Numbering, Piece, Rule }
+import random
+import ./grammars { arithmetic, brackets, grammar_of, roomy, spelling }
 
 test "a name without a rule is refused" {
   expect grammar_of([]) fails :undefined_name("S")
@@ -47,4 +48,42 @@ test "fold evaluates a tree of the user's own tokens, and passes on their failur
   expect grammar.fold(Derivation { rules: [0, 0, 1, 2, 2] }, subtract) == 5
   expect grammar.fold(Derivation { rules: [0, 1, 0, 2, 2] }, subtract) == 9
   expect grammar.fold(Derivation { rules: [0, 2, 1] }, subtract) fails Negative {}
+}
+
+// One call of the user's closure. Its value is its place in the list of calls.
+data Call { rule: Rule<Char>, pieces: List<Piece<Char, Int>> }
+
+// Returns the calls for the subtree that starts at this position, parents first.
+fn calls_for(rules: [Rule<Char>], applied: [Size], at: Size) -> List<Call> {
+  rule = rules[applied[at]]
+  var pieces = List<Piece<Char, Int>>(), below = List<Call>()
+  for symbol in rule.symbols {
+    match symbol {
+      :token(token) => pieces.push(:token(token))
+      :name(_) => {
+        child = at + 1 + below.size
+        pieces.push(:value(applied.size - 1 - child))
+        below.append(calls_for(rules, applied, child))
+      }
+    }
+  }
+
+  [Call { rule, pieces }] + below
+}
+
+test "fold passes each rule with its own pieces, from the last rule to the first" (seed: u32) {
+  grammar = roomy(seed)
+  numbering = Numbering(grammar, 30)
+  var rng = random.new(seed)
+  for size in numbering.sizes() {
+    derivation = numbering.sample(size, () => rng.next())
+    var calls = List<Call>()
+    value: Int = grammar.fold(derivation, (rule, pieces) => {
+      calls.push(Call { rule, pieces })
+      calls.size - 1
+    })
+
+    expect calls.reversed() == calls_for(grammar.rules, derivation.rules, 0)
+    expect value == size - 1
+  }
 }
