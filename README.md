@@ -65,7 +65,7 @@ A `Derivation` has one field, `rules`, which lists the positions of the rules th
 
 - **It's derivations that are uniform.** An ambiguous grammar favors the strings that have several parses, and a rule that's written twice counts twice.
 - **The order.** Derivations of a size are ordered by their first rule, as you listed them. Then come the size of that rule's leftmost child, that child's own number, and the other children in the same way. If a child and those to its right have n rules between them, its sizes go 1, n − 1, 2, n − 2 and so on, and a size with no derivations is passed over. A size and a number name the same derivation for as long as the grammar is unchanged.
-- **Shrinking** replaces a subtree with its name's smallest derivation, with a subtree of the same name from inside it, or with another rule that keeps what children it can. Between derivations of one size it prefers earlier rules, so list the simplest first.
+- **Shrinking** replaces a subtree with its name's smallest derivation, with a subtree of the same name that's 1, 2, 4, 8… repeats of that name further down, or with another rule that keeps what children it can. It stops when none of those gives a simpler derivation that fails. Of two with the same size, the simpler is the one whose rules' positions add up to less. Those are positions in the whole list, so put the simplest rules early in it, and not just first among their name's.
 
 ## Speed
 Doubling `max_size` makes counting 4 to 16 times slower, since there are more products and the numbers are longer. These times are from test/large.stet, on one core, and were up to twice as long when the machine was busy.
@@ -92,7 +92,7 @@ These hold for every grammar, size and number. proved.stet states the main ones 
 
 **Only tested:**
 - That numbers follow the order given above. They're compared with a slow model on generated grammars, which have up to 10 names, 30 rules and 7 names in a rule, and with saved numbers of up to 23 digits.
-- The pieces that `fold` passes to your closure, and the value that it returns.
-- How far shrinking gets. The proofs would allow it to return what it was given.
+- The rules and pieces that `fold` passes to your closure, their order, and the value that it returns.
+- How far shrinking gets. The proofs would allow it to return what it was given, so its moves are checked on generated grammars.
 - The digits that a `Natural` prints and reads, which are compared with Stet's own big numbers.
 - Which `Refusal` you get, and that a failure of your own closure is passed on.

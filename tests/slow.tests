@@ -85,7 +85,7 @@ fn sizes_in_turn(shared: Size) -> List<Int> {
 }
 
 // Returns the size of the first of some subtrees that follow one another.
-fn size_of_first(rules: [Rule<Char>], subtrees: [Size]) -> Size {
+pub fn size_of_first(rules: [Rule<Char>], subtrees: [Size]) -> Size {
   var size = 0, names = 1
   while names > 0 {
     names += rules[subtrees[size]].symbols.count(symbol => symbol is :name(_)) - 1
