@@ -1,0 +1,13 @@
+import derivations { Refusal }
+
+fn sentence(refusal: Refusal) -> Text { "{refusal}" }
+
+test sentence {
+  :undefined_name("sum") => "the grammar has no rule for the name \"sum\""
+  :invalid_derivation    => "that isn't a derivation of this grammar"
+  :too_large(9, 7)       => "size 9 is above the numbering's max_size of 7"
+  :number_too_large      => "the number isn't below the count of its size"
+  :no_derivations(6)     => "the grammar has no derivation of size 6"
+  :bits_not_random       => "the random bits seem stuck, since they never gave a number in range"
+  :does_not_fail         => "the derivation to shrink doesn't fail the test"
+}
