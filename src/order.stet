@@ -142,12 +142,10 @@ fn join_run(counts: Counts, run: [Size], subtrees: [Subtree]) -> (Size, Natural)
     invariant number.value() == run_number(counts.skeleton, run[..at], labels[..at])
 
     proof ends_are_runs(counts.skeleton, run, at)
-    proof ends_are_runs(counts.skeleton, run, at + 1)
     proof run_number_is_in_range(counts.skeleton, run[..at], labels[..at])
     prove size_of(labels[at + 1..]) >= 0
     prove size_of(labels[..at + 1]) == size + subtrees[at].size
     prove size_of(labels[..at + 1]) <= size_of(labels)
-    prove run[..at + 1][..at] == run[..at] and labels[..at + 1][..at] == labels[..at]
     leftmost = subtrees[at]
     within = number.plus_product(leftmost.number, counts.of_run(run[..at])[size])
     size += leftmost.size

@@ -125,9 +125,5 @@ proof fn joining_gives_the_run_number(skeleton: Skeleton, run: [Size], labels: [
   claim joined_number(skeleton, run, size_of(labels[..at]), number, labels[at..])
     == run_number(skeleton, run, labels)
 
-  if at < run.size {
-    joining_gives_the_run_number(skeleton, run, labels, at + 1)
-    prove size_of(labels[..at + 1]) == size_of(labels[..at]) + labels[at].size
-    prove run[..at + 1][..at] == run[..at] and labels[..at + 1][..at] == labels[..at]
-  }
+  if at < run.size { joining_gives_the_run_number(skeleton, run, labels, at + 1) }
 }
