@@ -4,6 +4,8 @@
 - Is a name with no rules part of "any context-free grammar"? It's refused here, since it's nearly
   always a misspelling, which would silently keep part of the language out of every test. A name that
   is meant to derive nothing can be given the rule `a → a`.
+- Do rules with thousands of names have to be fast? They give the right answers, but at the cost that
+  README.md gives under Speed. Doing better means a new layout for the table of counts, and new proofs.
 
 ## What must always hold
 1. The count of a size is exactly how many derivations have that size, even with empty, cyclic or

@@ -76,6 +76,8 @@ Doubling `max_size` makes counting 4 to 16 times slower, since there are more pr
 | Arithmetic, 7 rules | 2,000 | 0.9 s | 1.1 ms |
 | 1,000 rules | 200 | 0.6 s | 73 µs |
 
+Very long rules are costly. Counting far enough to use a rule with 500 names takes 0.5 s, and with 2,000 names 30 s. Memory grows with the square of a rule's length even if `max_size` is too small to use it, to 140 MB for 4,000 names and 2 GB for 16,000. Tokens cost nothing here.
+
 ## What's proved
 These hold for every grammar, size and number. proved.stet states the main ones on the calls above, with Int as the token type, since none of this code looks at a token. A derivation is *valid* if each of its rules, as you wrote it, replaces the leftmost name, and only tokens are left at the end.
 - **Grammars.** A grammar is refused exactly when a name has no rule. `is_valid`, `tokens` and `fold` accept exactly the valid derivations, and `tokens` returns the tokens that are left.
@@ -84,9 +86,9 @@ These hold for every grammar, size and number. proved.stet states the main ones 
 - **Samples.** A sample is a valid derivation of the size that you asked for, and uniform words favor none: the lists of words that give one derivation pair off with equally long lists that give any other. A counted size that has derivations is refused only after 128 draws in a row are too large, and fewer than half of all possible draws are. The step from pairing off to probability is ordinary reasoning, which the prover doesn't see.
 - **Shrinking** ends whatever your test answers, and only shows it valid derivations. The result is valid and no larger, and your test said that it fails. It refuses only a derivation that's invalid or passes your test.
 - **Arithmetic.** `Natural`'s `is_below`, `plus`, `minus`, `times`, `divided_by`, `bit_width` and `to_u64` are exact.
-- **No call panics or runs forever,** unless you divide a `Natural` by zero. Nothing recurses, so a long rule or a deep derivation needs no more stack than a small one.
+- **No call panics or runs forever,** unless you divide a `Natural` by zero. The stack that a call needs has a fixed limit, however long a rule or deep a derivation is.
 
-**Where the proofs stop.** They assume that your closures return an answer, that memory doesn't run out, and that Stet's own library does what it claims.
+**Where the proofs stop.** They assume that your closures return an answer, that memory doesn't run out, that your thread has that much stack left, and that Stet's own library does what it claims.
 
 `stet add` still mentions 4 loops. The claims above cover those, and `stet prove deps` proves them in your project. Your own release proves a few of them again, for your token type.
 
