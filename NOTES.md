@@ -1,11 +1,7 @@
 # Notes
 
 ## Open questions
-- Is a name with no rules part of "any context-free grammar"? It's refused here, since it's nearly
-  always a misspelling, which would silently keep part of the language out of every test. A name that
-  is meant to derive nothing can be given the rule `a → a`.
-- Do rules with thousands of names have to be fast? They give the right answers, but at the cost that
-  README.md gives under Speed. Doing better means a new layout for the table of counts, and new proofs.
+None.
 
 ## What must always hold
 1. The count of a size is exactly how many derivations have that size, even with empty, cyclic or
@@ -15,8 +11,12 @@
 3. If my bits are uniform, every derivation of the size is equally likely.
 4. Shrinking always ends, with a valid derivation that still fails my test and is no larger.
 5. Arithmetic on counts is exact, however large they get.
-6. A size and a number that I saved name the same derivation for as long as my grammar is unchanged,
-   in later versions of the package too.
+6. A size and a number that I saved name the same derivation for as long as my grammar and quotas are
+   unchanged, in later versions of the package too.
+7. With quotas, a size's count is exactly how many derivations of that size meet them. Each has one
+   number, which gives it back, and uniform bits make each equally likely.
+8. No derivation that misses a quota is ever returned to me or shown to my test, and shrinking still
+   ends with one that fails and is no larger.
 
 ## Other rules that a user would notice
 - `sample` draws again when its bits give a number that's too large, and is refused after 128 such
@@ -27,3 +27,14 @@
 - `fold` visits the rules from last to first, so children come before their parent, right to left.
 - A name that can't be reached, or that derives nothing, is allowed. No derivation has size 0.
 - Dividing a `Natural` by zero is the caller's mistake, and panics.
+- A derivation meets a quota if it applies the quota's rules, all added together, from the least to
+  the most times. A position listed twice counts once, and an invalid derivation meets no quotas.
+- With quotas, the order is the one without them, with the others left out and the numbers closed up.
+  Sampling takes no more draws when they're rare.
+- `number` and `shrink` refuse a valid derivation that misses a quota, and name the first one missed
+  and its uses. That comes before a size above `max_size`, and before any call of the test.
+- Quotas that nothing meets are allowed, as is banning every rule of a name.
+- Where shrinking puts in a name's smallest derivation, it's the smallest with no banned rule.
+- A quota is refused if it has no rules, a position that the grammar lacks, or a least above its most.
+  The first bad quota is named, for the first of those faults. If none is bad, they're refused when
+  the product of one more than each most, or than the least if there's no most, is above 1,024.
