@@ -8,6 +8,8 @@ must only panic explicitly
 import ./src/grammar
 import ./src/natural
 import ./src/numbering
+import ./src/quota
+import ./src/quotas
 import ./src/refusal
 import ./src/skeleton
 
@@ -19,3 +21,6 @@ pub type Derivation = skeleton.Derivation
 pub type Numbering = numbering.Numbering
 pub type Natural = natural.Natural
 pub type Refusal = refusal.Refusal
+pub type Quota = quota.Quota
+pub type Quotas = quotas.Quotas
+pub type QuotaRefusal = refusal.QuotaRefusal

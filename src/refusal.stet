@@ -22,3 +22,22 @@ pub Refusal is Shown {
     }
   }
 }
+
+// Why a call was refused on account of quotas. All but too_costly start with a quota's position.
+// These aren't cases of Refusal, so that a program without quotas can still match all of those.
+pub type QuotaRefusal =
+  | no_rules(Size)
+  | no_such_rule(Size, Size)
+  | least_above_most(Size)
+  | too_costly(Size)
+
+pub QuotaRefusal is Shown {
+  fn text(self) -> Text {
+    match self {
+      :no_rules(quota) => "quota {quota} has no rules"
+      :no_such_rule(quota, rule) => "quota {quota} has rule {rule}, which the grammar lacks"
+      :least_above_most(quota) => "quota {quota} has a least that's above its most"
+      :too_costly(limit) => "the quotas are too costly, since their product is above {limit}"
+    }
+  }
+}

@@ -1,5 +1,5 @@
 // Grammars for the other tests.
-import derivations { Derivation, Grammar, Rule, Symbol }
+import derivations { Derivation, Grammar, Quota, Rule, Symbol }
 import random
 
 // Reads rules such as "S=(S)S", in which capital letters are names. S is the start.
@@ -16,6 +16,9 @@ pub fn brackets() -> Grammar<Char> { grammar_of(["S=", "S=(S)S"]) }
 pub fn arithmetic() -> Grammar<Char> {
   grammar_of(["S=T", "S=S+T", "T=F", "T=T*F", "F=1", "F=2", "F=3", "F=(S)"])
 }
+
+// README.md's grammar.
+pub fn sums() -> Grammar<Char> { grammar_of(["S=D", "S=(S+S)", "D=1", "D=2"]) }
 
 pub fn spelling(grammar: Grammar<Char>, derivation: Derivation) -> Text {
   grammar.tokens(derivation).map(letter => "{letter}").join("")
@@ -66,4 +69,14 @@ pub fn roomy(seed: u32) -> Grammar<Char> {
 
   rng.shuffle(edit rules)
   Grammar("S", rules)
+}
+
+// Up to 4 quotas of every kind, which may share rules and list one twice.
+pub fn quotas_for(grammar: Grammar<Char>, seed: u32) -> List<Quota> {
+  var rng = random.new(seed)
+  List.filled_by(rng.below(5), _ => {
+    rules = List<Size>.filled_by(1 + rng.below(4), _ => rng.below(grammar.rules.size))
+    least = if rng.chance(0.5) { 0 } else { 1 + rng.below(2) }
+    Quota { rules, least, most: if rng.chance(0.6) { least + rng.below(3) } else { none } }
+  })
 }

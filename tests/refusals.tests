@@ -1,4 +1,4 @@
-import derivations { Refusal }
+import derivations { QuotaRefusal, Refusal }
 
 fn sentence(refusal: Refusal) -> Text { "{refusal}" }
 
@@ -10,4 +10,13 @@ test sentence {
   :no_derivations(6)     => "the grammar has no derivation of size 6"
   :bits_not_random       => "the random bits seem stuck, since they never gave a number in range"
   :does_not_fail         => "the derivation to shrink doesn't fail the test"
+}
+
+fn quota_sentence(refusal: QuotaRefusal) -> Text { "{refusal}" }
+
+test quota_sentence {
+  :no_rules(2)         => "quota 2 has no rules"
+  :no_such_rule(1, 4)  => "quota 1 has rule 4, which the grammar lacks"
+  :least_above_most(0) => "quota 0 has a least that's above its most"
+  :too_costly(1024)    => "the quotas are too costly, since their product is above 1024"
 }

@@ -1,6 +1,6 @@
 // The slow enumeration that the package is compared with. It rewrites strings of symbols as a
 // textbook does, and calls none of the package's code.
-import derivations { Derivation, Rule, Symbol }
+import derivations { Derivation, Quota, Rule, Symbol }
 
 pub data Found { derivation: Derivation, spelling: Text }
 
@@ -93,4 +93,13 @@ pub fn size_of_first(rules: [Rule<Char>], subtrees: [Size]) -> Size {
   }
 
   size
+}
+
+// Adds up how often each of the quota's rules is applied.
+pub fn uses(quota: Quota, derivation: Derivation) -> Int {
+  Set.of(quota.rules).keys().sum(rule => derivation.rules.count(applied => applied == rule))
+}
+
+pub fn meets(quotas: [Quota], derivation: Derivation) -> Bool {
+  quotas.all(quota => quota.least <= uses(quota, derivation) <= (quota.most else Int.max_value()))
 }

@@ -1,0 +1,62 @@
+// One quota, and what it means to meet it.
+
+// Asks that these rules, all added together, be applied from least to most times. They're given by
+// position, and one that's listed twice counts once. A most of 0 bans them.
+pub data Quota { rules: List<Size>, least: Size = 0, most: Size? = none }
+
+// Returns the position of the first quota that these rules miss, and how many uses it found.
+pub fn first_missed(quotas: [Quota], applied: [Size]) -> (Size, Size)? {
+  claim (result is none) == meets_all(quotas, applied)
+  claim if result is some((at, uses)) {
+    at < quotas.size
+      and meets_all(quotas[..at], applied)
+      and not quotas[at].is_met_by(applied)
+      and uses == quotas[at].uses_in(applied)
+  }
+
+  for at, quota in quotas {
+    uses = applied.count(rule => quota.rules.has(rule))
+    if uses < quota.least or (quota.most is some(most) and uses > most) { return (at, uses) }
+  }
+
+  none
+}
+
+// Returns how many numbers of uses counting has to tell apart. It can drop those above a most, and
+// without a most, all from the least up are alike.
+pub fn Quota.cost(self) -> Int {
+  claim result == @levels()
+
+  (@most else @least) + 1
+}
+
+// The terms that the claims use.
+
+pub spec fn Quota.uses_in(self, applied: [Size]) -> Int { applied.count(rule => @rules.has(rule)) }
+
+pub spec fn Quota.is_met_by(self, applied: [Size]) -> Bool {
+  @least <= @uses_in(applied) and if @most is some(most) { @uses_in(applied) <= most }
+}
+
+pub spec fn meets_all(quotas: [Quota], applied: [Size]) -> Bool {
+  every quota in quotas { quota.is_met_by(applied) }
+}
+
+pub spec fn Quota.is_good(self, rule_count: Int) -> Bool {
+  not @rules.is_empty()
+    and (every rule in @rules { rule < rule_count })
+    and if @most is some(most) { @least <= most }
+}
+
+pub spec fn Quota.levels(self) -> Int {
+  claim result >= 1
+
+  (@most else @least) + 1
+}
+
+pub spec fn cost_of(quotas: [Quota]) -> Int {
+  claim result >= 1
+
+  quota = quotas.last() else return 1
+  cost_of(quotas[..quotas.size - 1]) * quota.levels()
+}

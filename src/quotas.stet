@@ -1,0 +1,63 @@
+// A grammar's quotas, and what can be done under them without counting.
+import ./grammar { Grammar }
+import ./quota { Quota, cost_of, first_missed, meets_all }
+import ./refusal { QuotaRefusal }
+import ./skeleton { Derivation, Skeleton }
+
+pub const max_cost = 1024
+
+pub type Quotas { internal readonly skeleton: Skeleton, pub readonly list: List<Quota> }
+  claim cost_of(@list) <= max_cost
+
+// Fails if one of the quotas is bad, or if together they're too costly. Quotas that nothing meets
+// are allowed.
+pub fn Quotas.new<Token: Owned>(grammar: Grammar<Token>, take list: List<Quota>) -> Quotas
+    fails QuotaRefusal {
+  claim succeeds
+    == (cost_of(old list) <= 1024 and every quota in old list { quota.is_good(grammar.rules.size) })
+
+  claim if succeeds {
+    every derivation: Derivation {
+      result.allow(derivation)
+        == (grammar.derives(derivation) and meets_all(old list, derivation.rules))
+    }
+  }
+
+  for at, quota in list {
+    if quota.rules.is_empty() { fail :no_rules(at) }
+    if quota.rules.first_where(rule => rule >= grammar.rules.size) is some(rule) {
+      fail :no_such_rule(at, rule)
+    }
+
+    if quota.most is some(most) and quota.least > most { fail :least_above_most(at) }
+  }
+
+  if is_too_costly(list) { fail :too_costly(max_cost) }
+  Quotas { skeleton: grammar.skeleton, list }
+}
+
+// It stops as soon as the product is too large, since the whole of it may not fit in any integer.
+fn is_too_costly(list: [Quota]) -> Bool {
+  claim result == (cost_of(list) > max_cost)
+
+  var cost: i128 = 1
+  for quota in list {
+    cost *= quota.cost()
+    if cost > max_cost { return true }
+  }
+
+  false
+}
+
+// Whether this is a valid derivation that meets every quota.
+pub fn Quotas.are_met_by(self, derivation: Derivation) -> Bool {
+  claim result == @allow(derivation)
+
+  @skeleton.is_valid(derivation.rules) and first_missed(@list, derivation.rules) is none
+}
+
+// The terms that the claims use.
+
+pub spec fn Quotas.allow(self, derivation: Derivation) -> Bool {
+  @skeleton.derives(derivation.rules) and meets_all(@list, derivation.rules)
+}
