@@ -173,7 +173,7 @@ pub fn Grammar.shrink<Token: Owned, E>(
 
   if not @is_valid(derivation) { fail Refusal.invalid_derivation }
   if not still_fails(derivation) { fail Refusal.does_not_fail }
-  shrinking.shrink(@skeleton, derivation, still_fails)
+  shrinking.shrink(@skeleton, [], derivation, still_fails)
 }
 
 // The terms that the claims use. They're a textbook's, and only about what the user wrote.

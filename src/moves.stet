@@ -50,7 +50,8 @@ pub fn Tree.replaced(self, at: Size, replacement: [Size]) -> List<Size> {
   @rules[..at] + replacement + @rules[@ends[at]..]
 }
 
-// smallest has a smallest derivation of each name, unless that would be too large to be of use.
+// smallest has a smallest derivation of each name that uses no banned rule, unless that would be
+// too large to be of use.
 pub type Moves { pub readonly skeleton: read Skeleton, smallest: List<List<Size>?> }
   claim @smallest.size == @skeleton.alternatives.size
   claim every name, known in @smallest {
@@ -58,25 +59,26 @@ pub type Moves { pub readonly skeleton: read Skeleton, smallest: List<List<Size>
   }
 
 // A name's smallest derivation can be exponentially large, so none above max_size is built.
-pub fn Moves.new(skeleton: Skeleton, max_size: Size) -> Moves {
+pub fn Moves.new(skeleton: Skeleton, banned: Set<Size>, max_size: Size) -> Moves {
   claim result.skeleton == skeleton
 
   var moves = Moves { skeleton, smallest: List.filled(skeleton.alternatives.size, none) }
 
   // No path down a smallest derivation repeats a name, so this many rounds find them all.
   for _ in 0..skeleton.alternatives.size {
-    if not moves.improve_smallest(max_size) { break }
+    if not moves.improve_smallest(banned, max_size) { break }
   }
 
   moves
 }
 
 // Tries each rule on the smallest children that are known. Returns whether any did better.
-fn Moves.improve_smallest(edit self, max_size: Size) -> Bool {
+fn Moves.improve_smallest(edit self, banned: Set<Size>, max_size: Size) -> Bool {
   claim @skeleton == old @skeleton
 
   var has_improved = false
   for rule in 0..@skeleton.shapes.size {
+    if banned.has(rule) { continue }
     shape = @skeleton.shapes[rule]
     size = 1 + shape.children.sum(child => i128(@smallest[child]?.size else max_size))
     if size < (@smallest[shape.name]?.size else max_size + 1) {

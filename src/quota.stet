@@ -22,6 +22,15 @@ pub fn first_missed(quotas: [Quota], applied: [Size]) -> (Size, Size)? {
   none
 }
 
+pub fn banned_by(quotas: [Quota]) -> Set<Size> {
+  var banned = Set<Size>()
+  for quota in quotas {
+    if quota.most == 0 { banned.extend(quota.rules) }
+  }
+
+  banned
+}
+
 // Returns how many numbers of uses counting has to tell apart. It can drop those above a most, and
 // without a most, all from the least up are alike.
 pub fn Quota.cost(self) -> Int {

@@ -1,7 +1,8 @@
 // A grammar's quotas, and what can be done under them without counting.
 import ./grammar { Grammar }
 import ./quota { Quota, cost_of, first_missed, meets_all }
-import ./refusal { QuotaRefusal }
+import ./refusal { QuotaRefusal, Refusal }
+import ./shrinking
 import ./skeleton { Derivation, Skeleton }
 
 pub const max_cost = 1024
@@ -54,6 +55,30 @@ pub fn Quotas.are_met_by(self, derivation: Derivation) -> Bool {
   claim result == @allow(derivation)
 
   @skeleton.is_valid(derivation.rules) and first_missed(@list, derivation.rules) is none
+}
+
+// Fails unless this is a valid derivation that meets every quota.
+internal fn Quotas.insist_on(self, derivation: Derivation) fails Refusal | QuotaRefusal {
+  claim succeeds == @allow(derivation)
+
+  if not @skeleton.is_valid(derivation.rules) { fail Refusal.invalid_derivation }
+  if first_missed(@list, derivation.rules) is some((at, uses)) {
+    fail QuotaRefusal.missed(at, uses)
+  }
+}
+
+// Like Grammar.shrink, but the given derivation, the result, and all that still_fails is asked
+// about meet the quotas.
+pub fn Quotas.shrink<E>(
+  self,
+  derivation: Derivation,
+  still_fails: fn(Derivation) -> Bool fails E,
+) -> Derivation fails Refusal | QuotaRefusal | E {
+  claim if succeeds { @allow(result) and result.size() <= derivation.size() }
+
+  @insist_on(derivation)
+  if not still_fails(derivation) { fail Refusal.does_not_fail }
+  shrinking.shrink(@skeleton, @list, derivation, still_fails)
 }
 
 // The terms that the claims use.

@@ -30,6 +30,7 @@ pub type QuotaRefusal =
   | no_such_rule(Size, Size)
   | least_above_most(Size)
   | too_costly(Size)
+  | missed(Size, Size)
 
 pub QuotaRefusal is Shown {
   fn text(self) -> Text {
@@ -38,6 +39,8 @@ pub QuotaRefusal is Shown {
       :no_such_rule(quota, rule) => "quota {quota} has rule {rule}, which the grammar lacks"
       :least_above_most(quota) => "quota {quota} has a least that's above its most"
       :too_costly(limit) => "the quotas are too costly, since their product is above {limit}"
+      :missed(quota, uses) =>
+        "the derivation misses quota {quota}, with {uses.with_noun("use", "uses")}"
     }
   }
 }

@@ -1,25 +1,30 @@
 // The search for a simpler derivation that still fails. The moves only propose, and this decides.
 import ./moves { Moves, Tree, replacing_keeps_it_valid }
+import ./quota { Quota, banned_by, first_missed, meets_all }
 import ./skeleton { Derivation, Skeleton }
 
-// Starts from a valid derivation that fails, and goes on until no move finds a simpler one.
+// Starts from a valid derivation that meets the quotas and fails, and goes on until no move finds a
+// simpler one.
 pub fn shrink<E>(
   skeleton: Skeleton,
+  quotas: [Quota],
   failing: Derivation,
   still_fails: fn(Derivation) -> Bool fails E,
 ) -> Derivation fails E {
-  proved require skeleton.derives(failing.rules)
+  proved require skeleton.derives(failing.rules) and meets_all(quotas, failing.rules)
   claim terminates
   claim if succeeds {
-    skeleton.derives(result.rules) and result.size() <= failing.size()
+    skeleton.derives(result.rules)
+      and meets_all(quotas, result.rules)
+      and result.size() <= failing.size()
   }
 
-  moves = Moves(skeleton, failing.size())
+  moves = Moves(skeleton, banned_by(quotas), failing.size())
   var best = failing, from: Size = 0
   loop {
     decreases (best.size(), best.rules.sum())
 
-    (simpler, at) = find_simpler(skeleton, moves, best, from, still_fails) else return best
+    (simpler, at) = find_simpler(skeleton, quotas, moves, best, from, still_fails) else return best
     best = simpler
     from = at
   }
@@ -29,6 +34,7 @@ pub fn shrink<E>(
 // where the last change was made and wraps around, since what came before that was just tried.
 fn find_simpler<E>(
   skeleton: Skeleton,
+  quotas: [Quota],
   moves: Moves,
   best: Derivation,
   from: Size,
@@ -42,6 +48,7 @@ fn find_simpler<E>(
     for replacement in moves.replacements(tree, at) {
       candidate = Derivation { rules: tree.replaced(at, replacement) }
       if not is_simpler(candidate.rules, best.rules) { continue }
+      if first_missed(quotas, candidate.rules) is not none { continue }
       proof replacing_keeps_it_valid(skeleton, tree, at, replacement)
       if still_fails(candidate) { return (candidate, at) }
     }

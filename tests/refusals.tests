@@ -19,4 +19,6 @@ test quota_sentence {
   :no_such_rule(1, 4)  => "quota 1 has rule 4, which the grammar lacks"
   :least_above_most(0) => "quota 0 has a least that's above its most"
   :too_costly(1024)    => "the quotas are too costly, since their product is above 1024"
+  :missed(0, 2)        => "the derivation misses quota 0, with 2 uses"
+  :missed(3, 1)        => "the derivation misses quota 3, with 1 use"
 }
