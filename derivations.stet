@@ -9,6 +9,7 @@ import ./src/grammar
 import ./src/natural
 import ./src/numbering
 import ./src/quota
+import ./src/quota_numbering
 import ./src/quotas
 import ./src/refusal
 import ./src/skeleton
@@ -23,4 +24,5 @@ pub type Natural = natural.Natural
 pub type Refusal = refusal.Refusal
 pub type Quota = quota.Quota
 pub type Quotas = quotas.Quotas
+pub type QuotaNumbering = quota_numbering.QuotaNumbering
 pub type QuotaRefusal = refusal.QuotaRefusal

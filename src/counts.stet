@@ -37,7 +37,7 @@ pub fn Counts.new(take skeleton: Skeleton, max_size: Size) -> Counts {
   counts
 }
 
-fn runs_of(skeleton: Skeleton) -> List<List<Size>> {
+pub fn runs_of(skeleton: Skeleton) -> List<List<Size>> {
   claim every run: List<Size> { result.has(run) == is_run(skeleton, run) }
   claim every at, run in result { not result[..at].has(run) }
 
