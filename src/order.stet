@@ -156,7 +156,7 @@ fn join_run(counts: Counts, run: [Size], subtrees: [Subtree]) -> (Size, Natural)
 }
 
 // Undoes share_in.
-fn turn_of(share: Size, size: Size) -> Size {
+pub fn turn_of(share: Size, size: Size) -> Size {
   proved require 0 < share < size
   claim result == turn_for(share, size)
 

@@ -1,0 +1,145 @@
+// Users save a size and a number under quotas too, so this order must never change either.
+import derivations {
+  Derivation, Grammar, Natural, Numbering, Quota, QuotaNumbering, QuotaRefusal, Quotas, Refusal,
+}
+import random
+import ./grammars { Sketches, grammar_of, quotas_for, roomy, spelling, sums }
+import ./slow
+
+fn first_few(numbering: QuotaNumbering, size: Size, count: Size) -> List<Derivation> {
+  List.filled_by(count, number => numbering.derivation(size, Natural(u64(number))))
+}
+
+fn with_one_two() -> QuotaNumbering {
+  QuotaNumbering(Quotas(sums(), [Quota { rules: [3], least: 1, most: 1 }]), 8)
+}
+
+test "the sums with one 2 keep their order, and their numbers close up" {
+  expect with_one_two().count(8) == Natural(6)
+  all = first_few(with_one_two(), 8, 6)
+  expect all.map(each => spelling(sums(), each)).join(" ")
+    == "(1+(1+2)) (1+(2+1)) (2+(1+1)) ((1+1)+2) ((1+2)+1) ((2+1)+1)"
+
+  expect "{all.map(each => Numbering(sums(), 8).number(each))}" == "[1, 2, 4, 9, 10, 12]"
+  expect with_one_two().derivation(8, Natural(6)) fails :number_too_large
+}
+
+test "only a valid derivation of a counted size that meets the quotas has a number" {
+  numbering = with_one_two()
+  two_twos = Derivation { rules: [1, 0, 3, 1, 0, 2, 0, 3] }
+  expect numbering.number(two_twos) fails QuotaRefusal.missed(0, 2)
+  expect numbering.number(Derivation { rules: [1, 0, 3] }) fails Refusal.invalid_derivation
+
+  too_large = Derivation { rules: [1, 0, 3, 1, 0, 2, 1, 0, 2, 0, 2] }
+  expect numbering.number(too_large) fails Refusal.too_large(11, 8)
+  expect numbering.derivation(11, Natural(0)) fails :too_large(11, 8)
+  expect numbering.number(Derivation {
+    rules: [1, 0, 3] + two_twos.rules,
+  }) fails QuotaRefusal.missed(0, 3)
+}
+
+test "empty and cyclic rules keep their order" {
+  list = [Quota { rules: [2], least: 1 }, Quota { rules: [1], most: 1 }]
+  numbering = QuotaNumbering(Quotas(grammar_of(["S=", "S=S", "S=SS"]), list), 4)
+  expect first_few(numbering, 4, 3).map(each => each.rules)
+    == [[1, 2, 0, 0], [2, 0, 1, 0], [2, 1, 0, 0]]
+}
+
+// The order of the quotas doesn't matter to the slow model.
+fn expect_in_order(grammar: Grammar<Char>, list: [Quota], sizes: [List<slow.Found>]) {
+  numbering = QuotaNumbering(Quotas(grammar, list), sizes.size - 1)
+  for size, all in sizes {
+    var number = Natural(0)
+    for found in all.sorted_by(found => slow.sort_key(grammar.rules, found.derivation)) {
+      if list.find_where(quota => not slow.meets([quota], found.derivation)) is some(at) {
+        uses = slow.uses(list[at], found.derivation)
+        expect numbering.number(found.derivation) fails QuotaRefusal.missed(at, uses)
+      } else {
+        expect numbering.derivation(size, number) == found.derivation
+        expect numbering.number(found.derivation) == number
+        number = number.plus(Natural(1))
+      }
+    }
+
+    expect numbering.derivation(size, number) fails :number_too_large
+  }
+}
+
+test "numbers match the slow model in cyclic and ambiguous grammars" (
+  sketches: Sketches,
+  seed: u32,
+) {
+  grammar = sketches.grammar()
+  sizes = List.filled_by(6, size => slow.enumerate(grammar.rules, size))
+  expect_in_order(grammar, quotas_for(grammar, seed), sizes)
+}
+
+test "numbers match the slow model in grammars with long rules" (seed: u32) {
+  grammar = roomy(seed)
+  expect_in_order(grammar, quotas_for(grammar, seed), slow.enumerate_sizes(grammar.rules))
+}
+
+test "the order is the plain one at sizes that can't be enumerated" (seed: u32) {
+  grammar = roomy(seed)
+  list = quotas_for(grammar, seed)
+  (plain, numbering) = (Numbering(grammar, 24), QuotaNumbering(Quotas(grammar, list), 24))
+  var rng = random.new(seed)
+  size = numbering.sizes().last() else return
+  derivation = numbering.sample(size, () => rng.next())
+  expect derivation.size() == size and slow.meets(list, derivation)
+
+  // Each step is smaller than the last, so the pairs first differ ever deeper in the tree.
+  var step = numbering.count(size)
+  while not step.is_zero() {
+    if numbering.number(derivation).minus(step) is some(earlier) {
+      expect plain.number(numbering.derivation(size, earlier)).is_below(plain.number(derivation))
+    }
+
+    step = step.divided_by(Natural(4)).0
+  }
+}
+
+test "giving the quotas in the other order changes no number" {
+  (digits, twos) = (Quota { rules: [2, 3, 3], least: 3 }, Quota { rules: [3], most: 1 })
+  expect first_few(QuotaNumbering(Quotas(sums(), [digits, twos]), 14), 14, 84)
+    == first_few(QuotaNumbering(Quotas(sums(), [twos, digits]), 14), 14, 84)
+}
+
+test "quotas that exclude nothing change no number, and no sample from the same bits" {
+  list = each<List<Quota>>(
+    [],
+    [Quota { rules: [1] }],
+    [Quota { rules: [0], least: 1 }, Quota { rules: [3], most: 30 }],
+  )
+  (plain, numbering) = (Numbering(sums(), 89), QuotaNumbering(Quotas(sums(), list), 89))
+  expect numbering.count(8) == Natural(16)
+  expect spelling(sums(), numbering.derivation(8, Natural(5))) == "(2+(1+2))"
+
+  var ours = random.new(1), theirs = random.new(1)
+  for size in plain.sizes() {
+    expect numbering.sample(size, () => ours.next()) == plain.sample(size, () => theirs.next())
+  }
+}
+
+test "a sample takes one draw, however rare the derivations are" {
+  // Of the 2^100 derivations, two meet these.
+  grammar = grammar_of(["S=A", "S=aS", "S=bS", "A=x", "A=y"])
+  numbering = QuotaNumbering(Quotas(grammar, [Quota { rules: [1], most: 0 }]), 101)
+  var draws = 0
+  sample = numbering.sample(101, () => {
+    draws += 1
+    1 << 63
+  })
+
+  expect draws == 1 and spelling(grammar, sample) == "b".repeat(99) + "y"
+}
+
+data OutOfBits {}
+
+test "a sample is refused as it is without quotas" {
+  banned = QuotaNumbering(Quotas(sums(), [Quota { rules: [2, 3], most: 0 }]), 8)
+  expect banned.sample(8, () => 0) fails Refusal.no_derivations(8)
+  expect with_one_two().sample(11, () => 0) fails Refusal.too_large(11, 8)
+  expect with_one_two().sample(8, () => u64.max_value()) fails Refusal.bits_not_random
+  expect with_one_two().sample(8, () => fail OutOfBits {}) fails OutOfBits {}
+}
