@@ -20,7 +20,7 @@ pub fn QuotaCounts.new(take quotas: Quotas, max_size: Size) -> QuotaCounts {
   tallies = Tallies(quotas)
   var counts = QuotaCounts { quotas, tallies, columns: Map<List<Size>, List<List<Term>>>() }
   for run in runs { counts.columns[run] = [] }
-  for size in 0..max_size + 1 {
+  for _ in 0..max_size + 1 {
     for run in runs { counts.extend_column(run) }
   }
 
@@ -69,7 +69,8 @@ fn QuotaCounts.add_products(
 ) {
   for term in terms {
     sum = @tallies.add(tally, term.tally) else continue
-    totals[sum].count = totals[sum].count.plus_product(count, term.count)
+    edit total = totals[sum]
+    total.count = total.count.plus_product(count, term.count)
   }
 }
 
