@@ -5,7 +5,7 @@
 must not panic
 must terminate
 
-import ./derivations { Derivation, Grammar, Natural, Numbering, Piece, Rule }
+import ./derivations { Derivation, Grammar, Natural, Numbering, Piece, Quotas, Rule }
 import ./src/natural { equal_by_value }
 import ./src/numbering { number_is_below_count, numbers_differ }
 import ./src/uniform { bits_for, exchanged, exchanging_is_fair, pick, words_for, words_heard }
@@ -124,6 +124,20 @@ pub fn shrink_by_any_test(grammar: Grammar<Int>, failing: Derivation) -> Derivat
   claim if fails and grammar.derives(failing) { UsersTest.still_fails(failing) returned false }
 
   grammar.shrink(failing, candidate => UsersTest.still_fails(candidate))
+}
+
+pub fn shrink_under_quotas(quotas: Quotas, failing: Derivation) -> Derivation {
+  claim terminates
+  claim never panics
+  claim if succeeds { quotas.allow(result) and result.size() <= failing.size() }
+  claim before UsersTest.still_fails(candidate) {
+    quotas.allow(candidate) and candidate.size() <= failing.size()
+  }
+
+  claim if succeeds { UsersTest.still_fails(result) returned true }
+  claim if fails and quotas.allow(failing) { UsersTest.still_fails(failing) returned false }
+
+  quotas.shrink(failing, candidate => UsersTest.still_fails(candidate))
 }
 
 // Stands for the user's closure, which may give any value.

@@ -220,6 +220,6 @@ spec fn ways_with_share(skeleton: Skeleton, run: [Size], size: Int, share: Int) 
   ways(skeleton, [name], share) * ways(skeleton, run[..run.size - 1], size - share)
 }
 
-spec fn turn_for(share: Int, size: Int) -> Int {
+pub spec fn turn_for(share: Int, size: Int) -> Int {
   if 2 * share <= size { 2 * (share - 1) } else { 2 * (size - 1 - share) + 1 }
 }

@@ -69,3 +69,10 @@ pub spec fn cost_of(quotas: [Quota]) -> Int {
   quota = quotas.last() else return 1
   cost_of(quotas[..quotas.size - 1]) * quota.levels()
 }
+
+pub proof fn cost_only_grows(quotas: [Quota], end: Int) {
+  require 0 <= end <= quotas.size
+  claim cost_of(quotas[..end]) <= cost_of(quotas)
+
+  if end < quotas.size { cost_only_grows(quotas[..quotas.size - 1], end) }
+}

@@ -1,34 +1,64 @@
 // Counts, numbers and samples just the derivations that meet some quotas.
+import ./choices {
+  Place, Task, allowed_derivations_finish, each_finish_has_a_number, each_number_finishes, effort,
+  first_place, number_from, rules_from, some_option_leads_on, ways_by_options, ways_on,
+}
 import ./moves { Tree }
 import ./natural { Natural }
-import ./quota_counts { QuotaCounts }
+import ./quota_counts { QuotaCounts, are_weights, weighing_gives_the_ways }
 import ./quotas { Quotas }
 import ./refusal { QuotaRefusal, Refusal }
 import ./skeleton { Derivation, start }
-import ./uniform
+import ./uniform { bits_for, max_tries, pick, words_for, words_heard }
 import ./walk { Walk }
 
 // Has the calls of a Numbering. Its order is the same, with the derivations that miss a quota left
 // out and the numbers closed up.
 pub type QuotaNumbering { counts: QuotaCounts, pub readonly max_size: Size }
+  claim @counts.covers(@max_size) and @counts.height([start]) == @max_size + 1
 
 // This does all of the counting, so make one and keep it.
 pub fn QuotaNumbering.new(quotas: Quotas, max_size: Size) -> QuotaNumbering {
+  claim result.max_size == max_size
+  claim every derivation: Derivation { result.allows(derivation) == quotas.allow(derivation) }
+
   QuotaNumbering { counts: QuotaCounts(quotas, max_size), max_size }
 }
 
 // Returns how many derivations apply exactly this many rules, and meet the quotas.
 pub fn QuotaNumbering.count(self, size: Size) -> Natural fails Refusal {
+  claim fails == (size > @max_size)
+  claim if succeeds { result.value() == @count_of(size) }
+
   if size > @max_size { fail :too_large(size, @max_size) }
-  @counts.weigh(@counts.of_run([start])[size], 0, @counts.final_weights())
+  @count_by(size, @counts.final_weights())
+}
+
+fn QuotaNumbering.count_by(self, size: Size, weights: [Natural]) -> Natural {
+  proved require size <= @max_size and are_weights(@counts.quotas(), weights, [])
+  claim result.value() == @count_of(size)
+
+  terms = @counts.of_run([start])[size]
+  spec task = Task { run: [start], size }
+  proof weighing_gives_the_ways(
+    @counts.quotas(),
+    terms,
+    task,
+    Place { tasks: [], tally: 0 },
+    weights,
+  )
+  prove Place { tasks: [], tally: 0 }.and_first(task) == first_place(size)
+  @counts.weigh(terms, 0, weights)
 }
 
 // Returns the sizes whose count isn't zero, smallest first.
 pub fn QuotaNumbering.sizes(self) -> List<Size> {
+  claim result == range_list(0, @max_size + 1).filter(size => @count_of(size) > 0)
+
   weights = @counts.final_weights()
   var sizes = List<Size>()
-  for size, terms in @counts.of_run([start]) {
-    if not @counts.weigh(terms, 0, weights).is_zero() { sizes.push(size) }
+  for size in 0..@max_size + 1 {
+    if not @count_by(size, weights).is_zero() { sizes.push(size) }
   }
 
   sizes
@@ -36,11 +66,26 @@ pub fn QuotaNumbering.sizes(self) -> List<Size> {
 
 // Returns the derivation of this size that has this number. Numbers start at 0.
 pub fn QuotaNumbering.derivation(self, size: Size, number: Natural) -> Derivation fails Refusal {
+  claim succeeds == (size <= @max_size and number.value() < @count_of(size))
+  claim if succeeds { @allows(result) and result.size() == size }
+  claim if succeeds { @number_of(result) == number.value() }
+
   if not number.is_below(@count(size)) { fail :number_too_large }
+
+  spec quotas = @counts.quotas()
+  spec rules = rules_from(quotas, first_place(size), 0, number.value())
+  proof each_number_finishes(quotas, first_place(size), 0, number.value())
+  proof allowed_derivations_finish(quotas, size, rules)
 
   // Each option has a block of numbers, which starts where the one before it ends.
   var walk = Walk(@counts, size), option: Size = 0, within = copy number
   while not walk.is_done() {
+    invariant walk.counts.quotas() == quotas and option <= walk.place().options(quotas)
+    invariant ways_by_options(quotas, walk.place(), option) + within.value()
+      < ways_on(quotas, walk.place())
+    invariant walk.rules + rules_from(quotas, walk.place(), option, within.value()) == rules
+    decreases (effort(walk.place().tasks), walk.place().options(quotas) - option)
+
     ways = walk.ways_after(option)
     if within.is_below(ways) {
       walk.choose(option)
@@ -56,15 +101,37 @@ pub fn QuotaNumbering.derivation(self, size: Size, number: Natural) -> Derivatio
 
 // Returns a derivation's number among those of its size that meet the quotas.
 pub fn QuotaNumbering.number(self, derivation: Derivation) -> Natural fails Refusal | QuotaRefusal {
-  @counts.quotas.insist_on(derivation)
+  claim succeeds == (@allows(derivation) and derivation.size() <= @max_size)
+  claim if succeeds { result.value() == @number_of(derivation) }
+
+  @counts.quotas().insist_on(derivation)
   if derivation.size() > @max_size { fail Refusal.too_large(derivation.size(), @max_size) }
 
-  tree = Tree(@counts.quotas.skeleton, derivation.rules)
+  spec quotas = @counts.quotas()
+  proof allowed_derivations_finish(quotas, derivation.size(), derivation.rules)
+  tree = Tree(@counts.quotas().skeleton, derivation.rules)
   var walk = Walk(@counts, derivation.size()), number = Natural(0)
   while not walk.is_done() {
+    invariant walk.counts.quotas() == quotas and walk.rules.size <= derivation.size()
+    invariant walk.place().is_finished_by(quotas, derivation.rules[walk.rules.size..])
+    invariant number.value()
+        + number_from(quotas, walk.place(), derivation.rules[walk.rules.size..])
+      == @number_of(derivation)
+    decreases effort(walk.place().tasks)
+
+    spec rest = derivation.rules[walk.rules.size..]
+    spec before = number.value()
+    proof some_option_leads_on(quotas, walk.place(), rest)
     option = walk.option_toward(tree)
-    for earlier in 0..option { number = number.plus(walk.ways_after(earlier)) }
+    for earlier in 0..option {
+      invariant number.value() == before + ways_by_options(quotas, walk.place(), earlier)
+
+      number = number.plus(walk.ways_after(earlier))
+    }
+
+    spec used = walk.place().applies(quotas, option).size
     walk.choose(option)
+    prove derivation.rules[walk.rules.size..] == rest[used..]
   }
 
   number
@@ -74,8 +141,66 @@ pub fn QuotaNumbering.number(self, derivation: Derivation) -> Natural fails Refu
 // every derivation of the size that meets the quotas is equally likely.
 pub fn QuotaNumbering.sample<E>(self, size: Size, next_word: fn() -> u64 fails E) -> Derivation
     fails Refusal | E {
+  claim if succeeds { @allows(result) and result.size() == size }
+  claim if fails Refusal or succeeds {
+    words_heard().size <= max_tries * words_for(bits_for(@count_of(size)))
+  }
+
+  claim every words: List<u64> {
+    if succeeds and words_heard().is_prefix_of(words) {
+      pick(words, @count_of(size), max_tries) == @number_of(result)
+    }
+  }
+
+  claim every words: List<u64> {
+    if fails Refusal
+        and size <= @max_size
+        and @count_of(size) > 0
+        and words_heard().is_prefix_of(words) {
+      pick(words, @count_of(size), max_tries) is none
+    }
+  }
+
   count = @count(size)
   if count.is_zero() { fail Refusal.no_derivations(size) }
   number = uniform.below(count, next_word) else fail Refusal.bits_not_random
   @derivation(size, number)
+}
+
+// The terms that the claims use.
+
+pub spec fn QuotaNumbering.allows(self, derivation: Derivation) -> Bool {
+  @counts.quotas().allow(derivation)
+}
+
+pub spec fn QuotaNumbering.count_of(self, size: Int) -> Int {
+  if Size.of(size) is some(fitting) { ways_on(@counts.quotas(), first_place(fitting)) } else { 0 }
+}
+
+pub spec fn QuotaNumbering.number_of(self, derivation: Derivation) -> Int {
+  number_from(@counts.quotas(), first_place(derivation.size()), derivation.rules)
+}
+
+pub proof fn number_is_below_count(numbering: QuotaNumbering, derivation: Derivation) {
+  require numbering.allows(derivation)
+  claim 0 <= numbering.number_of(derivation) < numbering.count_of(derivation.size())
+
+  allowed_derivations_finish(numbering.counts.quotas(), derivation.size(), derivation.rules)
+  each_finish_has_a_number(
+    numbering.counts.quotas(),
+    first_place(derivation.size()),
+    derivation.rules,
+  )
+}
+
+pub proof fn numbers_differ(numbering: QuotaNumbering, a: Derivation, b: Derivation) {
+  require numbering.allows(a), numbering.allows(b), a.size() == b.size()
+  require numbering.number_of(a) == numbering.number_of(b)
+  claim a == b
+
+  quotas = numbering.counts.quotas()
+  allowed_derivations_finish(quotas, a.size(), a.rules)
+  allowed_derivations_finish(quotas, a.size(), b.rules)
+  each_finish_has_a_number(quotas, first_place(a.size()), a.rules)
+  each_finish_has_a_number(quotas, first_place(a.size()), b.rules)
 }

@@ -1,6 +1,6 @@
 // A grammar's quotas, and what can be done under them without counting.
 import ./grammar { Grammar }
-import ./quota { Quota, cost_of, first_missed, meets_all }
+import ./quota { Quota, cost_of, cost_only_grows, first_missed, meets_all }
 import ./refusal { QuotaRefusal, Refusal }
 import ./shrinking
 import ./skeleton { Derivation, Skeleton }
@@ -42,7 +42,10 @@ fn is_too_costly(list: [Quota]) -> Bool {
   claim result == (cost_of(list) > max_cost)
 
   var cost: i128 = 1
-  for quota in list {
+  for at, quota in list {
+    invariant cost == cost_of(list[..at]) and cost <= max_cost
+
+    proof cost_only_grows(list, at + 1)
     cost *= quota.cost()
     if cost > max_cost { return true }
   }

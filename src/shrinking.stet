@@ -22,6 +22,7 @@ pub fn shrink<E>(
   moves = Moves(skeleton, banned_by(quotas), failing.size())
   var best = failing, from: Size = 0
   loop {
+    invariant best.size() <= failing.size()
     decreases (best.size(), best.rules.sum())
 
     (simpler, at) = find_simpler(skeleton, quotas, moves, best, from, still_fails) else return best

@@ -1,29 +1,40 @@
-// Builds a derivation from the left, one choice at a time, and knows how many ways each option
-// leaves to meet the quotas. The choices and their options come in the order that order.stet gives.
+// Makes the choices of choices.stet one at a time, and counts the ways on that each option leaves.
 //
 // order.stet numbers each child alone. That can't be done here, since how many derivations a child
 // has to choose from depends on the quotas that those to its left have used.
-import ./counts { share_in }
+import ./choices {
+  Place, Task, a_subtree_is_taken_whole, first_place, some_option_leads_on, taken_by, ways_on,
+}
+import ./counts { is_run, parts_are_runs, share_in }
 import ./moves { Tree }
 import ./natural { Natural }
 import ./order { turn_of }
-import ./quota_counts { QuotaCounts }
+import ./quota_counts {
+  QuotaCounts, a_term_adds_its_ways, are_weights, terms_give_the_ways, ways_through,
+  weighing_gives_the_ways,
+}
+import ./quotas { Quotas }
 import ./skeleton { start }
-
-// Asks for a derivation of this run that has this size.
-pub data Task { run: List<Size>, size: Size }
+import ./tallies { is_tally }
 
 // The leftmost task is last. For each task, weights has how many ways there are to finish those
 // to its right and meet the quotas, from each tally.
 pub type Walk {
-  counts: read QuotaCounts,
+  pub readonly counts: read QuotaCounts,
   tasks: List<Task>,
   weights: List<List<Natural>>,
   tally: Size?,
   pub readonly rules: List<Size>,
 }
+  claim is_tally(@counts.quotas().list, @tally) and @weights.size == @tasks.size
+  claim every task in @tasks { @counts.has_counted(task) }
+  claim every at, weights in @weights { are_weights(@counts.quotas(), weights, @tasks[..at]) }
 
 pub fn Walk.new(counts: QuotaCounts, size: Size) -> Walk {
+  proved require counts.covers(size)
+  claim result.counts.quotas() == counts.quotas()
+  claim result.place() == first_place(size) and result.rules.is_empty()
+
   Walk {
     counts,
     tasks: [Task { run: [start], size }],
@@ -33,67 +44,110 @@ pub fn Walk.new(counts: QuotaCounts, size: Size) -> Walk {
   }
 }
 
-pub fn Walk.is_done(self) -> Bool { @tasks.is_empty() }
+pub spec fn Walk.place(self) -> Place { Place { tasks: @tasks, tally: @tally } }
 
-// Returns how many derivations that meet the quotas go on from here with this option. One name has
-// an option for each of its rules, and a longer run has one for each size of its leftmost name. An
-// empty run has just one.
+pub fn Walk.is_done(self) -> Bool {
+  claim result == @place().tasks.is_empty()
+
+  @tasks.is_empty()
+}
+
+// Returns how many derivations that meet the quotas go on from here with this option.
 pub fn Walk.ways_after(self, option: Size) -> Natural {
-  (run, size) = (@tasks[@tasks.size - 1].run[..], @tasks[@tasks.size - 1].size)
-  weights = @weights[@tasks.size - 1]
+  spec quotas = @counts.quotas()
+  proved require option < @place().options(quotas)
+  claim result.value() == ways_on(quotas, @place().after(quotas, option))
+
+  top = @tasks.size - 1
+  (run, size) = (@tasks[top].run[..], @tasks[top].size)
   if run.is_empty() {
-    return @counts.weigh(@counts.of_run(run)[0], @tally, weights)
+    return if @tally is some(tally) { @weights[top][tally] } else { Natural(0) }
   }
 
   if run.size == 1 {
-    rule = @counts.quotas.skeleton.alternatives[run[0]][option]
-    children = @counts.of_run(@counts.quotas.skeleton.shapes[rule].children)[size - 1]
-    return @counts.weigh(children, @tally_with(rule), weights)
+    rule = @counts.quotas().skeleton.alternatives[run[0]][option]
+    children = @counts.quotas().skeleton.shapes[rule].children
+    tally = @counts.tallies.add(@tally, @counts.tallies.of_rule(rule))
+    spec next = Task { run: children, size: size - 1 }
+    spec below = Place { tasks: @tasks[..top], tally }
+    terms = @counts.of_run(children)[size - 1]
+    proof weighing_gives_the_ways(quotas, terms, next, below, @weights[top])
+    prove @place().after(quotas, option) == below.and_first(next)
+    return @counts.weigh(terms, tally, @weights[top])
   }
 
+  proof parts_are_runs(quotas.skeleton, run)
   share = share_in(option, size)
+  leftmost = @counts.of_run(run[run.size - 1..])[share]
   rest = @counts.of_run(run[..run.size - 1])[size - share]
+  spec left_task = Task { run: run[run.size - 1..], size: share }
+  spec rest_task = Task { run: run[..run.size - 1], size: size - share }
+  spec below = Place { tasks: @tasks[..top], tally: @tally }
+  prove @place().after(quotas, option) == below.and_first(rest_task).and_first(left_task)
+  proof terms_give_the_ways(quotas, leftmost, left_task, below.and_first(rest_task))
   var total = Natural(0)
-  for term in @counts.of_run(run[run.size - 1..])[share] {
-    ways = @counts.weigh(rest, @counts.tallies.add(@tally, term.tally), weights)
+  for done, term in leftmost {
+    invariant total.value() == ways_through(quotas, leftmost[..done], below.and_first(rest_task))
+
+    proof weighing_gives_the_ways(
+      quotas,
+      rest,
+      rest_task,
+      below.plus(quotas, term.tally),
+      @weights[top],
+    )
+    proof a_term_adds_its_ways(quotas, leftmost, done, below.and_first(rest_task))
+    ways = @counts.weigh(rest, @counts.tallies.add(@tally, term.tally), @weights[top])
     total = total.plus_product(term.count, ways)
   }
 
   total
 }
 
-fn Walk.tally_with(self, rule: Size) -> Size? {
-  @counts.tallies.add(@tally, @counts.tallies.of_rule(rule))
-}
-
 pub fn Walk.choose(edit self, option: Size) {
+  spec quotas = (old self).counts.quotas()
+  proved require option < @place().options(quotas)
+  claim @counts.quotas() == quotas
+  claim @place() == (old self).place().after(quotas, option)
+  claim @rules == old @rules + (old self).place().applies(quotas, option)
+
   Task { run, size } = @tasks.pop() else never
   if run.is_empty() {
     _ = @weights.pop()
   } else if run.size == 1 {
-    rule = @counts.quotas.skeleton.alternatives[run[0]][option]
-    @tasks.push(Task { run: @counts.quotas.skeleton.shapes[rule].children, size: size - 1 })
-    @tally = @tally_with(rule)
+    rule = @counts.quotas().skeleton.alternatives[run[0]][option]
+    @tasks.push(Task { run: @counts.quotas().skeleton.shapes[rule].children, size: size - 1 })
+    @tally = @counts.tallies.add(@tally, @counts.tallies.of_rule(rule))
     @rules.push(rule)
   } else {
+    proof parts_are_runs(quotas.skeleton, run)
     share = share_in(option, size)
-    rest = @counts.of_run(run[..run.size - 1])[size - share]
-    weights = List.filled_by(@counts.tallies.count(), tally => {
-      @counts.weigh(rest, tally, @weights[@weights.size - 1])
-    })
-
+    rest = Task { run: run[..run.size - 1], size: size - share }
+    weights = @counts.weights_before(rest, @weights[@tasks.size], proof_only(@tasks))
     @weights.push(weights)
-    @tasks.push(Task { run: run[..run.size - 1], size: size - share })
+    @tasks.push(rest)
     @tasks.push(Task { run: run[run.size - 1..], size: share })
   }
 }
 
 // Returns the option that leads to this derivation, given that those so far have.
 pub fn Walk.option_toward(self, tree: Tree) -> Size {
-  (task, at) = (@tasks[@tasks.size - 1], @rules.size)
-  match task.run {
-    [] => 0
-    [name] => @counts.quotas.skeleton.alternatives[name].find(tree.rules[at]) else never
-    else => turn_of(tree.ends[at] - at, task.size)
+  spec quotas = @counts.quotas()
+  proved require tree.is_of(quotas.skeleton) and @rules.size <= tree.rules.size
+
+  spec rest = tree.rules[@rules.size..]
+  proved require not @place().tasks.is_empty() and @place().is_finished_by(quotas, rest)
+  claim result == @place().option_toward(quotas, rest)
+
+  proof some_option_leads_on(quotas, @place(), rest)
+  (run, at) = (@tasks[@tasks.size - 1].run[..], @rules.size)
+  name = run.last() else return 0
+  prove at < tree.rules.size and quotas.skeleton.name_of(tree.rules[at]) == name
+  if run.size == 1 {
+    return @counts.quotas().skeleton.alternatives[name].find(tree.rules[at]) else never
   }
+
+  prove rest[..tree.ends[at] - at] == tree.rules[at..tree.ends[at]]
+  proof a_subtree_is_taken_whole(quotas.skeleton, name, rest, tree.ends[at] - at)
+  turn_of(tree.ends[at] - at, @tasks[@tasks.size - 1].size)
 }

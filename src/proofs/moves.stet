@@ -2,14 +2,14 @@
 part of moves
 
 // Like Skeleton.names_left, but from any names.
-spec fn left_after(skeleton: Skeleton, names: [Size], rules: [Size]) -> [Size]? {
+pub spec fn left_after(skeleton: Skeleton, names: [Size], rules: [Size]) -> [Size]? {
   rule = rules.last() else return names
   left = try left_after(skeleton, names, rules[..rules.size - 1])
   shape = try skeleton.shapes.get(rule)
   if left.last() == shape.name { left[..left.size - 1] + shape.children } else { none }
 }
 
-proof fn starts_from_start(skeleton: Skeleton, rules: [Size]) {
+pub proof fn starts_from_start(skeleton: Skeleton, rules: [Size]) {
   claim skeleton.names_left(rules) == left_after(skeleton, [start], rules)
 }
 
