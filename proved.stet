@@ -5,9 +5,12 @@
 must not panic
 must terminate
 
-import ./derivations { Derivation, Grammar, Natural, Numbering, Piece, Quotas, Rule }
+import ./derivations {
+  Derivation, Grammar, Natural, Numbering, Piece, Quota, QuotaNumbering, Quotas, Rule,
+}
 import ./src/natural { equal_by_value }
 import ./src/numbering { number_is_below_count, numbers_differ }
+import ./src/quota_numbering
 import ./src/uniform { bits_for, exchanged, exchanging_is_fair, pick, words_for, words_heard }
 
 // The first two laws pair off the derivations of a size with the numbers below its count, so the
@@ -126,6 +129,103 @@ pub fn shrink_by_any_test(grammar: Grammar<Int>, failing: Derivation) -> Derivat
   grammar.shrink(failing, candidate => UsersTest.still_fails(candidate))
 }
 
+// Stands for the user's closure, which may give any value.
+pub port UsersFold {
+  combine(rule: Rule<Int>, pieces: [Piece<Int, Int>]) -> Int
+}
+
+pub fn fold_by_any_closure(grammar: Grammar<Int>, derivation: Derivation) -> Int {
+  claim terminates
+  claim never panics
+  claim succeeds == grammar.derives(derivation)
+
+  grammar.fold(derivation, (rule, pieces) => UsersFold.combine(rule, pieces))
+}
+
+// The same laws under quotas. Quotas.new claims that they allow just the grammar's derivations that
+// meet every quota, and QuotaNumbering.new that it allows the same ones.
+
+pub fn every_number_meets_the_quotas(
+  quotas: Quotas,
+  max_size: Size,
+  size: Size,
+  number: Natural,
+) -> Bool {
+  require size <= max_size
+  claim succeeds and result
+
+  numbering = QuotaNumbering(quotas, max_size)
+  if not number.is_below(numbering.count(size)) { return true }
+  derivation = numbering.derivation(size, number)
+  back = numbering.number(derivation)
+  proof equal_by_value(back, number)
+  quotas.are_met_by(derivation) and derivation.size() == size and back == number
+}
+
+pub fn all_that_meet_the_quotas_have_a_number(
+  quotas: Quotas,
+  max_size: Size,
+  derivation: Derivation,
+) -> Bool {
+  require derivation.size() <= max_size
+  claim succeeds and result
+
+  numbering = QuotaNumbering(quotas, max_size)
+  if not quotas.are_met_by(derivation) { return true }
+  number = numbering.number(derivation)
+  proof quota_numbering.number_is_below_count(numbering, derivation)
+  back = numbering.derivation(derivation.size(), number)
+  proof quota_numbering.numbers_differ(numbering, back, derivation)
+  number.is_below(numbering.count(derivation.size())) and back == derivation
+}
+
+pub fn sample_under_quotas(numbering: QuotaNumbering, size: Size) -> Derivation {
+  require size <= numbering.max_size
+
+  spec count = numbering.count_of(size)
+  claim terminates
+  claim never panics
+  claim if succeeds { numbering.allows(result) and result.size() == size }
+  claim words_given().size <= 128 * words_for(bits_for(count))
+  claim every words: List<u64> {
+    if count > 0 and words_given().is_prefix_of(words) {
+      if succeeds {
+        pick(words, count, 128) == numbering.number_of(result)
+      } else {
+        pick(words, count, 128) is none
+      }
+    }
+  }
+
+  sample_under_quotas_from_users_bits(numbering, size)
+}
+
+fn sample_under_quotas_from_users_bits(numbering: QuotaNumbering, size: Size) -> Derivation {
+  claim words_given() == words_heard()
+
+  numbering.sample(size, () => UsersBits.next_word())
+}
+
+pub proof fn quotas_favor_no_derivation(
+  numbering: QuotaNumbering,
+  a: Derivation,
+  b: Derivation,
+  words: [u64],
+) {
+  require numbering.allows(a), numbering.allows(b), a.size() == b.size()
+
+  spec count = numbering.count_of(a.size())
+  spec number_a = numbering.number_of(a)
+  spec number_b = numbering.number_of(b)
+  spec partner = exchanged(words, count, 128, number_a, number_b)
+  claim partner.size == words.size and exchanged(partner, count, 128, number_a, number_b) == words
+  claim (pick(words, count, 128) == number_a) == (pick(partner, count, 128) == number_b)
+
+  quota_numbering.number_is_below_count(numbering, a)
+  quota_numbering.number_is_below_count(numbering, b)
+  exchanging_is_fair(words, count, 128, number_a, number_b)
+}
+
 pub fn shrink_under_quotas(quotas: Quotas, failing: Derivation) -> Derivation {
   claim terminates
   claim never panics
@@ -140,15 +240,15 @@ pub fn shrink_under_quotas(quotas: Quotas, failing: Derivation) -> Derivation {
   quotas.shrink(failing, candidate => UsersTest.still_fails(candidate))
 }
 
-// Stands for the user's closure, which may give any value.
-pub port UsersFold {
-  combine(rule: Rule<Int>, pieces: [Piece<Int, Int>]) -> Int
-}
+// The harm that quotas are there to prevent, without counting uses: a banned rule may crash the
+// user's harness, and an input without a rule that they asked for tests the wrong thing.
+pub proof fn bans_and_demands_are_kept(quotas: Quotas, quota: Quota, derivation: Derivation) {
+  require quotas.list.has(quota), quotas.allow(derivation)
+  claim if quota.most == 0 {
+    every rule in derivation.rules { not quota.rules.has(rule) }
+  }
 
-pub fn fold_by_any_closure(grammar: Grammar<Int>, derivation: Derivation) -> Int {
-  claim terminates
-  claim never panics
-  claim succeeds == grammar.derives(derivation)
-
-  grammar.fold(derivation, (rule, pieces) => UsersFold.combine(rule, pieces))
+  claim if quota.least > 0 {
+    any rule in derivation.rules { quota.rules.has(rule) }
+  }
 }

@@ -17,6 +17,7 @@ pub fn Quotas.new<Token: Owned>(grammar: Grammar<Token>, take list: List<Quota>)
   claim succeeds
     == (cost_of(old list) <= 1024 and every quota in old list { quota.is_good(grammar.rules.size) })
 
+  claim if succeeds { result.list == old list }
   claim if succeeds {
     every derivation: Derivation {
       result.allow(derivation)
