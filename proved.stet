@@ -221,6 +221,7 @@ pub proof fn quotas_favor_no_derivation(
   claim partner.size == words.size and exchanged(partner, count, 128, number_a, number_b) == words
   claim (pick(words, count, 128) == number_a) == (pick(partner, count, 128) == number_b)
 
+  // Both numbers are below the count, so either can be picked.
   quota_numbering.number_is_below_count(numbering, a)
   quota_numbering.number_is_below_count(numbering, b)
   exchanging_is_fair(words, count, 128, number_a, number_b)

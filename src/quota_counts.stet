@@ -2,7 +2,7 @@
 part proofs/quota_counts
 
 import ./choices { Place, Task, ways_by_options, ways_on }
-import ./counts { is_run, nth_share, parts_are_runs, runs_of, share_in }
+import ./counts { is_run, nth_share, runs_of, share_in }
 import ./natural { Natural }
 import ./quota { cost_of }
 import ./quotas { Quotas }
@@ -76,10 +76,7 @@ fn QuotaCounts.work_out(self, run: [Size], size: Size) -> List<Term> {
     return [only]
   }
 
-  if run.is_empty() or size == 0 {
-    proof no_options_need_no_terms(@quotas(), Task { run, size })
-    return []
-  }
+  if run.is_empty() or size == 0 { return [] }
 
   totals = if run.size == 1 { @by_rules(run[0], size) } else { @by_turns(run, size) }
   terms = totals.filter(term => not term.count.is_zero())
@@ -97,6 +94,7 @@ fn QuotaCounts.by_rules(self, name: Size, size: Size) -> List<Term> {
   var totals = @no_totals()
   proof totals_start_at_zero(@quotas(), totals, task)
   for option, rule in @quotas().skeleton.alternatives[name] {
+    // The totals stand for the rules so far.
     invariant are_totals(@quotas(), totals, task, option)
 
     children = @of_run(@quotas().skeleton.shapes[rule].children)[size - 1]
@@ -115,21 +113,18 @@ fn QuotaCounts.by_turns(self, run: [Size], size: Size) -> List<Term> {
   spec task = Task { run, size }
   claim are_totals(@quotas(), result, task, size - 1)
 
-  proof parts_are_runs(@quotas().skeleton, run)
   leftmost = @of_run(run[run.size - 1..])
   rest = @of_run(run[..run.size - 1])
   var totals = @no_totals()
   proof totals_start_at_zero(@quotas(), totals, task)
   for turn in 0..size - 1 {
+    // The totals stand for the turns so far.
     invariant are_totals(@quotas(), totals, task, turn)
 
     share = share_in(turn, size)
     spec before = totals
     spec rest_task = Task { run: run[..run.size - 1], size: size - share }
     for done, term in leftmost[share] {
-      invariant has_every_tally(@quotas(), totals)
-      invariant gain_pairs(@quotas(), before, totals, leftmost[share][..done], rest_task)
-
       spec middle = totals
       @add_products(edit totals, term.tally, term.count, rest[size - share])
       proof one_more_term(
@@ -170,9 +165,6 @@ fn QuotaCounts.add_products(
   claim gain_products(@quotas(), old totals, totals, tally, count.value(), terms)
 
   for done, term in terms {
-    invariant has_every_tally(@quotas(), totals)
-    invariant gain_products(@quotas(), old totals, totals, tally, count.value(), terms[..done])
-
     spec before = totals
     if @tallies.add(tally, term.tally) is some(sum) {
       edit total = totals[sum]

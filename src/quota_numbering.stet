@@ -47,7 +47,6 @@ fn QuotaNumbering.count_by(self, size: Size, weights: [Natural]) -> Natural {
     Place { tasks: [], tally: 0 },
     weights,
   )
-  prove Place { tasks: [], tally: 0 }.and_first(task) == first_place(size)
   @counts.weigh(terms, 0, weights)
 }
 
@@ -112,6 +111,7 @@ pub fn QuotaNumbering.number(self, derivation: Derivation) -> Natural fails Refu
   tree = Tree(@counts.quotas().skeleton, derivation.rules)
   var walk = Walk(@counts, derivation.size()), number = Natural(0)
   while not walk.is_done() {
+    // The rules that are left finish the walk, and the rest of the number comes from them.
     invariant walk.counts.quotas() == quotas and walk.rules.size <= derivation.size()
     invariant walk.place().is_finished_by(quotas, derivation.rules[walk.rules.size..])
     invariant number.value()
@@ -129,9 +129,7 @@ pub fn QuotaNumbering.number(self, derivation: Derivation) -> Natural fails Refu
       number = number.plus(walk.ways_after(earlier))
     }
 
-    spec used = walk.place().applies(quotas, option).size
     walk.choose(option)
-    prove derivation.rules[walk.rules.size..] == rest[used..]
   }
 
   number
@@ -199,6 +197,8 @@ pub proof fn numbers_differ(numbering: QuotaNumbering, a: Derivation, b: Derivat
   claim a == b
 
   quotas = numbering.counts.quotas()
+
+  // Each is the derivation that its number gives.
   allowed_derivations_finish(quotas, a.size(), a.rules)
   allowed_derivations_finish(quotas, a.size(), b.rules)
   each_finish_has_a_number(quotas, first_place(a.size()), a.rules)

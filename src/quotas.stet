@@ -44,8 +44,6 @@ fn is_too_costly(list: [Quota]) -> Bool {
 
   var cost: i128 = 1
   for at, quota in list {
-    invariant cost == cost_of(list[..at]) and cost <= max_cost
-
     proof cost_only_grows(list, at + 1)
     cost *= quota.cost()
     if cost > max_cost { return true }

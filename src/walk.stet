@@ -3,9 +3,9 @@
 // order.stet numbers each child alone. That can't be done here, since how many derivations a child
 // has to choose from depends on the quotas that those to its left have used.
 import ./choices {
-  Place, Task, a_subtree_is_taken_whole, first_place, some_option_leads_on, taken_by, ways_on,
+  Place, Task, a_subtree_is_taken_whole, first_place, some_option_leads_on, ways_on,
 }
-import ./counts { is_run, parts_are_runs, share_in }
+import ./counts { share_in }
 import ./moves { Tree }
 import ./natural { Natural }
 import ./order { turn_of }
@@ -72,11 +72,9 @@ pub fn Walk.ways_after(self, option: Size) -> Natural {
     spec below = Place { tasks: @tasks[..top], tally }
     terms = @counts.of_run(children)[size - 1]
     proof weighing_gives_the_ways(quotas, terms, next, below, @weights[top])
-    prove @place().after(quotas, option) == below.and_first(next)
     return @counts.weigh(terms, tally, @weights[top])
   }
 
-  proof parts_are_runs(quotas.skeleton, run)
   share = share_in(option, size)
   leftmost = @counts.of_run(run[run.size - 1..])[share]
   rest = @counts.of_run(run[..run.size - 1])[size - share]
@@ -120,7 +118,6 @@ pub fn Walk.choose(edit self, option: Size) {
     @tally = @counts.tallies.add(@tally, @counts.tallies.of_rule(rule))
     @rules.push(rule)
   } else {
-    proof parts_are_runs(quotas.skeleton, run)
     share = share_in(option, size)
     rest = Task { run: run[..run.size - 1], size: size - share }
     weights = @counts.weights_before(rest, @weights[@tasks.size], proof_only(@tasks))
@@ -142,12 +139,10 @@ pub fn Walk.option_toward(self, tree: Tree) -> Size {
   proof some_option_leads_on(quotas, @place(), rest)
   (run, at) = (@tasks[@tasks.size - 1].run[..], @rules.size)
   name = run.last() else return 0
-  prove at < tree.rules.size and quotas.skeleton.name_of(tree.rules[at]) == name
   if run.size == 1 {
     return @counts.quotas().skeleton.alternatives[name].find(tree.rules[at]) else never
   }
 
-  prove rest[..tree.ends[at] - at] == tree.rules[at..tree.ends[at]]
   proof a_subtree_is_taken_whole(quotas.skeleton, name, rest, tree.ends[at] - at)
   turn_of(tree.ends[at] - at, @tasks[@tasks.size - 1].size)
 }

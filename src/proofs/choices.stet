@@ -20,7 +20,6 @@ proof fn the_leftmost_names_come_first(
   if left.size > 0 and rules.first() is some(rule) {
     next = left[..left.size - 1] + skeleton.children_of(rule)
     the_leftmost_names_come_first(skeleton, rest, next, rules[1..])
-    prove (rest + left)[..rest.size + left.size - 1] + skeleton.children_of(rule) == rest + next
   }
 }
 
@@ -33,10 +32,7 @@ proof fn taking_follows_the_names(skeleton: Skeleton, run: [Size], rules: [Size]
     none => (taken_by(skeleton, run, rules) else -1) < end
   }
 
-  if end > 0 {
-    taking_follows_the_names(skeleton, run, rules, end - 1)
-    prove rules[..end][..end - 1] == rules[..end - 1] and rules[end - 1..][1..] == rules[end..]
-  }
+  if end > 0 { taking_follows_the_names(skeleton, run, rules, end - 1) }
 }
 
 pub proof fn a_subtree_is_taken_whole(skeleton: Skeleton, name: Size, rules: [Size], size: Int) {
@@ -52,9 +48,6 @@ pub proof fn allowed_derivations_finish(quotas: Quotas, size: Size, rules: [Size
 
   taking_follows_the_names(quotas.skeleton, [start], rules, rules.size)
   starts_from_start(quotas.skeleton, rules)
-  prove quotas.skeleton.derives(rules) == (taken_by(quotas.skeleton, [start], rules) == rules.size)
-  prove do_all(quotas.skeleton, first_place(size).tasks, rules)
-    == (rules.size == size and quotas.skeleton.derives(rules))
   zero_adds_nothing(quotas.list, tally_of(quotas.list, rules))
   the_tally_decides(quotas.list, rules)
 }
@@ -69,13 +62,11 @@ proof fn an_option_does_its_task(quotas: Quotas, place: Place, option: Int, rest
       and place.option_toward(quotas, rules) == option)
 
   (below, task) = (place.tasks[..place.tasks.size - 1], place.tasks[place.tasks.size - 1])
-  prove place.tasks == below + [task]
-  if task.run.is_empty() {
-    prove place.after(quotas, option).tasks == below and rules == rest
-  } else if task.run.size == 1 {
+  if task.run.size == 1 {
     a_rule_does_its_task(quotas.skeleton, below, task, option, rest)
-  } else {
-    prove rules == rest
+  }
+
+  if task.run.size >= 2 {
     a_share_does_its_task(quotas.skeleton, below, task, option, rest)
   }
 }
@@ -93,20 +84,6 @@ proof fn a_rule_does_its_task(
   claim skeleton.rules_for(task.run[0]).find(rule) == option
   claim do_all(skeleton, below + left_by(skeleton, task, option), rest)
     == do_all(skeleton, below + [task], [rule] + rest)
-
-  prove ([rule] + rest)[1..] == rest
-    and task.run[..0] + skeleton.children_of(rule) == skeleton.children_of(rule)
-  prove taken_by(skeleton, task.run, [rule] + rest)
-    == more_by(1, taken_by(skeleton, skeleton.children_of(rule), rest))
-  if task.size - 1 <= rest.size { prove ([rule] + rest)[task.size..] == rest[task.size - 1..] }
-  one_task_comes_first(skeleton, below, task, [rule] + rest)
-  one_task_comes_first(skeleton, below, left_by(skeleton, task, option)[0], rest)
-}
-
-proof fn one_task_comes_first(skeleton: Skeleton, below: [Task], task: Task, rules: [Size]) {
-  claim do_all(skeleton, below + [task], rules)
-    == (taken_by(skeleton, task.run, rules) == task.size
-      and do_all(skeleton, below, rules[task.size..]))
 }
 
 proof fn a_share_does_its_task(
@@ -125,15 +102,6 @@ proof fn a_share_does_its_task(
 
   (rest, left) = (left_by(skeleton, task, option)[0], left_by(skeleton, task, option)[1])
   the_leftmost_names_come_first(skeleton, rest.run, left.run, rules)
-  prove rest.run + left.run == task.run and left.run == [task.run[last]]
-  prove below + left_by(skeleton, task, option) == below + [rest] + [left]
-  one_task_comes_first(skeleton, below, task, rules)
-  one_task_comes_first(skeleton, below + [rest], left, rules)
-  if left.size <= rules.size {
-    one_task_comes_first(skeleton, below, rest, rules[left.size..])
-  }
-
-  if task.size <= rules.size { prove rules[left.size..][rest.size..] == rules[task.size..] }
 }
 
 proof fn an_option_keeps_the_way(quotas: Quotas, place: Place, option: Int, rest: [Size]) {
@@ -152,7 +120,6 @@ proof fn an_option_keeps_the_way(quotas: Quotas, place: Place, option: Int, rest
     tally_of(quotas.list, applied),
     tally_of(quotas.list, rest),
   )
-  if applied.is_empty() { prove applied + rest == rest }
 }
 
 pub proof fn some_option_leads_on(quotas: Quotas, place: Place, rules: [Size]) {
@@ -168,12 +135,8 @@ pub proof fn some_option_leads_on(quotas: Quotas, place: Place, rules: [Size]) {
   if task.run.size >= 2 {
     last = task.run.size - 1
     the_leftmost_names_come_first(quotas.skeleton, task.run[..last], [task.run[last]], rules)
-    prove task.run[..last] + [task.run[last]] == task.run
   }
 
-  if task.run.size == 1 { prove quotas.skeleton.rules_for(task.run[0]).has(rules[0]) }
-  prove 0 <= option < place.options(quotas) and applied.is_prefix_of(rules)
-  prove applied + rules[applied.size..] == rules
   an_option_keeps_the_way(quotas, place, option, rules[applied.size..])
 }
 
@@ -183,7 +146,6 @@ proof fn nothing_finishes_the_last_place(quotas: Quotas, place: Place, rules: [S
 
   no_rules_are_zero(quotas.list)
   zero_adds_nothing(quotas.list, place.tally)
-  if rules.is_empty() { prove rules == [] }
 }
 
 proof fn option_blocks_follow(quotas: Quotas, place: Place, option: Int, later: Int) {
@@ -205,7 +167,6 @@ pub proof fn each_number_finishes(quotas: Quotas, place: Place, option: Int, num
   if place.tasks.is_empty() {
     nothing_finishes_the_last_place(quotas, place, rules)
   } else {
-    prove option < place.options(quotas)
     next = place.after(quotas, option)
     if number >= ways_on(quotas, next) {
       each_number_finishes(quotas, place, option + 1, number - ways_on(quotas, next))
@@ -213,8 +174,6 @@ pub proof fn each_number_finishes(quotas: Quotas, place: Place, option: Int, num
       rest = rules_from(quotas, next, 0, number)
       each_number_finishes(quotas, next, 0, number)
       an_option_keeps_the_way(quotas, place, option, rest)
-      prove rules == place.applies(quotas, option) + rest
-      prove rules[place.applies(quotas, option).size..] == rest
     }
   }
 }
@@ -251,9 +210,5 @@ pub proof fn each_finish_has_a_number(quotas: Quotas, place: Place, rules: [Size
     each_finish_has_a_number(quotas, next, rest)
     option_blocks_follow(quotas, place, option + 1, place.options(quotas))
     earlier_options_are_passed(quotas, place, option, number_from(quotas, next, rest))
-    prove place.tally is not none
-    prove number_from(quotas, place, rules)
-      == ways_by_options(quotas, place, option) + number_from(quotas, next, rest)
-    prove rules == place.applies(quotas, option) + rest
   }
 }

@@ -19,10 +19,6 @@ pub proof fn weighing_gives_the_ways(
   claim weighted(quotas, terms, place.tally, weights) == ways_on(quotas, place.and_first(task))
 
   terms_give_the_ways(quotas, terms, task, place)
-  prove every term in terms {
-    weight_of(weights, sum_of(quotas.list, place.tally, term.tally))
-      == ways_on(quotas, place.plus(quotas, term.tally))
-  }
 }
 
 spec fn has_every_tally(quotas: Quotas, totals: [Term]) -> Bool {
@@ -82,14 +78,7 @@ proof fn nothing_is_derived_once(quotas: Quotas, only: Term) {
     }
   } by {
     zero_adds_nothing(quotas.list, place.tally)
-    prove place.and_first(task).after(quotas, 0) == place
-    prove ways_by_options(quotas, place.and_first(task), 1) == ways_on(quotas, place)
   }
-}
-
-proof fn no_options_need_no_terms(quotas: Quotas, task: Task) {
-  require choices.options(quotas.skeleton, task) == 0
-  claim stand_for(quotas, [], task)
 }
 
 proof fn no_tally_leaves_no_ways(quotas: Quotas, place: Place, count: Int) {
@@ -114,25 +103,12 @@ proof fn zeros_can_go(quotas: Quotas, totals: [Term], terms: [Term], task: Task)
     if place.tally is none {
       no_tally_leaves_no_ways(quotas, place.and_first(task), count)
     }
-
-    zeros_add_nothing(quotas, totals, place)
-    prove ways_through(quotas, totals, place)
-      == ways_by_options(quotas, place.and_first(task), count)
   }
-}
-
-proof fn zeros_add_nothing(quotas: Quotas, terms: [Term], place: Place) {
-  claim ways_through(quotas, terms.filter(term => term.count.value() != 0), place)
-    == ways_through(quotas, terms, place)
-
-  if terms.size > 0 { zeros_add_nothing(quotas, terms[..terms.size - 1], place) }
 }
 
 proof fn totals_start_at_zero(quotas: Quotas, totals: [Term], task: Task) {
   require has_every_tally(quotas, totals), every term in totals { term.count.value() == 0 }
   claim are_totals(quotas, totals, task, 0)
-
-  prove every place: Place { ways_through(quotas, totals, place) == 0 }
 }
 
 proof fn one_more_product(
@@ -167,27 +143,7 @@ proof fn one_more_product(
     sums_regroup(quotas.list, place.tally, tally, term.tally)
     ways = ways_on(quotas, place.plus(quotas, tally).plus(quotas, term.tally))
     prove ways == ways_on(quotas, place.plus(quotas, sum_of(quotas.list, tally, term.tally)))
-    if sum_of(quotas.list, tally, term.tally) is some(sum) {
-      one_count_changes(quotas, before, sum, after[sum], place)
-    }
-
-    prove ways_through(quotas, after, place)
-      == ways_through(quotas, before, place) + count * term.count.value() * ways
-    a_term_adds_its_ways(quotas, terms, done, place.plus(quotas, tally))
-    prove ways_through(quotas, before, place)
-      == ways_through(quotas, first, place)
-        + count * ways_through(quotas, terms[..done], place.plus(quotas, tally))
   }
-}
-
-proof fn one_count_changes(quotas: Quotas, terms: [Term], at: Int, term: Term, place: Place) {
-  require 0 <= at < terms.size, term.tally == terms[at].tally
-  claim ways_through(quotas, terms.with_item_at(at, term), place)
-    == ways_through(quotas, terms, place)
-      + (term.count.value() - terms[at].count.value()) * ways_on(
-        quotas,
-        place.plus(quotas, term.tally),
-      )
 }
 
 pub proof fn a_term_adds_its_ways(quotas: Quotas, terms: [Term], at: Int, place: Place) {
@@ -225,7 +181,6 @@ proof fn one_more_rule(
     }
   } by {
     moved = place.plus(quotas, tally_of(quotas.list, [rule]))
-    terms_give_the_ways(quotas, children, next, moved)
     prove place.and_first(task).after(quotas, option) == moved.and_first(next)
   }
 }
@@ -258,9 +213,6 @@ proof fn one_more_term(
         == ways_through(quotas, first, place)
           + ways_through(quotas, leftmost[..done + 1], place.and_first(rest_task))
     }
-  } by {
-    terms_give_the_ways(quotas, rest, rest_task, place.plus(quotas, leftmost[done].tally))
-    a_term_adds_its_ways(quotas, leftmost, done, place.and_first(rest_task))
   }
 }
 
@@ -289,7 +241,6 @@ proof fn one_more_turn(
       ways_through(quotas, after, place) == ways_by_options(quotas, place.and_first(task), turn + 1)
     }
   } by {
-    terms_give_the_ways(quotas, leftmost, left, place.and_first(rest))
     prove place.and_first(task).after(quotas, turn) == place.and_first(rest).and_first(left)
   }
 }

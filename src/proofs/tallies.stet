@@ -18,7 +18,6 @@ pub proof fn zero_adds_nothing(quotas: [Quota], tally: Int?) {
   claim sum_of(quotas, tally, 0) == tally and sum_of(quotas, 0, tally) == tally
 
   if quotas.last() is some(quota) and tally is some(number) {
-    high_digits_are_a_tally(quotas, number)
     zero_adds_nothing(quotas[..quotas.size - 1], number / quota.levels())
   }
 }
@@ -29,19 +28,8 @@ pub proof fn sums_regroup(quotas: [Quota], a: Int?, b: Int?, c: Int?) {
 
   if quotas.last() is some(quota) and a is some(x) and b is some(y) and c is some(z) {
     (others, base) = (quotas[..quotas.size - 1], quota.levels())
-    high_digits_are_a_tally(quotas, x)
-    high_digits_are_a_tally(quotas, y)
-    high_digits_are_a_tally(quotas, z)
     sums_regroup(others, x / base, y / base, z / base)
     digits_come_back(sum_of(others, x / base, y / base), quota, x % base + y % base)
-    digits_come_back(sum_of(others, y / base, z / base), quota, y % base + z % base)
-    all = appended(
-      sum_of(others, sum_of(others, x / base, y / base), z / base),
-      quota,
-      x % base + y % base + z % base,
-    )
-    prove sum_of(quotas, sum_of(quotas, a, b), c) == all
-    prove sum_of(quotas, a, sum_of(quotas, b, c)) == all
   }
 }
 
@@ -53,9 +41,7 @@ pub proof fn tallies_add_up(quotas: [Quota], a: [Size], b: [Size]) {
   if quotas.last() is some(quota) {
     others = quotas[..quotas.size - 1]
     tallies_add_up(others, a, b)
-    prove quota.uses_in(a + b) == quota.uses_in(a) + quota.uses_in(b)
     digits_come_back(tally_of(others, a), quota, quota.uses_in(a))
-    digits_come_back(tally_of(others, b), quota, quota.uses_in(b))
   }
 }
 
@@ -65,8 +51,6 @@ pub proof fn the_tally_decides(quotas: [Quota], applied: [Size]) {
   if quotas.last() is some(quota) {
     others = quotas[..quotas.size - 1]
     the_tally_decides(others, applied)
-    digits_come_back(tally_of(others, applied), quota, quota.uses_in(applied))
-    prove meets_all(quotas, applied) == (meets_all(others, applied) and quota.is_met_by(applied))
   }
 }
 
