@@ -19,6 +19,8 @@ pub type QuotaNumbering { counts: QuotaCounts, pub readonly max_size: Size }
 
 // This does all of the counting, so make one and keep it.
 pub fn QuotaNumbering.new(quotas: Quotas, max_size: Size) -> QuotaNumbering {
+  claim terminates
+  claim never panics
   claim result.max_size == max_size
   claim every derivation: Derivation { result.allows(derivation) == quotas.allow(derivation) }
 
@@ -27,6 +29,7 @@ pub fn QuotaNumbering.new(quotas: Quotas, max_size: Size) -> QuotaNumbering {
 
 // Returns how many derivations apply exactly this many rules, and meet the quotas.
 pub fn QuotaNumbering.count(self, size: Size) -> Natural fails Refusal {
+  claim never panics
   claim fails == (size > @max_size)
   claim if succeeds { result.value() == @count_of(size) }
 
@@ -52,6 +55,7 @@ fn QuotaNumbering.count_by(self, size: Size, weights: [Natural]) -> Natural {
 
 // Returns the sizes whose count isn't zero, smallest first.
 pub fn QuotaNumbering.sizes(self) -> List<Size> {
+  claim never panics
   claim result == range_list(0, @max_size + 1).filter(size => @count_of(size) > 0)
 
   weights = @counts.final_weights()
@@ -65,6 +69,8 @@ pub fn QuotaNumbering.sizes(self) -> List<Size> {
 
 // Returns the derivation of this size that has this number. Numbers start at 0.
 pub fn QuotaNumbering.derivation(self, size: Size, number: Natural) -> Derivation fails Refusal {
+  claim terminates
+  claim never panics
   claim succeeds == (size <= @max_size and number.value() < @count_of(size))
   claim if succeeds { @allows(result) and result.size() == size }
   claim if succeeds { @number_of(result) == number.value() }
@@ -100,6 +106,8 @@ pub fn QuotaNumbering.derivation(self, size: Size, number: Natural) -> Derivatio
 
 // Returns a derivation's number among those of its size that meet the quotas.
 pub fn QuotaNumbering.number(self, derivation: Derivation) -> Natural fails Refusal | QuotaRefusal {
+  claim terminates
+  claim never panics
   claim succeeds == (@allows(derivation) and derivation.size() <= @max_size)
   claim if succeeds { result.value() == @number_of(derivation) }
 

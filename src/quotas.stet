@@ -14,6 +14,8 @@ pub type Quotas { internal readonly skeleton: Skeleton, pub readonly list: List<
 // are allowed.
 pub fn Quotas.new<Token: Owned>(grammar: Grammar<Token>, take list: List<Quota>) -> Quotas
     fails QuotaRefusal {
+  claim terminates
+  claim never panics
   claim succeeds
     == (cost_of(old list) <= 1024 and every quota in old list { quota.is_good(grammar.rules.size) })
 
