@@ -22,3 +22,16 @@ test quota_sentence {
   :missed(0, 2)        => "the derivation misses quota 0, with 2 uses"
   :missed(3, 1)        => "the derivation misses quota 3, with 1 use"
 }
+
+// A user's program may match every case, so a new one would stop it from compiling.
+fn is_worth_retrying(refusal: Refusal) -> Bool {
+  match refusal {
+    :undefined_name(_) | :invalid_derivation | :too_large(_, _) | :number_too_large => false
+    :no_derivations(_) | :does_not_fail => false
+    :bits_not_random => true
+  }
+}
+
+test "a program without quotas can still match every refusal" {
+  expect is_worth_retrying(:bits_not_random)
+}
