@@ -44,6 +44,41 @@ fn breaks_parser(tokens: [Text]) -> Bool { tokens.join("").contains("1+2") }
 ```
 demo/main.stet is a longer program, with a token type of its own. It deals arithmetic puzzles, works out their answers with `fold`, and finds the bug in a calculator.
 
+## Quotas
+Quotas aim the samples at the rules that you care about, and keep them uniform. A quota has some `rules`, given by position from 0, a `least`, and optionally a `most`. A derivation *meets* it if it applies those rules, all added together, from `least` to `most` times. A position listed twice counts once, and a `most` of 0 bans the rules. Give any number of quotas. They may share rules, and a derivation must meet them all.
+
+```stet
+import local/derivations { Grammar, Natural, Quota, QuotaNumbering, Quotas, Rule }
+import random
+
+fn main() {
+  grammar = Grammar<Text>.new("sum", [
+    Rule("sum", [:name("digit")]),
+    Rule("sum", [:token("("), :name("sum"), :token("+"), :name("sum"), :token(")")]),
+    Rule("digit", [:token("1")]),
+    Rule("digit", [:token("2")]),
+  ])
+
+  // At least one +, and exactly one 2.
+  quotas = Quotas(grammar, [Quota { rules: [1], least: 1 }, Quota { rules: [3], least: 1, most: 1 }])
+  numbering = QuotaNumbering(quotas, max_size: 50)
+  Console.print("{numbering.sizes()[..3]}")  // [5, 8, 11]
+  Console.print("{numbering.count(8)}")  // 6
+  Console.print(grammar.tokens(numbering.derivation(8, Natural(5))).join(""))  // ((2+1)+1)
+
+  var rng = random.new(1)
+  input = numbering.sample(50, () => rng.next())
+  Console.print("{quotas.are_met_by(input)}")  // true
+
+  // This test always fails, so only the quotas hold shrinking back.
+  Console.print(grammar.tokens(quotas.shrink(input, _ => true)).join(""))  // (2+1)
+}
+```
+- **They're ordinary derivations** of your grammar, so you can spell them, fold them and number them without quotas.
+- **The order** is the one without quotas, with the others left out and the numbers closed up. So quotas that exclude nothing change no number, and no sample from the same bits. A sample takes no more draws when they're rare.
+- **Quotas that nothing meets** are allowed, and leave sizes empty.
+- **Their cost** is the product, over the quotas, of one more than the `most`, or than the `least` if there's no `most`. So "at least once" doubles it, and a ban is free. Above 1,024 is refused. See Speed for what it does to the time.
+
 ## The calls
 | Call | What it does |
 |-|-|
@@ -58,14 +93,18 @@ demo/main.stet is a longer program, with a token type of its own. It deals arith
 | `numbering.derivation(size, number)` | Returns the derivation with a number, from 0 to the count less one. |
 | `numbering.number(derivation)` | Returns a derivation's number among those of its size. |
 | `numbering.sample(size, next_word)` | Returns a uniform derivation, if each call of `next_word` gives 64 uniform bits. |
+| `Quotas(grammar, list)` | Checks some quotas. It refuses one that has no rules, a position that the grammar lacks, or a `least` above its `most`, and a cost above 1,024. |
+| `quotas.are_met_by(derivation)` | Says whether it's valid and meets them all. |
+| `quotas.shrink(derivation, still_fails)` | Shrinks without counting, and shows your test only derivations that meet the quotas. It refuses a start that misses one. |
+| `QuotaNumbering(quotas, max_size)` | Has the five calls of a `Numbering`, for just the derivations that meet the quotas. Its `number` refuses one that misses. |
 
-A call that's refused fails with a `Refusal`, which prints as a sentence. A failure of your own closure is passed on.
+A call that's refused fails with a `Refusal`, or with a `QuotaRefusal` if a quota is bad or missed. Both print as a sentence. A failure of your own closure is passed on.
 
 A `Derivation` has one field, `rules`, which lists the positions of the rules that it applies, each to the leftmost name that's left. Counts and numbers are `Natural`s, of any size. Make one with `Natural(5)`, `Natural.parse("123")` or `Natural.from_words`. It prints in decimal, and has `to_u64`, `is_zero`, `is_below`, `bit_width`, `plus`, `minus`, `times` and `divided_by`.
 
 - **It's derivations that are uniform.** An ambiguous grammar favors the strings that have several parses, and a rule that's written twice counts twice.
-- **The order.** Derivations of a size are ordered by their first rule, as you listed them. Then come the size of that rule's leftmost child, that child's own number, and the other children in the same way. If a child and those to its right have n rules between them, its sizes go 1, n − 1, 2, n − 2 and so on, and a size with no derivations is passed over. A size and a number name the same derivation for as long as the grammar is unchanged.
-- **Shrinking** replaces a subtree with its name's smallest derivation, with a subtree of the same name that's 1, 2, 4, 8… repeats of that name further down, or with another rule that keeps what children it can. It stops when none of those gives a simpler derivation that fails. Of two with the same size, the simpler is the one whose rules' positions add up to less. Those are positions in the whole list, so put the simplest rules early in it, and not just first among their name's.
+- **The order.** Derivations of a size are ordered by their first rule, as you listed them. Then come the size of that rule's leftmost child, that child's own number, and the other children in the same way. If a child and those to its right have n rules between them, its sizes go 1, n − 1, 2, n − 2 and so on, and a size with no derivations is passed over. A size and a number name the same derivation for as long as the grammar and any quotas are unchanged.
+- **Shrinking** replaces a subtree with its name's smallest derivation, with a subtree of the same name that's 1, 2, 4, 8… repeats of that name further down, or with another rule that keeps what children it can. It stops when none of those gives a simpler derivation that fails. Of two with the same size, the simpler is the one whose rules' positions add up to less. Those are positions in the whole list, so put the simplest rules early in it, and not just first among their name's. Under quotas, a name's smallest derivation is the smallest with no banned rule, and a move that would miss a quota is skipped.
 
 ## Speed
 Doubling `max_size` makes counting 4 to 16 times slower, since there are more products and the numbers are longer. These times are from test/large.stet, on one core, and were up to twice as long when the machine was busy.
@@ -78,6 +117,16 @@ Doubling `max_size` makes counting 4 to 16 times slower, since there are more pr
 
 Very long rules are costly. Counting far enough to use a rule with 500 names takes 0.5 s, and with 2,000 names 30 s. Memory grows with the square of a rule's length even if `max_size` is too small to use it, to 140 MB for 4,000 names and 2 GB for 16,000. Tokens cost nothing here.
 
+With quotas, each count is split up by the uses of each quota, into at most as many parts as their cost. So memory can grow in proportion to the cost, and the time to count or sample with its square, though combinations of uses that never occur take little of either. These times are from test/quotas.stet.
+
+| Grammar | Quotas | Cost | Size | Counting, once | One sample |
+|-|-|-:|-:|-:|-:|
+| SQL, 62 rules | A JOIN, an EXISTS, at most 4 operators | 20 | 100 | 0.1 s | 0.2 ms |
+| SQL, 62 rules | Ten rules, each at least once | 1,024 | 70 | 1 s | 7 ms |
+| Sums, as above | At most 31 ones, at least 31 twos | 1,024 | 200 | 20 ms | 6 ms |
+
+The second takes 14 s to count to size 100.
+
 ## What's proved
 These hold for every grammar, size and number. proved.stet states the main ones on the calls above, with Int as the token type, since none of this code looks at a token. A derivation is *valid* if each of its rules, as you wrote it, replaces the leftmost name, and only tokens are left at the end.
 - **Grammars.** A grammar is refused exactly when a name has no rule. `is_valid`, `tokens` and `fold` accept exactly the valid derivations, and `tokens` returns the tokens that are left.
@@ -85,16 +134,18 @@ These hold for every grammar, size and number. proved.stet states the main ones 
 - **Counts.** Every valid derivation up to `max_size` has a number below its size's count, which gives that derivation back. So the count is exactly how many there are, and `sizes` lists just the sizes that have any.
 - **Samples.** A sample is a valid derivation of the size that you asked for, and uniform words favor none: the lists of words that give one derivation pair off with equally long lists that give any other. A counted size that has derivations is refused only after 128 draws in a row are too large, and fewer than half of all possible draws are. The step from pairing off to probability is ordinary reasoning, which the prover doesn't see.
 - **Shrinking** ends whatever your test answers, and only shows it valid derivations. The result is valid and no larger, and your test said that it fails. It refuses only a derivation that's invalid or passes your test.
+- **Quotas** are refused exactly when one is bad or their cost is above 1,024, and `are_met_by` accepts exactly the valid derivations that meet them all. Numbers, Counts, Samples and Shrinking above all hold under quotas, with "valid and meets the quotas" in place of "valid". So a derivation that misses a quota is never returned or shown to your test, and `number` refuses it.
 - **Arithmetic.** `Natural`'s `is_below`, `plus`, `minus`, `times`, `divided_by`, `bit_width` and `to_u64` are exact.
 - **No call panics or runs forever,** unless you divide a `Natural` by zero. The stack that a call needs has a fixed limit, however long a rule or deep a derivation is.
 
 **Where the proofs stop.** They assume that your closures return an answer, that memory doesn't run out, that your thread has that much stack left, and that Stet's own library does what it claims.
 
-`stet add` still mentions 4 loops. The claims above cover those, and `stet prove deps` proves them in your project. Your own release proves a few of them again, for your token type.
+`stet add` still mentions 1 guard and 6 loops. The claims above cover those, and `stet prove deps` proves them in your project. Your own release proves a few of them again, for your token type.
 
 **Only tested:**
 - That numbers follow the order given above. They're compared with a slow model on generated grammars, which have up to 10 names, 30 rules and 7 names in a rule, and with saved numbers of up to 23 digits.
+- That the order under quotas is that order with the others left out, and so that quotas which exclude nothing change nothing. It's compared with the slow model, with the numbers without quotas, and with one saved number of 36 digits.
 - The rules and pieces that `fold` passes to your closure, their order, and the value that it returns.
-- How far shrinking gets. The proofs would allow it to return what it was given, so its moves are checked on generated grammars.
+- How far shrinking gets. The proofs would allow it to return what it was given, so its moves are checked on generated grammars, as is that a ban doesn't stall them.
 - The digits that a `Natural` prints and reads, which are compared with Stet's own big numbers.
-- Which `Refusal` you get, and that a failure of your own closure is passed on.
+- Which `Refusal` or `QuotaRefusal` you get, and what it names, and that a failure of your own closure is passed on.
