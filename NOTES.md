@@ -1,7 +1,10 @@
 # Notes
 
 ## Open questions
-None.
+- May a stand-in make the result larger than the derivation that I gave, or miss a quota? The ticket's
+  pass would try such a swap, but rules 4 and 8 forbid keeping it, so it's skipped. A NULL in a report
+  can therefore also mean that there was no room, or that a quota needed it. For example, `(NULL+NULL)`
+  stays as it is with the stand-in `a`, which takes one more rule than `NULL`.
 
 ## What must always hold
 1. The count of a size is exactly how many derivations have that size, even with empty, cyclic or
@@ -17,6 +20,10 @@ None.
    number, which gives it back, and uniform bits make each equally likely.
 8. No derivation that misses a quota is ever returned to me or shown to my test, and shrinking still
    ends with one that fails and is no larger.
+9. With no stand-ins, shrinking gives the result that it gave before there were any, by the same calls
+   of my test.
+10. A stand-in is swapped in only if my test said that the derivation fails with it.
+11. The order in which I list good stand-ins changes nothing.
 
 ## Other rules that a user would notice
 - `sample` draws again when its bits give a number that's too large, and is refused after 128 such
@@ -38,3 +45,11 @@ None.
 - A quota is refused if it has no rules, a position that the grammar lacks, or a least above its most.
   The first bad quota is named, for the first of those faults. If none is bad, they're refused when
   the product of one more than each most, or than the least if there's no most, is above 1,024.
+- With stand-ins, shrinking runs as usual, and then makes one pass in the order that the rules are
+  applied. It goes on after a subtree that already is its name's stand-in, with no call of the test,
+  and after a swap that still fails. Otherwise it goes on inside. Nothing is shrunk again.
+- A swap that would miss a quota, or be larger than the derivation that I gave, is skipped with no call
+  of the test, and the pass goes on inside. It may be larger than what plain shrinking left.
+- A stand-in is refused if it isn't one whole derivation of a name, or else if an earlier one has its
+  name. The first bad one is named, before any other refusal and before any call of the test.
+- A stand-in that uses a banned rule, or whose name is never reached, is allowed and never used.
