@@ -1,7 +1,7 @@
 // The shrinking moves. Each proposes another derivation of the same name in place of a subtree.
 part proofs/moves
 
-import ./skeleton { Skeleton, a_misfit_is_final, start }
+import ./skeleton { Skeleton, a_misfit_is_final, is_subtree, left_after, start, starts_from_start }
 
 // A valid derivation's rules. The subtree that starts at a position is rules[at..ends[at]].
 pub type Tree { pub readonly rules: [Size], pub readonly ends: List<Size> }
@@ -192,15 +192,6 @@ fn Moves.apply(self, rule: Size, spares: [[Size]]) -> List<Size>? {
 }
 
 // The terms that the claims use.
-
-// Whether these rules are a whole derivation of the name.
-pub spec fn is_subtree(skeleton: Skeleton, name: Size, rules: [Size]) -> Bool {
-  rules.first() is some(first)
-    and first < skeleton.shapes.size
-    and skeleton.name_of(first) == name
-    and left_after(skeleton, [name], rules) is some(names)
-    and names.is_empty()
-}
 
 spec fn are_subtrees(skeleton: Skeleton, subtrees: [[Size]]) -> Bool {
   every rules in subtrees {

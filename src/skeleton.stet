@@ -79,12 +79,41 @@ pub spec fn Skeleton.names_left(self, rules: [Size]) -> [Size]? {
   if names.last() == shape.name { names[..names.size - 1] + shape.children } else { none }
 }
 
+// Like Skeleton.names_left, but from any names.
+pub spec fn left_after(skeleton: Skeleton, names: [Size], rules: [Size]) -> [Size]? {
+  rule = rules.last() else return names
+  left = try left_after(skeleton, names, rules[..rules.size - 1])
+  shape = try skeleton.shapes.get(rule)
+  if left.last() == shape.name { left[..left.size - 1] + shape.children } else { none }
+}
+
+pub proof fn starts_from_start(skeleton: Skeleton, rules: [Size]) {
+  claim skeleton.names_left(rules) == left_after(skeleton, [start], rules)
+}
+
+// Whether these rules are a whole derivation of the name.
+pub spec fn is_subtree(skeleton: Skeleton, name: Size, rules: [Size]) -> Bool {
+  rules.first() is some(first)
+    and first < skeleton.shapes.size
+    and skeleton.name_of(first) == name
+    and left_after(skeleton, [name], rules) is some(names)
+    and names.is_empty()
+}
+
 pub fn Skeleton.is_valid(self, rules: [Size]) -> Bool {
   claim result == @derives(rules)
 
-  var pending: List<Size> = [start]
+  proof starts_from_start(self, rules)
+  @is_whole(start, rules)
+}
+
+// Whether these rules are one whole derivation of the name.
+pub fn Skeleton.is_whole(self, name: Size, rules: [Size]) -> Bool {
+  claim result == (left_after(self, [name], rules) is some(names) and names.is_empty())
+
+  var pending: List<Size> = [name]
   for at, rule in rules {
-    proof a_misfit_is_final(self, rules, at + 1)
+    proof a_misfit_is_final(self, [name], rules, at + 1)
     shape = @shapes.get(rule) else return false
     if pending.pop() != shape.name { return false }
     pending.extend(shape.children)
@@ -93,9 +122,13 @@ pub fn Skeleton.is_valid(self, rules: [Size]) -> Bool {
   pending.is_empty()
 }
 
-pub proof fn a_misfit_is_final(skeleton: Skeleton, rules: [Size], end: Int) {
+pub proof fn a_misfit_is_final(skeleton: Skeleton, names: [Size], rules: [Size], end: Int) {
   require 0 <= end <= rules.size
-  claim if skeleton.names_left(rules[..end]) is none { skeleton.names_left(rules) is none }
+  claim if left_after(skeleton, names, rules[..end]) is none {
+    left_after(skeleton, names, rules) is none
+  }
 
-  if end < rules.size { a_misfit_is_final(skeleton, rules[..rules.size - 1], end) }
+  if end < rules.size {
+    a_misfit_is_final(skeleton, names, rules[..rules.size - 1], end)
+  }
 }

@@ -114,6 +114,8 @@ proof fn next_rule_replaces_the_name<Token: Owned>(
   claim grammar.rewritten(applied[..step + 1]) is some(symbols)
     and identical(symbols, done + grammar.rules[applied[step]].symbols + waiting)
 
-  skeleton.a_misfit_is_final(grammar.skeleton, applied, step + 1)
+  skeleton.starts_from_start(grammar.skeleton, applied)
+  skeleton.a_misfit_is_final(grammar.skeleton, [skeleton.start], applied, step + 1)
+  skeleton.starts_from_start(grammar.skeleton, applied[..step + 1])
   skeleton_follows_rules(grammar, applied[..step + 1])
 }

@@ -1,18 +1,6 @@
 // Shows that a subtree can stand wherever its name does.
 part of moves
 
-// Like Skeleton.names_left, but from any names.
-pub spec fn left_after(skeleton: Skeleton, names: [Size], rules: [Size]) -> [Size]? {
-  rule = rules.last() else return names
-  left = try left_after(skeleton, names, rules[..rules.size - 1])
-  shape = try skeleton.shapes.get(rule)
-  if left.last() == shape.name { left[..left.size - 1] + shape.children } else { none }
-}
-
-pub proof fn starts_from_start(skeleton: Skeleton, rules: [Size]) {
-  claim skeleton.names_left(rules) == left_after(skeleton, [start], rules)
-}
-
 proof fn one_part_then_another(skeleton: Skeleton, names: [Size], a: [Size], b: [Size]) {
   claim match left_after(skeleton, names, a) {
     some(left) => left_after(skeleton, names, a + b) == left_after(skeleton, left, b)
@@ -54,8 +42,8 @@ proof fn each_rule_fits(skeleton: Skeleton, rules: [Size], at: Int) {
   claim left_after(skeleton, [start], rules[..at]) is some(left)
     and left.last() == skeleton.name_of(rules[at])
 
-  a_misfit_is_final(skeleton, rules, at + 1)
-  starts_from_start(skeleton, rules[..at])
+  starts_from_start(skeleton, rules)
+  a_misfit_is_final(skeleton, [start], rules, at + 1)
 }
 
 proof fn the_next_child_follows(
