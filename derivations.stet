@@ -26,3 +26,4 @@ pub type Quota = quota.Quota
 pub type Quotas = quotas.Quotas
 pub type QuotaNumbering = quota_numbering.QuotaNumbering
 pub type QuotaRefusal = refusal.QuotaRefusal
+pub type StandInRefusal = refusal.StandInRefusal

@@ -1,9 +1,10 @@
 // Grammars as users write them, and what can be done with a derivation without counting.
 part proofs/grammar
 
-import ./refusal { Refusal }
+import ./refusal { Refusal, StandInRefusal }
 import ./shrinking
 import ./skeleton { Derivation, Shape, Skeleton }
+import ./stand_ins { StandIns }
 
 // A name is a nonterminal, and a token is a terminal.
 pub type Symbol<Token: Owned> = token(Token) | name(Text)
@@ -174,6 +175,21 @@ pub fn Grammar.shrink<Token: Owned, E>(
   if not @is_valid(derivation) { fail Refusal.invalid_derivation }
   if not still_fails(derivation) { fail Refusal.does_not_fail }
   shrinking.shrink(@skeleton, [], derivation, still_fails)
+}
+
+// Shrinks, and then makes one pass that swaps each subtree for its name's stand-in if that still
+// fails. A stand-in is a whole derivation of any name. A swap is skipped if it would be larger than
+// the given derivation.
+pub fn Grammar.shrink_with_stand_ins<Token: Owned, E>(
+  self,
+  derivation: Derivation,
+  stand_ins: [Derivation],
+  still_fails: fn(Derivation) -> Bool fails E,
+) -> Derivation fails StandInRefusal | Refusal | E {
+  claim if succeeds { @derives(result) and result.size() <= derivation.size() }
+
+  checked = StandIns(@skeleton, stand_ins)
+  checked.fill(@shrink(derivation, still_fails), derivation.size(), still_fails)
 }
 
 // The terms that the claims use. They're a textbook's, and only about what the user wrote.

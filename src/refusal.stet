@@ -44,3 +44,15 @@ pub QuotaRefusal is Shown {
     }
   }
 }
+
+// Why a stand-in was refused, and its position. These have their own type for the same reason.
+pub type StandInRefusal = not_whole(Size) | repeated_name(Size)
+
+pub StandInRefusal is Shown {
+  fn text(self) -> Text {
+    match self {
+      :not_whole(stand_in) => "stand-in {stand_in} isn't a whole derivation of a name"
+      :repeated_name(stand_in) => "stand-in {stand_in} has the same name as an earlier one"
+    }
+  }
+}

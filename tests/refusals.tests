@@ -1,4 +1,4 @@
-import derivations { QuotaRefusal, Refusal }
+import derivations { QuotaRefusal, Refusal, StandInRefusal }
 
 fn sentence(refusal: Refusal) -> Text { "{refusal}" }
 
@@ -21,6 +21,13 @@ test quota_sentence {
   :too_costly(1024)    => "the quotas are too costly, since their product is above 1024"
   :missed(0, 2)        => "the derivation misses quota 0, with 2 uses"
   :missed(3, 1)        => "the derivation misses quota 3, with 1 use"
+}
+
+fn stand_in_sentence(refusal: StandInRefusal) -> Text { "{refusal}" }
+
+test stand_in_sentence {
+  :not_whole(0)     => "stand-in 0 isn't a whole derivation of a name"
+  :repeated_name(1) => "stand-in 1 has the same name as an earlier one"
 }
 
 // A user's program may match every case, so a new one would stop it from compiling.

@@ -1,0 +1,81 @@
+// The user's stand-ins, and the pass that fills a shrunk derivation with them.
+import ./moves { Tree, replacing_keeps_it_valid }
+import ./refusal { StandInRefusal }
+import ./skeleton { Derivation, Skeleton, is_subtree }
+
+// They're kept by name, so the order in which they were listed is forgotten.
+pub type StandIns { pub readonly skeleton: read Skeleton, by_name: List<List<Size>?> }
+  claim @by_name.size == @skeleton.alternatives.size
+  claim every name, given in @by_name {
+    if given is some(rules) { is_subtree(@skeleton, name, rules) }
+  }
+
+// Fails at the first that isn't a whole derivation of a name, or has the name of an earlier one.
+pub fn StandIns.new(skeleton: Skeleton, list: [Derivation]) -> StandIns fails StandInRefusal {
+  claim if succeeds { result.skeleton == skeleton }
+
+  var by_name = List<List<Size>?>.filled(skeleton.alternatives.size, none)
+  for at, stand_in in list {
+    name = name_if_whole(skeleton, stand_in.rules) else fail :not_whole(at)
+    if by_name[name] is not none { fail :repeated_name(at) }
+    by_name[name] = stand_in.rules
+  }
+
+  StandIns { skeleton, by_name }
+}
+
+fn name_if_whole(skeleton: Skeleton, rules: [Size]) -> Size? {
+  shape = try skeleton.shapes.get(try rules.first())
+  if skeleton.is_whole(shape.name, rules) { shape.name } else { none }
+}
+
+// Makes one pass from the left, and keeps each swap that still fails. A stand-in may be larger than
+// what it replaces, so max_size is there to keep the result no larger than what the user gave.
+pub fn StandIns.fill<E>(
+  self,
+  take shrunk: Derivation,
+  max_size: Size,
+  still_fails: fn(Derivation) -> Bool fails E,
+) -> Derivation fails E {
+  proved require @skeleton.derives(shrunk.rules) and shrunk.size() <= max_size
+  claim terminates
+  claim if succeeds {
+    @skeleton.derives(result.rules) and result.size() <= max_size
+  }
+
+  var filled = shrunk, from: Size = 0
+  loop {
+    decreases filled.size() - from
+
+    (swapped, end) = @find_swap(filled, from, max_size, still_fails) else return filled
+    filled = swapped
+    from = end
+  }
+}
+
+// Returns the derivation after the next swap that still fails, and where its stand-in ends.
+fn StandIns.find_swap<E>(
+  self,
+  filled: Derivation,
+  from: Size,
+  max_size: Size,
+  still_fails: fn(Derivation) -> Bool fails E,
+) -> (Derivation, Size)? fails E {
+  proved require @skeleton.derives(filled.rules)
+
+  tree = Tree(@skeleton, filled.rules)
+  var next = from
+  for at in from..filled.size() {
+    if at < next { continue }
+    stand_in = @by_name[@skeleton.shapes[tree.rules[at]].name] else continue
+    if tree.subtree(at) == stand_in {
+      next = tree.ends[at]
+    } else if filled.size() - tree.subtree(at).size + stand_in.size <= max_size {
+      candidate = Derivation { rules: tree.replaced(at, stand_in) }
+      proof replacing_keeps_it_valid(@skeleton, tree, at, stand_in)
+      if still_fails(candidate) { return (candidate, at + stand_in.size) }
+    }
+  }
+
+  none
+}
