@@ -189,7 +189,7 @@ pub fn Grammar.shrink_with_stand_ins<Token: Owned, E>(
   claim if succeeds { @derives(result) and result.size() <= derivation.size() }
 
   checked = StandIns(@skeleton, stand_ins)
-  checked.fill(@shrink(derivation, still_fails), derivation.size(), still_fails)
+  checked.fill([], @shrink(derivation, still_fails), derivation.size(), still_fails)
 }
 
 // The terms that the claims use. They're a textbook's, and only about what the user wrote.

@@ -1,9 +1,10 @@
 // A grammar's quotas, and what can be done under them without counting.
 import ./grammar { Grammar }
 import ./quota { Quota, cost_of, cost_only_grows, first_missed, meets_all }
-import ./refusal { QuotaRefusal, Refusal }
+import ./refusal { QuotaRefusal, Refusal, StandInRefusal }
 import ./shrinking
 import ./skeleton { Derivation, Skeleton }
+import ./stand_ins { StandIns }
 
 pub const max_cost = 1024
 
@@ -83,6 +84,19 @@ pub fn Quotas.shrink<E>(
   @insist_on(derivation)
   if not still_fails(derivation) { fail Refusal.does_not_fail }
   shrinking.shrink(@skeleton, @list, derivation, still_fails)
+}
+
+// Like Grammar.shrink_with_stand_ins, but a swap is also skipped if it would miss a quota.
+pub fn Quotas.shrink_with_stand_ins<E>(
+  self,
+  derivation: Derivation,
+  stand_ins: [Derivation],
+  still_fails: fn(Derivation) -> Bool fails E,
+) -> Derivation fails StandInRefusal | Refusal | QuotaRefusal | E {
+  claim if succeeds { @allow(result) and result.size() <= derivation.size() }
+
+  checked = StandIns(@skeleton, stand_ins)
+  checked.fill(@list, @shrink(derivation, still_fails), derivation.size(), still_fails)
 }
 
 // The terms that the claims use.

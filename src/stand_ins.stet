@@ -1,5 +1,6 @@
 // The user's stand-ins, and the pass that fills a shrunk derivation with them.
 import ./moves { Tree, replacing_keeps_it_valid }
+import ./quota { Quota, first_missed, meets_all }
 import ./refusal { StandInRefusal }
 import ./skeleton { Derivation, Skeleton, is_subtree }
 
@@ -33,21 +34,25 @@ fn name_if_whole(skeleton: Skeleton, rules: [Size]) -> Size? {
 // what it replaces, so max_size is there to keep the result no larger than what the user gave.
 pub fn StandIns.fill<E>(
   self,
+  quotas: [Quota],
   take shrunk: Derivation,
   max_size: Size,
   still_fails: fn(Derivation) -> Bool fails E,
 ) -> Derivation fails E {
-  proved require @skeleton.derives(shrunk.rules) and shrunk.size() <= max_size
+  proved require @skeleton.derives(shrunk.rules) and meets_all(quotas, shrunk.rules)
+  proved require shrunk.size() <= max_size
   claim terminates
   claim if succeeds {
-    @skeleton.derives(result.rules) and result.size() <= max_size
+    @skeleton.derives(result.rules)
+      and meets_all(quotas, result.rules)
+      and result.size() <= max_size
   }
 
   var filled = shrunk, from: Size = 0
   loop {
     decreases filled.size() - from
 
-    (swapped, end) = @find_swap(filled, from, max_size, still_fails) else return filled
+    (swapped, end) = @find_swap(quotas, filled, from, max_size, still_fails) else return filled
     filled = swapped
     from = end
   }
@@ -56,6 +61,7 @@ pub fn StandIns.fill<E>(
 // Returns the derivation after the next swap that still fails, and where its stand-in ends.
 fn StandIns.find_swap<E>(
   self,
+  quotas: [Quota],
   filled: Derivation,
   from: Size,
   max_size: Size,
@@ -72,6 +78,7 @@ fn StandIns.find_swap<E>(
       next = tree.ends[at]
     } else if filled.size() - tree.subtree(at).size + stand_in.size <= max_size {
       candidate = Derivation { rules: tree.replaced(at, stand_in) }
+      if first_missed(quotas, candidate.rules) is not none { continue }
       proof replacing_keeps_it_valid(@skeleton, tree, at, stand_in)
       if still_fails(candidate) { return (candidate, at + stand_in.size) }
     }

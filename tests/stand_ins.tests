@@ -1,4 +1,4 @@
-import derivations { Derivation, Grammar, Refusal, StandInRefusal }
+import derivations { Derivation, Grammar, Quota, QuotaRefusal, Quotas, Refusal, StandInRefusal }
 import ./grammars { grammar_of, spelling }
 
 // S is an expression, A an atom, C a column and N a number.
@@ -41,6 +41,17 @@ fn outcome(given: Str, part: Str, stand_ins: [Derivation]) -> Outcome {
     stand_ins,
     next => has_part(next, part, edit after),
   )
+  outcome_of(shrunk, filled, before, after)
+}
+
+fn outcome_under(quota: Quota, given: Str, part: Str, stand_ins: [Derivation]) -> Outcome {
+  quotas = Quotas(expressions(), [quota])
+  var before = List<Text>(), after = List<Text>()
+  shrunk = quotas.shrink(parsed(given), next => has_part(next, part, edit before))
+  filled = quotas.shrink_with_stand_ins(parsed(given), stand_ins, next => {
+    has_part(next, part, edit after)
+  })
+
   outcome_of(shrunk, filled, before, after)
 }
 
@@ -109,6 +120,26 @@ test "the pass goes inside a subtree whose stand-in is too large" {
     == Outcome { shrunk: "null", filled: "a", asked: ["a"] }
 }
 
+test "what a quota keeps is filled too" {
+  expect outcome_under(Quota { rules: [1], least: 2 }, "((b+1)+(1+b))", "", [atom_a]) == Outcome {
+    shrunk: "(null+(null+null))",
+    filled: "(a+(a+a))",
+    asked: ["(a+(null+null))", "(a+(a+null))", "(a+(a+a))"],
+  }
+}
+
+test "a swap that misses a quota is skipped, with no call" {
+  expect outcome_under(Quota { rules: [5], most: 1 }, "(b+(1+b))", "+", [atom_a])
+    == Outcome { shrunk: "(null+null)", filled: "(a+null)", asked: ["(a+null)"] }
+  expect outcome_under(Quota { rules: [2], least: 1 }, "(b+(null+b))", "+", [atom_a])
+    == Outcome { shrunk: "(null+null)", filled: "(a+null)", asked: ["(a+null)"] }
+}
+
+test "a stand-in with a banned rule is never used, and the pass goes inside its subtree" {
+  expect outcome_under(Quota { rules: [8], most: 0 }, "(b+(0+b))", "+", [just_one, atom_a])
+    == Outcome { shrunk: "(null+null)", filled: "(a+a)", asked: ["(a+null)", "(a+a)"] }
+}
+
 fn refusal_of(stand_ins: [Derivation], given: Derivation = just_one) -> StandInRefusal? {
   _ = expressions()
       .shrink_with_stand_ins(given, stand_ins, _ => panic("called")) catch StandInRefusal(refusal) {
@@ -138,6 +169,20 @@ test "a bad stand-in is refused before an invalid derivation" {
   expect refusal_of([atom_a, atom_a], atom_a) == :repeated_name(1)
 }
 
+test "a bad stand-in is refused before a missed quota" {
+  quotas = Quotas(expressions(), [Quota { rules: [1], least: 1 }])
+  expect quotas.shrink_with_stand_ins(
+    just_one,
+    [atom_a, atom_null],
+    _ => panic("called"),
+  ) fails StandInRefusal.repeated_name(1)
+  expect quotas.shrink_with_stand_ins(
+    just_one,
+    [atom_a],
+    _ => panic("called"),
+  ) fails QuotaRefusal.missed(0, 0)
+}
+
 test "there's still nothing to shrink in a derivation that's invalid or passes" {
   grammar = expressions()
   expect grammar.shrink_with_stand_ins(atom_a, [atom_a], _ => true) fails Refusal.invalid_derivation
@@ -158,6 +203,12 @@ fn shrunk_as_before(grammar: Grammar<Char>, given: Derivation) -> Derivation fai
   grammar.shrink(given, _ => true)
 }
 
+fn shrunk_under_as_before(quotas: Quotas, given: Derivation) -> Derivation
+    fails Refusal | QuotaRefusal {
+  quotas.shrink(given, _ => true)
+}
+
 test "a program without stand-ins needn't know of their refusals" {
   expect shrunk_as_before(expressions(), just_one) == parsed("null")
+  expect shrunk_under_as_before(Quotas(expressions(), []), just_one) == parsed("null")
 }
