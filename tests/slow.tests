@@ -103,3 +103,52 @@ pub fn uses(quota: Quota, derivation: Derivation) -> Int {
 pub fn meets(quotas: [Quota], derivation: Derivation) -> Bool {
   quotas.all(quota => quota.least <= uses(quota, derivation) <= (quota.most else Int.max_value()))
 }
+
+// The pass over a shrunk derivation, in the README's words. It visits each subtree by recursion.
+pub data Pass {
+  rules: List<Rule<Char>>,
+  quotas: List<Quota>,
+  stand_ins: List<Derivation>,
+  max_size: Size,
+}
+
+// Returns what a subtree becomes, given the rules that come before and after it.
+pub fn Pass.filled(
+  self,
+  before: [Size],
+  subtree: [Size],
+  after: [Size],
+  still_fails: fn(Derivation) -> Bool,
+) -> List<Size> {
+  name = @rules[subtree[0]].name
+  if @stand_ins.first_where(given => @rules[given.rules[0]].name == name) is some(stand_in) {
+    if subtree == stand_in.rules { return subtree }
+    swapped = Derivation { rules: before + stand_in.rules + after }
+    if swapped.rules.size <= @max_size and meets(@quotas, swapped) and still_fails(swapped) {
+      return stand_in.rules
+    }
+  }
+
+  var done = copy subtree[..1], rest = subtree[1..]
+  while not rest.is_empty() {
+    size = size_of_first(@rules, rest)
+    done = done + @filled(before + done, rest[..size], rest[size..] + after, still_fails)
+    rest = rest[size..]
+  }
+
+  done
+}
+
+// Returns the name that these rules are one whole derivation of, if there is one.
+pub fn name_derived(rules: [Rule<Char>], applied: [Size]) -> Text? {
+  name = (try rules.get(try applied.first())).name
+  var symbols: List<Symbol<Char>> = [:name(name)]
+  for position in applied {
+    rule = try rules.get(position)
+    at = try symbols.find_where(symbol => symbol is :name(_))
+    if symbols[at] != :name(rule.name) { return none }
+    symbols = symbols[..at] + rule.symbols + symbols[at + 1..]
+  }
+
+  if symbols.all(symbol => symbol is :token(_)) { name } else { none }
+}
