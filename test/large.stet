@@ -108,6 +108,35 @@ fn shrink_by_size(size: Size) {
   check(size / 2 <= shrunk.size() < size / 2 + 3, "shrinking stops where the test does")
 }
 
+// Shrinking can't shorten the row, so the pass has a swap to make in every cell.
+fn fill_a_row(cells: Size) {
+  Console.print("A row of {cells} cells to fill")
+  grammar = Grammar<Char>.new("row", [
+    Rule("row", List.filled(cells, :name("cell"))),
+    Rule("cell", [:token('x')]),
+    Rule("cell", [:token('y')]),
+  ])
+
+  row = Derivation { rules: [Size(0)] + List.filled(cells, Size(1)) }
+  var tests = 0
+  filled = timed("shrink and fill", () => {
+    grammar.shrink_with_stand_ins(row, [Derivation { rules: [2] }], _ => {
+      tests += 1
+      true
+    })
+  })
+
+  check(grammar.tokens(filled) == List.filled(cells, 'y'), "every cell is filled")
+  check(tests == 1 + cells, "each cell takes one test")
+}
+
+fn fill_with_a_deep_stand_in(size: Size) {
+  Console.print("A stand-in of size {size}")
+  list = Derivation { rules: List.filled(size - 1, Size(1)) + [0] }
+  filled = timed("shrink and fill", () => deep().shrink_with_stand_ins(list, [list], _ => true))
+  check(filled == list, "the stand-in takes the place of the shortest list")
+}
+
 fn main() {
   exercise("7 rules", arithmetic(), 100, 10_000)
   exercise("7 rules", arithmetic(), 2000, 100)
@@ -115,4 +144,6 @@ fn main() {
   exercise("A list", deep(), 200_000, 2)
   shrink_by_size(1000)
   long_rule(500)
+  fill_a_row(5000)
+  fill_with_a_deep_stand_in(200_000)
 }

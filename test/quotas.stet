@@ -92,6 +92,23 @@ fn aim_at_sql() {
   )
 
   check(numbering.number(saved) == number, "that number comes back")
+  fill_with_a_column(grammar, quotas, saved)
+}
+
+fn fill_with_a_column(grammar: Grammar<Text>, quotas: Quotas, query: Derivation) {
+  column = Derivation { rules: [44, 54] }
+  plain = grammar.shrink_with_stand_ins(query, [column], next => grammar.tokens(next).has("count"))
+  check(
+    grammar.tokens(plain).join(" ") == "SELECT * FROM t1 WHERE count ( a ) IS NULL",
+    "a column stands in",
+  )
+
+  aimed = quotas.shrink_with_stand_ins(query, [column], next => grammar.tokens(next).has("count"))
+  check(
+    grammar.tokens(aimed).join(" ")
+      == "SELECT * FROM t1 JOIN t1 ON EXISTS ( SELECT * FROM t1 WHERE count ( a ) IS NULL )",
+    "a column stands in under the quotas",
+  )
 }
 
 fn exercise(title: Str, lines: [Text], list: [Quota], size: Size, samples: Size) {
