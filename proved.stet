@@ -10,7 +10,10 @@ import ./derivations {
 }
 import ./src/natural { equal_by_value }
 import ./src/numbering { number_is_below_count, numbers_differ }
+import ./src/quota { first_missed }
 import ./src/quota_numbering
+import ./src/skeleton { Skeleton }
+import ./src/stand_ins { StandIns }
 import ./src/uniform { bits_for, exchanged, exchanging_is_fair, pick, words_for, words_heard }
 
 // The first two laws pair off the derivations of a size with the numbers below its count, so the
@@ -252,4 +255,75 @@ pub proof fn bans_and_demands_are_kept(quotas: Quotas, quota: Quota, derivation:
   claim if quota.least > 0 {
     any rule in derivation.rules { quota.rules.has(rule) }
   }
+}
+
+// Stand-ins keep the laws of shrinking, however large they are and whatever rules they use.
+
+pub fn fill_by_any_test(
+  grammar: Grammar<Int>,
+  failing: Derivation,
+  stand_ins: [Derivation],
+) -> Derivation {
+  claim terminates
+  claim never panics
+  claim if succeeds { grammar.derives(result) and result.size() <= failing.size() }
+  claim before UsersTest.still_fails(candidate) {
+    grammar.derives(candidate) and candidate.size() <= failing.size()
+  }
+
+  claim if succeeds { UsersTest.still_fails(result) returned true }
+  claim if not grammar.accepts(stand_ins) { fails and UsersTest.still_fails never called }
+  claim if fails and grammar.accepts(stand_ins) and grammar.derives(failing) {
+    UsersTest.still_fails(failing) returned false
+  }
+
+  grammar.shrink_with_stand_ins(failing, stand_ins, candidate => UsersTest.still_fails(candidate))
+}
+
+pub fn fill_under_quotas(
+  quotas: Quotas,
+  failing: Derivation,
+  stand_ins: [Derivation],
+) -> Derivation {
+  claim terminates
+  claim never panics
+  claim if succeeds { quotas.allow(result) and result.size() <= failing.size() }
+  claim before UsersTest.still_fails(candidate) {
+    quotas.allow(candidate) and candidate.size() <= failing.size()
+  }
+
+  claim if succeeds { UsersTest.still_fails(result) returned true }
+  claim if not quotas.accept(stand_ins) { fails and UsersTest.still_fails never called }
+  claim if fails and quotas.accept(stand_ins) and quotas.allow(failing) {
+    UsersTest.still_fails(failing) returned false
+  }
+
+  quotas.shrink_with_stand_ins(failing, stand_ins, candidate => UsersTest.still_fails(candidate))
+}
+
+pub fn no_stand_ins_add_nothing(
+  skeleton: Skeleton,
+  quotas: [Quota],
+  shrunk: Derivation,
+  max_size: Size,
+) -> Derivation {
+  require skeleton.is_valid(shrunk.rules), first_missed(quotas, shrunk.rules) is none
+  require shrunk.size() <= max_size
+  claim succeeds and result == shrunk
+  claim UsersTest.still_fails never called
+
+  StandIns(skeleton, [])
+    .fill(quotas, shrunk, max_size, candidate => UsersTest.still_fails(candidate))
+}
+
+// The pass sees only a StandIns, so it can't tell two orders of one list apart.
+pub fn the_order_of_stand_ins_is_forgotten(
+  skeleton: Skeleton,
+  a: [Derivation],
+  b: [Derivation],
+) -> ProofOnly<Bool> {
+  claim if succeeds { result }
+
+  (from_a, from_b) = (StandIns(skeleton, a), StandIns(skeleton, b))
+  proof_only(if is_permutation(a, b) { identical(from_a, from_b) })
 }

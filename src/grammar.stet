@@ -4,7 +4,7 @@ part proofs/grammar
 import ./refusal { Refusal, StandInRefusal }
 import ./shrinking
 import ./skeleton { Derivation, Shape, Skeleton }
-import ./stand_ins { StandIns }
+import ./stand_ins { StandIns, are_good }
 
 // A name is a nonterminal, and a token is a terminal.
 pub type Symbol<Token: Owned> = token(Token) | name(Text)
@@ -215,6 +215,10 @@ pub spec fn Grammar.rewritten<Token: Owned>(self, applied: [Size]) -> [Symbol<To
   }
 
   none
+}
+
+pub spec fn Grammar.accepts<Token: Owned>(self, stand_ins: [Derivation]) -> Bool {
+  are_good(@skeleton, stand_ins)
 }
 
 pub spec fn as_symbols<Token: Owned>(tokens: [Token]) -> [Symbol<Token>] {

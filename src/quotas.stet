@@ -4,7 +4,7 @@ import ./quota { Quota, cost_of, cost_only_grows, first_missed, meets_all }
 import ./refusal { QuotaRefusal, Refusal, StandInRefusal }
 import ./shrinking
 import ./skeleton { Derivation, Skeleton }
-import ./stand_ins { StandIns }
+import ./stand_ins { StandIns, are_good }
 
 pub const max_cost = 1024
 
@@ -104,3 +104,5 @@ pub fn Quotas.shrink_with_stand_ins<E>(
 pub spec fn Quotas.allow(self, derivation: Derivation) -> Bool {
   @skeleton.derives(derivation.rules) and meets_all(@list, derivation.rules)
 }
+
+pub spec fn Quotas.accept(self, stand_ins: [Derivation]) -> Bool { are_good(@skeleton, stand_ins) }

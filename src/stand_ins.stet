@@ -2,7 +2,7 @@
 import ./moves { Tree, replacing_keeps_it_valid }
 import ./quota { Quota, first_missed, meets_all }
 import ./refusal { StandInRefusal }
-import ./skeleton { Derivation, Skeleton, is_subtree }
+import ./skeleton { Derivation, Skeleton, is_subtree, start }
 
 // They're kept by name, so the order in which they were listed is forgotten.
 pub type StandIns { pub readonly skeleton: read Skeleton, by_name: List<List<Size>?> }
@@ -13,10 +13,16 @@ pub type StandIns { pub readonly skeleton: read Skeleton, by_name: List<List<Siz
 
 // Fails at the first that isn't a whole derivation of a name, or has the name of an earlier one.
 pub fn StandIns.new(skeleton: Skeleton, list: [Derivation]) -> StandIns fails StandInRefusal {
-  claim if succeeds { result.skeleton == skeleton }
+  claim succeeds == are_good(skeleton, list)
+  claim if succeeds {
+    result.skeleton == skeleton and are_kept(skeleton, list, result.by_name)
+  }
 
   var by_name = List<List<Size>?>.filled(skeleton.alternatives.size, none)
   for at, stand_in in list {
+    invariant by_name.size == skeleton.alternatives.size
+    invariant are_good(skeleton, list[..at]) and are_kept(skeleton, list[..at], by_name)
+
     name = name_if_whole(skeleton, stand_in.rules) else fail :not_whole(at)
     if by_name[name] is not none { fail :repeated_name(at) }
     by_name[name] = stand_in.rules
@@ -26,6 +32,9 @@ pub fn StandIns.new(skeleton: Skeleton, list: [Derivation]) -> StandIns fails St
 }
 
 fn name_if_whole(skeleton: Skeleton, rules: [Size]) -> Size? {
+  claim (result is not none) == is_subtree(skeleton, name_of(skeleton, rules), rules)
+  claim if result is some(name) { name == name_of(skeleton, rules) }
+
   shape = try skeleton.shapes.get(try rules.first())
   if skeleton.is_whole(shape.name, rules) { shape.name } else { none }
 }
@@ -73,7 +82,7 @@ fn StandIns.find_swap<E>(
   var next = from
   for at in from..filled.size() {
     if at < next { continue }
-    stand_in = @by_name[@skeleton.shapes[tree.rules[at]].name] else continue
+    stand_in = @for_subtree(tree, at) else continue
     if tree.subtree(at) == stand_in {
       next = tree.ends[at]
     } else if filled.size() - tree.subtree(at).size + stand_in.size <= max_size {
@@ -85,4 +94,39 @@ fn StandIns.find_swap<E>(
   }
 
   none
+}
+
+fn StandIns.for_subtree(self, tree: Tree, at: Size) -> [Size]? {
+  proved require tree.is_of(@skeleton) and at < tree.rules.size
+
+  try @by_name[@skeleton.shapes[tree.rules[at]].name]
+}
+
+// The terms that the claims use.
+
+// Each is a whole derivation of a name, and no two have the same name.
+pub spec fn are_good(skeleton: Skeleton, list: [Derivation]) -> Bool {
+  every at, stand_in in list {
+    is_subtree(skeleton, name_of(skeleton, stand_in.rules), stand_in.rules)
+      and every earlier in list[..at] {
+        name_of(skeleton, earlier.rules) != name_of(skeleton, stand_in.rules)
+      }
+  }
+}
+
+spec fn name_of(skeleton: Skeleton, rules: [Size]) -> Size {
+  if rules.first() is some(first) { skeleton.name_of(first) } else { start }
+}
+
+// Each stand-in is under its name, and nothing else is there.
+spec fn are_kept(skeleton: Skeleton, list: [Derivation], by_name: [List<Size>?]) -> Bool {
+  (every stand_in in list {
+    name_of(skeleton, stand_in.rules) < by_name.size
+      and by_name[name_of(skeleton, stand_in.rules)] == stand_in.rules
+  })
+    and every name, given in by_name {
+      if given is some(rules) {
+        any stand_in in list { stand_in.rules == rules and name_of(skeleton, rules) == name }
+      }
+    }
 }
