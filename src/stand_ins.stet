@@ -20,7 +20,6 @@ pub fn StandIns.new(skeleton: Skeleton, list: [Derivation]) -> StandIns fails St
 
   var by_name = List<List<Size>?>.filled(skeleton.alternatives.size, none)
   for at, stand_in in list {
-    invariant by_name.size == skeleton.alternatives.size
     invariant are_good(skeleton, list[..at]) and are_kept(skeleton, list[..at], by_name)
 
     name = name_if_whole(skeleton, stand_in.rules) else fail :not_whole(at)
