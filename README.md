@@ -79,6 +79,35 @@ fn main() {
 - **Quotas that nothing meets** are allowed, and leave sizes empty.
 - **Their cost** is the product, over the quotas, of one more than the `most`, or than the `least` if there's no `most`. So "at least once" doubles it, and a ban is free. Above 1,024 is refused. See Speed for what it does to the time.
 
+## Stand-ins
+Shrinking fills whatever doesn't matter with a name's smallest derivation. If that's misleading, as NULL is in a bug report, give a *stand-in* for the name. It's one whole derivation of any name, and its name is that of its first rule. Give any number, one to a name, in any order.
+
+```stet
+import local/derivations { Derivation, Grammar, Rule }
+
+fn main() {
+  grammar = Grammar<Text>.new("e", [
+    Rule("e", [:name("atom")]),  // 0
+    Rule("e", [:token("("), :name("e"), :token("+"), :name("e"), :token(")")]),  // 1
+    Rule("atom", [:token("NULL")]),  // 2
+    Rule("atom", [:name("column")]),  // 3
+    Rule("column", [:token("a")]),  // 4
+    Rule("column", [:token("b")]),  // 5
+  ])
+
+  input = Derivation { rules: [1, 0, 3, 5, 1, 0, 2, 0, 3, 5] }  // (b+(NULL+b))
+  shrunk = grammar.shrink(input, next => grammar.tokens(next).has("+"))
+  Console.print(grammar.tokens(shrunk).join(""))  // (NULL+NULL)
+
+  column_a = Derivation { rules: [3, 4] }  // atom → column → a
+  filled = grammar.shrink_with_stand_ins(input, [column_a], next => grammar.tokens(next).has("+"))
+  Console.print(grammar.tokens(filled).join(""))  // (a+a)
+}
+```
+- **Shrinking runs as usual, and then makes one pass** over its result, in the order that the rules are applied. At each subtree whose name has a stand-in, it asks your test about the derivation with the stand-in in that place. If that still fails, it keeps the swap and goes on after it, and otherwise it goes on inside the subtree. A subtree that already is the stand-in is passed over with no call. Nothing is shrunk again.
+- **The result is never larger than what you gave,** though it may be larger than what `shrink` returns. A swap that would make it so is skipped without asking your test, and the pass goes on inside the subtree. So an input that's already tiny can keep a NULL that doesn't matter: `(NULL+NULL)` has no room for an `a`.
+- **With quotas,** call `quotas.shrink_with_stand_ins`. A swap that would miss one is skipped in the same way.
+
 ## The calls
 | Call | What it does |
 |-|-|
@@ -87,6 +116,7 @@ fn main() {
 | `grammar.fold(derivation, combine)` | Builds a value from the leaves up, such as your own syntax tree. `combine` gets each rule and its pieces, which are tokens and the children's values. |
 | `grammar.is_valid(derivation)` | Says whether it's a whole derivation from the start name. |
 | `grammar.shrink(derivation, still_fails)` | Returns a derivation that still fails and is no larger. A smaller one may exist. |
+| `grammar.shrink_with_stand_ins(derivation, stand_ins, still_fails)` | Shrinks, and then swaps in the stand-ins. Before anything else, it refuses the first one that isn't a whole derivation of a name, or has the name of an earlier one. |
 | `Numbering(grammar, max_size)` | Counts every size up to `max_size`. The calls below refuse a larger size. |
 | `numbering.count(size)` | Returns how many derivations have the size. |
 | `numbering.sizes()` | Lists the sizes that have any. Many grammars skip some. |
@@ -96,9 +126,10 @@ fn main() {
 | `Quotas(grammar, list)` | Checks some quotas. It refuses one that has no rules, a position that the grammar lacks, or a `least` above its `most`, and a cost above 1,024. |
 | `quotas.are_met_by(derivation)` | Says whether it's valid and meets them all. |
 | `quotas.shrink(derivation, still_fails)` | Shrinks without counting, and shows your test only derivations that meet the quotas. It refuses a start that misses one. |
+| `quotas.shrink_with_stand_ins(derivation, stand_ins, still_fails)` | Does the same with stand-ins. |
 | `QuotaNumbering(quotas, max_size)` | Has the five calls of a `Numbering`, for just the derivations that meet the quotas. Its `number` refuses one that misses. |
 
-A call that's refused fails with a `Refusal`, or with a `QuotaRefusal` if a quota is bad or missed. Both print as a sentence. A failure of your own closure is passed on.
+A call that's refused fails with a `Refusal`, with a `QuotaRefusal` if a quota is bad or missed, or with a `StandInRefusal` if a stand-in is bad. Each prints as a sentence. A failure of your own closure is passed on.
 
 A `Derivation` has one field, `rules`, which lists the positions of the rules that it applies, each to the leftmost name that's left. Counts and numbers are `Natural`s, of any size. Make one with `Natural(5)`, `Natural.parse("123")` or `Natural.from_words`. It prints in decimal, and has `to_u64`, `is_zero`, `is_below`, `bit_width`, `plus`, `minus`, `times` and `divided_by`.
 
@@ -127,6 +158,8 @@ With quotas, each count is split up by the uses of each quota, into at most as m
 
 The second takes 14 s to count to size 100.
 
+Stand-ins add at most one call of your test for each rule of the shrunk derivation, and each call takes time in proportion to the derivation's size. Making 5,000 swaps in one derivation takes 0.3 s.
+
 ## What's proved
 These hold for every grammar, size and number. proved.stet states the main ones on the calls above, with Int as the token type, since none of this code looks at a token. A derivation is *valid* if each of its rules, as you wrote it, replaces the leftmost name, and only tokens are left at the end.
 - **Grammars.** A grammar is refused exactly when a name has no rule. `is_valid`, `tokens` and `fold` accept exactly the valid derivations, and `tokens` returns the tokens that are left.
@@ -135,17 +168,19 @@ These hold for every grammar, size and number. proved.stet states the main ones 
 - **Samples.** A sample is a valid derivation of the size that you asked for, and uniform words favor none: the lists of words that give one derivation pair off with equally long lists that give any other. A counted size that has derivations is refused only after 128 draws in a row are too large, and fewer than half of all possible draws are. The step from pairing off to probability is ordinary reasoning, which the prover doesn't see.
 - **Shrinking** ends whatever your test answers, and only shows it valid derivations. The result is valid and no larger, and your test said that it fails. It refuses only a derivation that's invalid or passes your test.
 - **Quotas** are refused exactly when one is bad or their cost is above 1,024, and `are_met_by` accepts exactly the valid derivations that meet them all. Numbers, Counts, Samples and Shrinking above all hold under quotas, with "valid and meets the quotas" in place of "valid". So a derivation that misses a quota is never returned or shown to your test, and `number` refuses it.
+- **Stand-ins.** Shrinking above holds with stand-ins too, with quotas or without, except that it also refuses a list with a bad stand-in. It always does, and without calling your test. With no stand-ins, the pass changes nothing and makes no call. What the pass is given doesn't depend on the order of the list.
 - **Arithmetic.** `Natural`'s `is_below`, `plus`, `minus`, `times`, `divided_by`, `bit_width` and `to_u64` are exact.
 - **No call panics or runs forever,** unless you divide a `Natural` by zero. The stack that a call needs has a fixed limit, however long a rule or deep a derivation is.
 
 **Where the proofs stop.** They assume that your closures return an answer, that memory doesn't run out, that your thread has that much stack left, and that Stet's own library does what it claims.
 
-`stet add` still mentions 1 guard and 6 loops. The claims above cover those, and `stet prove deps` proves them in your project. Your own release proves a few of them again, for your token type.
+`stet add` still mentions 1 guard and 7 loops. The claims above cover those, and `stet prove deps` proves them in your project. Your own release proves a few of them again, for your token type.
 
 **Only tested:**
 - That numbers follow the order given above. They're compared with a slow model on generated grammars, which have up to 10 names, 30 rules and 7 names in a rule, and with saved numbers of up to 23 digits.
 - That the order under quotas is that order with the others left out, and so that quotas which exclude nothing change nothing. It's compared with the slow model, with the numbers without quotas, and with one saved number of 36 digits.
 - The rules and pieces that `fold` passes to your closure, their order, and the value that it returns.
 - How far shrinking gets. The proofs would allow it to return what it was given, so its moves are checked on generated grammars, as is that a ban doesn't stall them.
+- Which swaps the pass with stand-ins tries, in what order, and that each one that it keeps on the way had failed your test. The proofs would allow it to make none. Its result and every call of the test, including those of the shrinking before it, are compared with `shrink` followed by a slow model, on generated grammars.
 - The digits that a `Natural` prints and reads, which are compared with Stet's own big numbers.
-- Which `Refusal` or `QuotaRefusal` you get, and what it names, and that a failure of your own closure is passed on.
+- Which `Refusal`, `QuotaRefusal` or `StandInRefusal` you get, and what it names, and that a failure of your own closure is passed on.
