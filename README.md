@@ -165,22 +165,22 @@ These hold for every grammar, size and number. proved.stet states the main ones 
 - **Grammars.** A grammar is refused exactly when a name has no rule. `is_valid`, `tokens` and `fold` accept exactly the valid derivations, and `tokens` returns the tokens that are left.
 - **Numbers.** Every number below a size's count gives a valid derivation of that size, and turning it back gives the same number.
 - **Counts.** Every valid derivation up to `max_size` has a number below its size's count, which gives that derivation back. So the count is exactly how many there are, and `sizes` lists just the sizes that have any.
-- **Samples.** A sample is a valid derivation of the size that you asked for, and uniform words favor none: the lists of words that give one derivation pair off with equally long lists that give any other. A counted size that has derivations is refused only after 128 draws in a row are too large, and fewer than half of all possible draws are. The step from pairing off to probability is ordinary reasoning, which the prover doesn't see.
-- **Shrinking** ends whatever your test answers, and only shows it valid derivations. The result is valid and no larger, and your test said that it fails. It refuses only a derivation that's invalid or passes your test.
+- **Samples.** A sample is a valid derivation of the size that you asked for. Uniform bits favor none, since each derivation comes from equally many of the sequences of bits that you could give. If a size up to `max_size` has derivations, a sample is refused only when 128 draws in a row give a number that's too large, and fewer than half of all possible draws do. The step from counting sequences to probability is ordinary reasoning, which the prover doesn't see.
+- **Shrinking** ends whatever your test answers, and only shows it valid derivations. The result is valid and no larger than what you gave, and your test said that it fails. It refuses only a derivation that's invalid or passes your test.
 - **Quotas** are refused exactly when one is bad or their cost is above 1,024, and `are_met_by` accepts exactly the valid derivations that meet them all. Numbers, Counts, Samples and Shrinking above all hold under quotas, with "valid and meets the quotas" in place of "valid". So a derivation that misses a quota is never returned or shown to your test, and `number` refuses it.
-- **Stand-ins.** Shrinking above holds with stand-ins too, with quotas or without, except that it also refuses a list with a bad stand-in. It always does, and without calling your test. With no stand-ins, the pass changes nothing and makes no call. What the pass is given doesn't depend on the order of the list.
+- **Stand-ins.** A list with a bad stand-in is always refused, before your test is called. With a good list, all that's said of Shrinking above holds, with quotas or without. Two more rules are proved just for the pass that follows shrinking: an empty list changes nothing and adds no call of your test, and the order of the list doesn't matter. That `shrink_with_stand_ins` is exactly `shrink` followed by that pass is only tested.
 - **Arithmetic.** `Natural`'s `is_below`, `plus`, `minus`, `times`, `divided_by`, `bit_width` and `to_u64` are exact.
 - **No call panics or runs forever,** unless you divide a `Natural` by zero. The stack that a call needs has a fixed limit, however long a rule or deep a derivation is.
 
 **Where the proofs stop.** They assume that your closures return an answer, that memory doesn't run out, that your thread has that much stack left, and that Stet's own library does what it claims.
 
-`stet add` still mentions 1 guard and 7 loops. The claims above cover those, and `stet prove deps` proves them in your project. Your own release proves a few of them again, for your token type.
+`stet add` warns of 1 guard that could panic and 7 loops that may not end. The proofs above rule those out, and `stet prove deps` checks them in your project. Your own release proves a few of them again, for your token type.
 
 **Only tested:**
 - That numbers follow the order given above. They're compared with a slow model on generated grammars, which have up to 10 names, 30 rules and 7 names in a rule, and with saved numbers of up to 23 digits.
 - That the order under quotas is that order with the others left out, and so that quotas which exclude nothing change nothing. It's compared with the slow model, with the numbers without quotas, and with one saved number of 36 digits.
 - The rules and pieces that `fold` passes to your closure, their order, and the value that it returns.
 - How far shrinking gets. The proofs would allow it to return what it was given, so its moves are checked on generated grammars, as is that a ban doesn't stall them.
-- Which swaps the pass with stand-ins tries, in what order, and that each one that it keeps on the way had failed your test. The proofs would allow it to make none. Its result and every call of the test, including those of the shrinking before it, are compared with `shrink` followed by a slow model, on generated grammars.
+- That stand-ins are swapped in at all, where and in what order, and that a swap is kept only if your test fails with it. The proofs cover your test's answer just for the final result. That result and every call of the test are compared with `shrink` followed by a slow model, on generated grammars.
 - The digits that a `Natural` prints and reads, which are compared with Stet's own big numbers.
 - Which `Refusal`, `QuotaRefusal` or `StandInRefusal` you get, and what it names, and that a failure of your own closure is passed on.
