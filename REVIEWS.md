@@ -1,7 +1,7 @@
 # Reviews
 
 ## 2027-01-06, at f2bb0d7
-I found no wrong answer and no panic, and one case of minutes of work where a second would do.
+I found no wrong answer and no panic, and one case of minutes of work where seconds would do.
 
 ### Bug: a quota that lists many rules makes shrinking and counting take minutes
 The grammar is a text with a rule for each character: 0 `text → nothing`, 1 `text → char text`, and
@@ -12,7 +12,8 @@ Times are from `stet build`, with four jobs on four cores.
   65,537, with `least: 1`. Sample size 201 under that quota, with `random.new(1)`. The test fails on 16
   or more characters that include a surrogate (0xD800 to 0xDFFF). `grammar.shrink` takes 0.8 s and
   166,044 calls of the test. `quotas.shrink` gives the same result by 165,909 calls, so it should take
-  about as long. It took **85 s**.
+  about as long. It took **85 s**. If the test fails on more than 255 bytes of UTF-8 instead,
+  `grammar.shrink` takes 7 s, and I stopped `quotas.shrink` after **nearly 9 minutes**.
 - **Counting.** Take all 1,114,112 characters, and ask for one above 0xFFFF: rules 65,538 to 1,114,113,
   with `least: 1`. `Numbering(grammar, 21)` takes 0.44 s. README.md says that time grows with the
   square of the cost, so `QuotaNumbering(quotas, 21)` should take about 2 s. It took **203 s**.
