@@ -76,3 +76,14 @@ fn main() {
 END
 cargo run --quiet --offline --manifest-path tmp/rust/Cargo.toml --example host >from_rust
 diff expected from_rust
+
+# Every type that the package offers has to reach every host, unless it's generic or has private
+# fields, which Stet rules out. A type that's added later is tried too.
+sed -n 's/^pub type \([A-Za-z]*\) = .*/\1/p' "$package/derivations.stet" |
+  grep -vxE 'Natural|Numbering|Quotas|QuotaNumbering' |
+  awk 'BEGIN { print "import local/derivations as d" }
+    { print "export fn echo_" NR "(value: d." $1 ") -> d." $1 " { value }" }' >echoes.stet
+
+for host in python rust c js wasm; do
+  stet build --lib "$host" echoes.stet -o "tmp/echoes_$host"
+done
