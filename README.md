@@ -129,7 +129,7 @@ fn main() {
 | `quotas.shrink_with_stand_ins(derivation, stand_ins, still_fails)` | Does the same with stand-ins. |
 | `QuotaNumbering(quotas, max_size)` | Has the five calls of a `Numbering`, for just the derivations that meet the quotas. Its `number` refuses one that misses. |
 
-A call that's refused fails with a `Refusal`, with a `QuotaRefusal` if a quota is bad or missed, or with a `StandInRefusal` if a stand-in is bad. Each prints as a sentence. A failure of your own closure is passed on.
+A call that's refused fails with a `Refusal`, with a `QuotaRefusal` if a quota is bad or missed, or with a `StandInRefusal` if a stand-in is bad. Each prints as a sentence. A failure of your own closure is passed on. If you build a library for another language, its exports can fail with any of the three, and the host gets the refusal and its sentence. They can also take and return a `Derivation` or a `Quota`.
 
 A `Derivation` has one field, `rules`, which lists the positions of the rules that it applies, each to the leftmost name that's left. Counts and numbers are `Natural`s, of any size. Make one with `Natural(5)`, `Natural.parse("123")` or `Natural.from_words`. It prints in decimal, and has `to_u64`, `is_zero`, `is_below`, `bit_width`, `plus`, `minus`, `times` and `divided_by`.
 

@@ -1,5 +1,8 @@
 // One quota, and what it means to meet it.
 
+// Users can't import this, but without the line they couldn't export a Quota to Python or Rust.
+pub module
+
 // Asks that these rules, all added together, be applied from least to most times. They're given by
 // position, and one that's listed twice counts once. A most of 0 bans them.
 pub data Quota { rules: List<Size>, least: Size = 0, most: Size? = none }

@@ -1,5 +1,8 @@
 // Why a call was refused.
 
+// Users can't import this, but without the line they couldn't export a refusal to Python or Rust.
+pub module
+
 pub type Refusal =
   | undefined_name(Text)
   | invalid_derivation

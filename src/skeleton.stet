@@ -1,6 +1,10 @@
 // A grammar without its tokens, which is all that counting, numbering and shrinking look at. Names
 // and rules are known by their positions.
 
+// Users can't import this, but without the line they couldn't export a Derivation to Python or
+// Rust.
+pub module
+
 // The rules that were applied, by their positions in the grammar's list. Each is applied to the
 // leftmost name that's left, so they're the nodes of the parse tree in preorder.
 pub data Derivation { rules: List<Size> }
