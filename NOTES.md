@@ -1,10 +1,7 @@
 # Notes
 
 ## Open questions
-- May a stand-in make the result larger than the derivation that I gave, or miss a quota? The ticket's
-  pass would try such a swap, but rules 4 and 8 forbid keeping it, so it's skipped. A NULL in a report
-  can therefore also mean that there was no room, or that a quota needed it. For example, `(NULL+NULL)`
-  stays as it is with the stand-in `a`, which takes one more rule than `NULL`.
+None.
 
 ## What must always hold
 1. The count of a size is exactly how many derivations have that size, even with empty, cyclic or
@@ -24,6 +21,8 @@
    of my test.
 10. A stand-in is swapped in only if my test said that the derivation fails with it.
 11. The order in which I list good stand-ins changes nothing.
+12. Making the package faster changes no count, number or refusal, and no sample from the same bits.
+    Shrinking keeps its result, by the same calls of my test in the same order.
 
 ## Other rules that a user would notice
 - `sample` draws again when its bits give a number that's too large, and is refused after 128 such
@@ -41,6 +40,7 @@
 - `number` and `shrink` refuse a valid derivation that misses a quota, and name the first one missed
   and its uses. That comes before a size above `max_size`, and before any call of the test.
 - Quotas that nothing meets are allowed, as is banning every rule of a name.
+- Under quotas, a shrunk derivation may keep a clause that neither they nor the test need.
 - Where shrinking puts in a name's smallest derivation, it's the smallest with no banned rule.
 - A quota is refused if it has no rules, a position that the grammar lacks, or a least above its most.
   The first bad quota is named, for the first of those faults. If none is bad, they're refused when
