@@ -44,6 +44,41 @@ fn breaks_parser(tokens: [Text]) -> Bool { tokens.join("").contains("1+2") }
 ```
 demo/main.stet is a longer program, with a token type of its own. It deals arithmetic puzzles, works out their answers with `fold`, and finds the bug in a calculator.
 
+## Random bits
+**All 64 bits of each word that you give `sample` must be uniform.** A narrower generator compiles, and `sample` can't tell that from bad luck, so it silently gives bad samples.
+- **With 32 bits,** the high half of each word is 0. If a size has up to 2^32 derivations, every sample is the same one, number 0. With more, the samples vary and may look fine, but nearly all derivations never come up.
+- **With 63 bits,** as from a signed integer that's never negative, some derivations never come up. The sums above reach only 8 of their 16 of size 8.
+
+If your generator gives 32 bits, join two draws for each word:
+
+```stet
+import local/derivations { Derivation, Grammar, Numbering, Rule }
+import random
+
+fn main() {
+  grammar = Grammar<Text>.new("sum", [
+    Rule("sum", [:name("digit")]),
+    Rule("sum", [:token("("), :name("sum"), :token("+"), :name("sum"), :token(")")]),
+    Rule("digit", [:token("1")]),
+    Rule("digit", [:token("2")]),
+  ])
+
+  numbering = Numbering(grammar, max_size: 8)
+  var rng = random.new(1), seen = Set<Derivation>()
+  for _ in 0..1000 { seen.add(numbering.sample(8, () => next_64(edit rng))) }
+  Console.print("{seen.size} of {numbering.count(8)}")  // 16 of 16
+}
+
+fn next_64(edit rng: random.Rng) -> u64 {
+  high = u64(next_32(edit rng))
+  low = u64(next_32(edit rng))
+  (high << 32) | low
+}
+
+// Your own 32-bit generator goes here.
+fn next_32(edit rng: random.Rng) -> u32 { u32.wrap(rng.next()) }
+```
+
 ## Quotas
 Quotas aim the samples at the rules that you care about, and keep them uniform. A quota has some `rules`, given by position from 0, a `least`, and optionally a `most`. A derivation *meets* it if it applies those rules, all added together, from `least` to `most` times. A position listed twice counts once, and a `most` of 0 bans the rules. Give any number of quotas. They may share rules, and a derivation must meet them all.
 
@@ -122,7 +157,7 @@ fn main() {
 | `numbering.sizes()` | Lists the sizes that have any. Many grammars skip some. |
 | `numbering.derivation(size, number)` | Returns the derivation with a number, from 0 to the count less one. |
 | `numbering.number(derivation)` | Returns a derivation's number among those of its size. |
-| `numbering.sample(size, next_word)` | Returns a uniform derivation, if each call of `next_word` gives 64 uniform bits. |
+| `numbering.sample(size, next_word)` | Returns a uniform derivation, if each call of `next_word` gives 64 uniform bits. See Random bits. |
 | `Quotas(grammar, list)` | Checks some quotas. It refuses one that has no rules, a position that the grammar lacks, or a `least` above its `most`, and a cost above 1,024. |
 | `quotas.are_met_by(derivation)` | Says whether it's valid and meets them all. |
 | `quotas.shrink(derivation, still_fails)` | Shrinks without counting, and shows your test only derivations that meet the quotas. It refuses a start that misses one. |
