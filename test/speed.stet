@@ -1,5 +1,6 @@
 // Times the package on texts and pictures, whose grammars have very many rules or very long ones.
 import derivations { Derivation, Grammar, Rule, Symbol }
+import random
 
 const limit = 20s
 
@@ -93,7 +94,60 @@ fn one_grey_pixel() {
   outcome.check_is(picture_of(4096, at => if at == 4094 { 2 } else { 0 }), 2734)
 }
 
+// A list of items. An item has very many short rules, or a few very long ones, and the other names
+// have three rules each, with no children.
+type Drawn { rules: List<Rule<Size>>, given: Derivation, items: Size }
+
+fn Drawn.new(seed: Int, has_long_rules: Bool) -> Drawn {
+  var rng = random.new(seed)
+  var rules: List<Rule<Size>> = [Rule("list", []), Rule("list", [:name("item"), :name("list")])]
+  leaves = if has_long_rules { [1, 2, 1000][rng.below(3)] } else { 2 }
+  for at in 0..3 * leaves { rules.push(Rule("{at / 3}", [:token(at)])) }
+
+  bodies = List.filled_by(2 + rng.below(2), _ => {
+    length = if has_long_rules { 2000 + rng.below(2) } else { rng.below(3) }
+    (lowest, spread) = (rng.below(leaves), 1 + rng.below(leaves))
+    List.filled_by(length, _ => (lowest + rng.below(spread)) % leaves)
+  })
+
+  first_item = rules.size
+  item_rules = if has_long_rules { 2 + rng.below(3) } else { 100_000 + rng.below(100_000) }
+  body_of = List.filled_by(item_rules, _ => rng.below(bodies.size))
+  for body in body_of {
+    rules.push(Rule("item", bodies[body].map(leaf => :name("{leaf}"))))
+  }
+
+  items = if has_long_rules { 1 } else { 300 + rng.below(300) }
+  var applied = List<Size>()
+  for _ in 0..items {
+    choice = rng.below(item_rules)
+    applied.extend([1, first_item + choice])
+    for leaf in bodies[body_of[choice]] { applied.push(2 + 3 * leaf + rng.below(3)) }
+  }
+
+  Drawn { rules, given: Derivation { rules: applied + [0] }, items }
+}
+
+// Most of the items have to stay. If there's just one, so does its last rule.
+fn Drawn.still_fails(self, next: Derivation) -> Bool {
+  if @items == 1 { return next.rules.has(@given.rules[@given.size() - 2]) }
+  next.rules.count(rule => rule == 1) > @items * 9 / 10
+}
+
+// Each call of the user's test takes a whole derivation to be built. Whatever the grammar is like,
+// shrinking shouldn't take much more time than that needs.
+fn time_follows_calls(seed: Int, has_long_rules: Bool) {
+  drawn = Drawn(seed, has_long_rules)
+  grammar = Grammar("list", drawn.rules)
+  var run = Run("Drawn grammar {seed}, of {drawn.rules.size} rules")
+  _ = grammar.shrink(drawn.given, next => run.ask(() => drawn.still_fails(next)))
+  run.report()
+  check(run.time() < 3s + 1us * (run.calls * drawn.given.size() / 50), "the time follows the calls")
+}
+
 fn main() {
+  for seed in 0..16 { time_follows_calls(seed, has_long_rules: seed % 2 == 0) }
+
   overflow(65_536, 1100, 1024, calls: 21_570)
   overflow(256, 10_000, 8192, calls: 221_258)
   one_grey_pixel()
