@@ -90,37 +90,28 @@ fn Moves.improve_smallest(edit self, banned: Set<Size>, max_size: Size) -> Bool 
   has_improved
 }
 
-// Returns what to try in place of a subtree, boldest first, with no repeats.
-pub fn Moves.replacements(self, tree: Tree, at: Size) -> List<List<Size>> {
+// Returns what to try first in place of a subtree: its name's smallest derivation, and then some
+// subtrees from inside it.
+pub fn Moves.shortcuts(self, tree: Tree, at: Size) -> List<[Size]> {
   proved require tree.is_of(@skeleton) and at < tree.rules.size
 
   spec name = @skeleton.name_of(tree.rules[at])
   claim every rules in result { is_subtree(@skeleton, name, rules) }
 
-  var found = Set<List<Size>>()
-  if @smallest[@name_of(tree.rules[at])] is some(smallest) { found.add(smallest) }
-  for inner in @descendants(tree, at) { found.add(tree.subtree(inner)) }
-
-  // Another rule may have room for only some of the children, so each has a turn at coming first.
-  children = @children(tree, at)
-  for rule in @skeleton.alternatives[@name_of(tree.rules[at])] {
-    if rule == tree.rules[at] { continue }
-    for first in 0..=children.size {
-      if @apply(rule, children[first..]) is some(rules) { found.add(rules) }
-    }
-  }
-
-  found.keys()
+  var found = List<[Size]>()
+  if @smallest[@name_of(tree.rules[at])] is some(smallest) { found.push(smallest) }
+  for inner in @descendants(tree, at) { found.push(tree.subtree(inner)) }
+  found
 }
 
-fn Moves.name_of(self, rule: Size) -> Size {
+pub fn Moves.name_of(self, rule: Size) -> Size {
   proved require rule < @skeleton.shapes.size
 
   @skeleton.shapes[rule].name
 }
 
 // Returns the subtrees directly below this one, leftmost first.
-fn Moves.children(self, tree: Tree, at: Size) -> List<[Size]> {
+pub fn Moves.children(self, tree: Tree, at: Size) -> List<[Size]> {
   proved require tree.is_of(@skeleton) and at < tree.rules.size
   claim are_subtrees(@skeleton, result)
 
@@ -149,7 +140,7 @@ fn Moves.descendants(self, tree: Tree, at: Size) -> List<Size> {
   var found = List<Size>(), open_ends = List<Size>()
   for inner in at + 1..tree.ends[at] {
     if @name_of(tree.rules[inner]) != name { continue }
-    open_ends.truncate(open_ends.partition_point(end => end > inner))
+    while open_ends.last() is some(end) and end <= inner { _ = open_ends.pop() }
     open_ends.push(tree.ends[inner])
     if open_ends.size.is_power_of_two() { found.push(inner) }
   }
@@ -160,7 +151,7 @@ fn Moves.descendants(self, tree: Tree, at: Size) -> List<Size> {
 
 // Returns a derivation that starts with this rule. Each child is the first spare subtree of its
 // name that's left, or else the smallest. Returns none if a child has neither.
-fn Moves.apply(self, rule: Size, spares: [[Size]]) -> List<Size>? {
+pub fn Moves.apply(self, rule: Size, spares: [[Size]]) -> List<Size>? {
   proved require rule < @skeleton.shapes.size and are_subtrees(@skeleton, spares)
   claim if result is some(rules) { is_subtree(@skeleton, @skeleton.name_of(rule), rules) }
 

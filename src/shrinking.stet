@@ -1,7 +1,7 @@
 // The search for a simpler derivation that still fails. The moves only propose, and this decides.
 import ./moves { Moves, Tree, replacing_keeps_it_valid }
 import ./quota { Quota, banned_by, first_missed, meets_all }
-import ./skeleton { Derivation, Skeleton }
+import ./skeleton { Derivation, Skeleton, is_subtree }
 
 // Starts from a valid derivation that meets the quotas and fails, and goes on until no move finds a
 // simpler one.
@@ -46,16 +46,74 @@ fn find_simpler<E>(
   tree = Tree(skeleton, best.rules)
   for step in 0..best.size() {
     at = (from + step) % best.size()
-    for replacement in moves.replacements(tree, at) {
-      candidate = Derivation { rules: tree.replaced(at, replacement) }
-      if not is_simpler(candidate.rules, best.rules) { continue }
-      if first_missed(quotas, candidate.rules) is not none { continue }
-      proof replacing_keeps_it_valid(skeleton, tree, at, replacement)
-      if still_fails(candidate) { return (candidate, at) }
+    if find_simpler_at(quotas, moves, tree, at, still_fails) is some(simpler) {
+      return (simpler, at)
     }
   }
 
   none
+}
+
+// Tries the moves on one subtree, boldest first. There can be very many, so each is made only when
+// its turn comes.
+fn find_simpler_at<E>(
+  quotas: [Quota],
+  moves: Moves,
+  tree: Tree,
+  at: Size,
+  still_fails: fn(Derivation) -> Bool fails E,
+) -> Derivation? fails E {
+  proved require tree.is_of(moves.skeleton) and at < tree.rules.size
+
+  var site = Site { skeleton: moves.skeleton, quotas, tree, at, fitness: Map() }
+  for replacement in moves.shortcuts(tree, at) {
+    if site.judge(replacement, still_fails) is :failed(simpler) { return simpler }
+  }
+
+  // Another rule may have room for only some of the children, so each has a turn at coming first.
+  children = moves.children(tree, at)
+  for rule in moves.skeleton.alternatives[moves.name_of(tree.rules[at])] {
+    if rule == tree.rules[at] { continue }
+    for first in 0..=children.size {
+      replacement = moves.apply(rule, children[first..]) else continue
+      if site.judge(replacement, still_fails) is :failed(simpler) { return simpler }
+    }
+  }
+
+  none
+}
+
+// One subtree, and whether each simpler replacement so far was fit, so that none is tried twice.
+type Site {
+  skeleton: read Skeleton,
+  quotas: [Quota],
+  tree: read Tree,
+  at: Size,
+  fitness: Map<List<Size>, Bool?>,
+}
+  claim @tree.is_of(@skeleton) and @at < @tree.rules.size
+
+// A replacement is unfit if it's no simpler, or would miss a quota.
+type Verdict = unfit | passed | failed(Derivation)
+
+fn Site.judge<E>(
+  edit self,
+  replacement: [Size],
+  still_fails: fn(Derivation) -> Bool fails E,
+) -> Verdict fails E {
+  proved require is_subtree(@skeleton, @skeleton.name_of(@tree.rules[@at]), replacement)
+
+  // These look only at the subtree, so they come before the whole candidate is built.
+  if not is_simpler(replacement, @tree.subtree(@at)) { return :unfit }
+  edit is_fit = @fitness.get_or_insert(replacement, none)
+  if is_fit is none {
+    candidate = Derivation { rules: @tree.replaced(@at, replacement) }
+    is_fit = first_missed(@quotas, candidate.rules) is none
+    proof replacing_keeps_it_valid(@skeleton, @tree, @at, replacement)
+    if is_fit == true and still_fails(candidate) { return :failed(candidate) }
+  }
+
+  if is_fit == true { :passed } else { :unfit }
 }
 
 // Fewer rules are simpler, and so are as many rules from earlier in the grammar. Neither can fall
