@@ -2,6 +2,7 @@
 part proofs/moves
 
 import ./skeleton { Skeleton, a_misfit_is_final, is_subtree, left_after, start, starts_from_start }
+import ./spares { Spares, are_subtrees }
 
 // A valid derivation's rules. The subtree that starts at a position is rules[at..ends[at]].
 pub type Tree { pub readonly rules: [Size], pub readonly ends: List<Size> }
@@ -82,7 +83,7 @@ fn Moves.improve_smallest(edit self, banned: Set<Size>, max_size: Size) -> Bool 
     shape = @skeleton.shapes[rule]
     size = 1 + shape.children.sum(child => i128(@smallest[child]?.size else max_size))
     if size < (@smallest[shape.name]?.size else max_size + 1) {
-      @smallest[shape.name] = @apply(rule, [])
+      @smallest[shape.name] = @apply(rule, Spares.empty())
       has_improved = true
     }
   }
@@ -151,24 +152,20 @@ fn Moves.descendants(self, tree: Tree, at: Size) -> List<Size> {
 
 // Returns a derivation that starts with this rule. Each child is the first spare subtree of its
 // name that's left, or else the smallest. Returns none if a child has neither.
-pub fn Moves.apply(self, rule: Size, spares: [[Size]]) -> List<Size>? {
-  proved require rule < @skeleton.shapes.size and are_subtrees(@skeleton, spares)
+pub fn Moves.apply(self, rule: Size, spares: Spares) -> List<Size>? {
+  proved require rule < @skeleton.shapes.size and spares.are_of(@skeleton)
   claim if result is some(rules) { is_subtree(@skeleton, @skeleton.name_of(rule), rules) }
 
   children = @skeleton.shapes[rule].children
-  var rules: List<Size> = [rule], left = copy spares
+  var rules: List<Size> = [rule]
   for child, name in reverse children {
-    invariant are_subtrees(@skeleton, left) and rules.first() == rule
+    invariant rules.first() == rule
 
     // The rules so far leave just the children that are still to come.
     invariant left_after(@skeleton, [@skeleton.name_of(rule)], rules) == children[..child]
 
     spec before = rules
-    match left.find_where(spare => @name_of(spare[0]) == name) {
-      some(at) => rules.extend(left.remove(at))
-      none => rules.extend(try @smallest[name])
-    }
-
+    rules.extend(spares.for_child(child, name) else try @smallest[name])
     spec added = rules[before.size..]
     proof a_subtree_takes_one_name(
       @skeleton,
@@ -183,12 +180,6 @@ pub fn Moves.apply(self, rule: Size, spares: [[Size]]) -> List<Size>? {
 }
 
 // The terms that the claims use.
-
-spec fn are_subtrees(skeleton: Skeleton, subtrees: [[Size]]) -> Bool {
-  every rules in subtrees {
-    rules.size > 0 and is_subtree(skeleton, skeleton.name_of(rules[0]), rules)
-  }
-}
 
 pub spec fn Tree.is_of(self, skeleton: Skeleton) -> Bool {
   skeleton.derives(@rules)

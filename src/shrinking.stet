@@ -2,6 +2,7 @@
 import ./moves { Moves, Tree, replacing_keeps_it_valid }
 import ./quota { Quota, banned_by, first_missed, meets_all }
 import ./skeleton { Derivation, Skeleton, is_subtree }
+import ./spares { Spares, are_subtrees }
 
 // Starts from a valid derivation that meets the quotas and fails, and goes on until no move finds a
 // simpler one.
@@ -70,14 +71,10 @@ fn find_simpler_at<E>(
     if site.judge(replacement, still_fails) is :failed(simpler) { return simpler }
   }
 
-  // Another rule may have room for only some of the children, so each has a turn at coming first.
   children = moves.children(tree, at)
   for rule in moves.skeleton.alternatives[moves.name_of(tree.rules[at])] {
     if rule == tree.rules[at] { continue }
-    for first in 0..=children.size {
-      replacement = moves.apply(rule, children[first..]) else continue
-      if site.judge(replacement, still_fails) is :failed(simpler) { return simpler }
-    }
+    if site.judge_rule(moves, rule, children, still_fails) is :failed(simpler) { return simpler }
   }
 
   none
@@ -114,6 +111,34 @@ fn Site.judge<E>(
   }
 
   if is_fit == true { :passed } else { :unfit }
+}
+
+// Tries another rule in the subtree's place, which is unfit if all of its replacements are. It may
+// have room for only some of the children, so each has a turn at coming first.
+fn Site.judge_rule<E>(
+  edit self,
+  moves: Moves,
+  rule: Size,
+  children: [[Size]],
+  still_fails: fn(Derivation) -> Bool fails E,
+) -> Verdict fails E {
+  proved require moves.skeleton == @skeleton and are_subtrees(@skeleton, children)
+  proved require rule < @skeleton.shapes.size
+  proved require @skeleton.name_of(rule) == @skeleton.name_of(@tree.rules[@at])
+
+  var spares = Spares(@skeleton, rule, children), verdict = Verdict.unfit
+  for first in 0..=children.size {
+    // Leaving out a child that the rule has no use for would only repeat the last replacement.
+    if first > 0 and spares.drop_first(moves.name_of(children[first - 1][0])) is none { continue }
+    replacement = moves.apply(rule, spares) else continue
+    match @judge(replacement, still_fails) {
+      :unfit => {}
+      :passed => verdict = :passed
+      :failed(simpler) => return :failed(simpler)
+    }
+  }
+
+  verdict
 }
 
 // Fewer rules are simpler, and so are as many rules from earlier in the grammar. Neither can fall
