@@ -53,7 +53,7 @@ pub fn Tree.replaced(self, at: Size, replacement: [Size]) -> List<Size> {
 
 // smallest has a smallest derivation of each name that uses no banned rule, unless that would be
 // too large to be of use.
-pub type Moves { pub readonly skeleton: read Skeleton, smallest: List<List<Size>?> }
+pub type Moves { pub readonly skeleton: read Skeleton, pub readonly smallest: List<List<Size>?> }
   claim @smallest.size == @skeleton.alternatives.size
   claim every name, known in @smallest {
     if known is some(rules) { is_subtree(@skeleton, name, rules) }

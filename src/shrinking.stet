@@ -66,7 +66,15 @@ fn find_simpler_at<E>(
 ) -> Derivation? fails E {
   proved require tree.is_of(moves.skeleton) and at < tree.rules.size
 
-  var site = Site { skeleton: moves.skeleton, quotas, tree, at, fitness: Map() }
+  var site = Site {
+    skeleton: moves.skeleton,
+    quotas,
+    tree,
+    at,
+    weight: weight_of(tree.subtree(at)),
+    fitness: Map(),
+  }
+
   for replacement in moves.shortcuts(tree, at) {
     if site.judge(replacement, still_fails) is :failed(simpler) { return simpler }
   }
@@ -86,9 +94,11 @@ type Site {
   quotas: [Quota],
   tree: read Tree,
   at: Size,
+  weight: Weight,
   fitness: Map<List<Size>, Bool?>,
 }
   claim @tree.is_of(@skeleton) and @at < @tree.rules.size
+  claim @weight == weight_of(@tree.subtree(@at))
 
 // A replacement is unfit if it's no simpler, or would miss a quota.
 type Verdict = unfit | passed | failed(Derivation)
@@ -101,7 +111,7 @@ fn Site.judge<E>(
   proved require is_subtree(@skeleton, @skeleton.name_of(@tree.rules[@at]), replacement)
 
   // These look only at the subtree, so they come before the whole candidate is built.
-  if not is_simpler(replacement, @tree.subtree(@at)) { return :unfit }
+  if not is_simpler(replacement, @weight) { return :unfit }
   edit is_fit = @fitness.get_or_insert(replacement, none)
   if is_fit is none {
     candidate = Derivation { rules: @tree.replaced(@at, replacement) }
@@ -126,11 +136,21 @@ fn Site.judge_rule<E>(
   proved require rule < @skeleton.shapes.size
   proved require @skeleton.name_of(rule) == @skeleton.name_of(@tree.rules[@at])
 
-  var spares = Spares(@skeleton, rule, children), verdict = Verdict.unfit
+  // Making a long rule's replacement for every turn would take the square of its length. A turn
+  // swaps just one child for another, so `least` can tell that most of them are no simpler.
+  var spares = Spares(@skeleton, rule, children), least: Weight = (0, 0), verdict = Verdict.unfit
   for first in 0..=children.size {
-    // Leaving out a child that the rule has no use for would only repeat the last replacement.
-    if first > 0 and spares.drop_first(moves.name_of(children[first - 1][0])) is none { continue }
-    replacement = moves.apply(rule, spares) else continue
+    if first > 0 {
+      // Leaving out a child that the rule has no use for would only repeat the last replacement.
+      name = moves.name_of(children[first - 1][0])
+      dropped = spares.drop_first(name) else continue
+      added = spares.for_last_child(name) else moves.smallest[name] else break
+      least = after_swap(least, weight_of(dropped), weight_of(added))
+    }
+
+    if least >= @weight { continue }
+    replacement = moves.apply(rule, spares) else break
+    least = weight_of(replacement)
     match @judge(replacement, still_fails) {
       :unfit => {}
       :passed => verdict = :passed
@@ -143,12 +163,20 @@ fn Site.judge_rule<E>(
 
 // Fewer rules are simpler, and so are as many rules from earlier in the grammar. Neither can fall
 // forever, which is why shrinking ends whatever the test says.
-fn is_simpler(rules: [Size], than: [Size]) -> Bool {
-  rules.size < than.size or (rules.size == than.size and total(rules) < total(than))
+fn is_simpler(rules: [Size], than: Weight) -> Bool {
+  rules.size < than.0 or weight_of(rules) < than
 }
 
-fn total(rules: [Size]) -> i128 {
-  claim result == rules.sum()
+// How many rules there are, and the sum of their positions.
+type Weight = (Int, i128)
 
-  rules.sum(rule => i128(rule))
+fn weight_of(rules: [Size]) -> Weight {
+  claim result.0 == rules.size and result.1 == rules.sum()
+
+  (rules.size, rules.sum(rule => i128(rule)))
+}
+
+// Takes a lower bound on some rules' weight, and returns one that holds after a swap of subtrees.
+fn after_swap(least: Weight, dropped: Weight, added: Weight) -> Weight {
+  (max(least.0 - max(dropped.0 - added.0, 0), 0), max(least.1 - max(dropped.1 - added.1, 0), 0))
 }

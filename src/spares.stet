@@ -48,6 +48,12 @@ pub fn Spares.drop_first(edit self, name: Size) -> [Size]? {
   queue.subtrees.pop()
 }
 
+// Returns the subtree that the rule's last child of this name takes.
+pub fn Spares.for_last_child(self, name: Size) -> [Size]? {
+  queue = try @by_name.get(name)
+  queue.at_rank(try Size.of(queue.room - 1))
+}
+
 // The terms that the claims use.
 
 pub spec fn are_subtrees(skeleton: Skeleton, subtrees: [[Size]]) -> Bool {
