@@ -1,4 +1,5 @@
 // The search for a simpler derivation that still fails. The moves only propose, and this decides.
+import ./kinds { Kinds }
 import ./moves { Moves, Tree, replacing_keeps_it_valid }
 import ./quota { Quota, banned_by, first_missed, meets_all }
 import ./skeleton { Derivation, Skeleton, is_subtree }
@@ -21,12 +22,13 @@ pub fn shrink<E>(
   }
 
   moves = Moves(skeleton, banned_by(quotas), failing.size())
-  var best = failing, from: Size = 0
+  var kinds = Kinds(), best = failing, from: Size = 0
   loop {
     invariant best.size() <= failing.size()
     decreases (best.size(), best.rules.sum())
 
-    (simpler, at) = find_simpler(skeleton, quotas, moves, best, from, still_fails) else return best
+    (simpler, at) =
+      find_simpler(skeleton, quotas, moves, edit kinds, best, from, still_fails) else return best
     best = simpler
     from = at
   }
@@ -38,6 +40,7 @@ fn find_simpler<E>(
   skeleton: Skeleton,
   quotas: [Quota],
   moves: Moves,
+  edit kinds: Kinds,
   best: Derivation,
   from: Size,
   still_fails: fn(Derivation) -> Bool fails E,
@@ -47,7 +50,7 @@ fn find_simpler<E>(
   tree = Tree(skeleton, best.rules)
   for step in 0..best.size() {
     at = (from + step) % best.size()
-    if find_simpler_at(quotas, moves, tree, at, still_fails) is some(simpler) {
+    if find_simpler_at(quotas, moves, edit kinds, tree, at, still_fails) is some(simpler) {
       return (simpler, at)
     }
   }
@@ -60,6 +63,7 @@ fn find_simpler<E>(
 fn find_simpler_at<E>(
   quotas: [Quota],
   moves: Moves,
+  edit kinds: Kinds,
   tree: Tree,
   at: Size,
   still_fails: fn(Derivation) -> Bool fails E,
@@ -79,14 +83,27 @@ fn find_simpler_at<E>(
     if site.judge(replacement, still_fails) is :failed(simpler) { return simpler }
   }
 
-  children = moves.children(tree, at)
-  for rule in moves.skeleton.alternatives[moves.name_of(tree.rules[at])] {
-    if rule == tree.rules[at] { continue }
-    if site.judge_rule(moves, rule, children, still_fails) is :failed(simpler) { return simpler }
+  // The name's other rules come in order. If one is unfit then so are the later ones of its kind,
+  // so `waiting` has what's left of just the kinds that may still help.
+  (name, children) = (moves.name_of(tree.rules[at]), moves.children(tree, at))
+  kinds.add_name(moves.skeleton, quotas, name)
+  var waiting = Heap.of(kinds.of_name(name), starts_earlier)
+  while waiting.pop(starts_earlier) is some(rules) {
+    if rules[0] != tree.rules[at] {
+      match site.judge_rule(moves, rules[0], children, still_fails) {
+        :unfit => continue
+        :passed => {}
+        :failed(simpler) => return simpler
+      }
+    }
+
+    if rules.size > 1 { waiting.push(rules[1..], starts_earlier) }
   }
 
   none
 }
+
+fn starts_earlier(a: [Size], b: [Size]) -> Bool { a < b }
 
 // One subtree, and whether each simpler replacement so far was fit, so that none is tried twice.
 type Site {
