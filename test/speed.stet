@@ -1,5 +1,5 @@
 // Times the package on texts and pictures, whose grammars have very many rules or very long ones.
-import derivations { Derivation, Grammar, Rule, Symbol }
+import derivations { Derivation, Grammar, Quota, QuotaNumbering, Quotas, Rule, Symbol }
 import random
 
 const limit = 20s
@@ -75,6 +75,18 @@ fn shrink(
   Outcome { shrunk, calls: run.calls }
 }
 
+fn shrink_under(
+  title: Str,
+  quotas: Quotas,
+  given: Derivation,
+  still_fails: fn(Derivation) -> Bool,
+) -> Outcome {
+  var run = Run(title)
+  shrunk = quotas.shrink(given, next => run.ask(() => still_fails(next)))
+  run.report()
+  Outcome { shrunk, calls: run.calls }
+}
+
 fn Outcome.check_is(self, shrunk: Derivation, calls: Int) {
   check(@shrunk == shrunk, "the result is the one expected")
   check(@calls == calls, "it takes {calls} calls")
@@ -92,6 +104,51 @@ fn one_grey_pixel() {
   given = picture_of(4096, at => at % 3)
   outcome = shrink("A picture of 4096", grammar, given, next => next.rules.has(6))
   outcome.check_is(picture_of(4096, at => if at == 4094 { 2 } else { 0 }), 2734)
+}
+
+// Asks for at least one character from the lowest up.
+fn one_from(lowest: Size, characters: Size) -> Quotas {
+  rules = List<Size>.filled_by(characters - lowest, at => 2 + lowest + at)
+  Quotas(texts(characters), [Quota { rules, least: 1 }])
+}
+
+fn has_all(text: Derivation, characters: [Size]) -> Bool {
+  characters.all(character => text.rules.has(2 + character))
+}
+
+fn three_characters() {
+  three: List<Size> = [55_296, 56_320, 65_535]
+  given = text_of(mixed(50, 65_536) + three + mixed(47, 65_536))
+  shrink("Three characters", texts(65_536), given, next => has_all(next, three))
+    .check_is(text_of(three), 354_343)
+  shrink_under(
+    "The same, not all ASCII",
+    one_from(128, 65_536),
+    given,
+    next => has_all(next, three),
+  ).check_is(text_of(three), 354_338)
+}
+
+fn count_unicode() {
+  run = Run("Counting all of Unicode")
+  count = QuotaNumbering(one_from(65_536, 1_114_112), 21).count(21)
+  run.report()
+  check(
+    "{count}" == "2946378386353865298115072087633797803356834898256961625653248",
+    "the count is exact",
+  )
+}
+
+fn sample_texts() {
+  run = Run("Counting and 100 samples, not all ASCII")
+  numbering = QuotaNumbering(one_from(128, 65_536), 201)
+  var rng = random.new(1)
+  samples = List.filled_by(100, _ => numbering.sample(201, () => rng.next()))
+  run.report()
+  check(
+    samples[99].rules[..6] == [1, 51_735, 1, 43_778, 1, 23_965],
+    "the same bits give the same samples",
+  )
 }
 
 // A list of items. An item has very many short rules, or a few very long ones, and the other names
@@ -151,4 +208,7 @@ fn main() {
   overflow(65_536, 1100, 1024, calls: 21_570)
   overflow(256, 10_000, 8192, calls: 221_258)
   one_grey_pixel()
+  three_characters()
+  count_unicode()
+  sample_texts()
 }
