@@ -1,5 +1,5 @@
 // Times the package on texts and pictures, whose grammars have very many rules or very long ones.
-import derivations { Derivation, Grammar, Quota, QuotaNumbering, Quotas, Rule, Symbol }
+import derivations { Derivation, Grammar, Numbering, Quota, QuotaNumbering, Quotas, Rule, Symbol }
 import random
 
 const limit = 20s
@@ -113,7 +113,7 @@ fn one_from(lowest: Size, characters: Size) -> Quotas {
 }
 
 fn has_all(text: Derivation, characters: [Size]) -> Bool {
-  characters.all(character => text.rules.has(2 + character))
+  characters.all(character => text.rules.has(Size(2 + character)))
 }
 
 fn three_characters() {
@@ -191,19 +191,65 @@ fn Drawn.still_fails(self, next: Derivation) -> Bool {
   next.rules.count(rule => rule == 1) > @items * 9 / 10
 }
 
-// Each call of the user's test takes a whole derivation to be built. Whatever the grammar is like,
-// shrinking shouldn't take much more time than that needs.
+// Each call of the user's test takes a whole derivation to be built. Whatever the grammar and the
+// quotas are like, shrinking shouldn't take much more time than that needs.
+fn Run.check_follows_calls(self, given: Derivation) {
+  @report()
+  check(@time() < 3s + 1us * (@calls * given.size() / 50), "the time follows the calls")
+}
+
 fn time_follows_calls(seed: Int, has_long_rules: Bool) {
   drawn = Drawn(seed, has_long_rules)
   grammar = Grammar("list", drawn.rules)
   var run = Run("Drawn grammar {seed}, of {drawn.rules.size} rules")
   _ = grammar.shrink(drawn.given, next => run.ask(() => drawn.still_fails(next)))
-  run.report()
-  check(run.time() < 3s + 1us * (run.calls * drawn.given.size() / 50), "the time follows the calls")
+  run.check_follows_calls(drawn.given)
+}
+
+// Lists a long stretch of the items' rules, or every second or third one in it, in any order.
+fn Drawn.many_rules(self, edit rng: random.Rng) -> List<Size> {
+  (from, step) = (8 + rng.below(2) * rng.below(20_000), 1 + rng.below(3))
+  var rules = List<Size>.filled_by((70_000 + rng.below(10_000)) / step, at => from + at * step)
+  rng.shuffle(edit rules)
+  rules
+}
+
+// The given derivation only just meets these, so they rule out many moves.
+fn Drawn.tight_quotas(self, edit rng: random.Rng) -> List<Quota> {
+  (rules, used) = (@many_rules(edit rng), Set.of(@given.rules))
+  listed = Set.of(rules)
+  uses = @given.rules.count(rule => listed.has(rule))
+  unused = @many_rules(edit rng).filter(rule => not used.has(rule))
+  bans = unused.chunks([10, 100_000][rng.below(2)]).map(part => Quota { rules: part, most: 0 })
+  bans + [if rng.chance(0.5) { Quota { rules, least: uses } } else { Quota { rules, most: uses } }]
+}
+
+fn time_follows_cost(seed: Int) {
+  drawn = Drawn(seed, has_long_rules: false)
+  grammar = Grammar("list", drawn.rules)
+  var rng = random.new(seed)
+  list = drawn.tight_quotas(edit rng)
+  var run = Run("Drawn grammar {seed}, under {list.size} quotas")
+  _ = Quotas(grammar, list).shrink(drawn.given, next => run.ask(() => drawn.still_fails(next)))
+  run.check_follows_calls(drawn.given)
+
+  plain = Run("  counted, sampled and numbered")
+  all = Numbering(grammar, 37)
+  for _ in 0..40 { _ = all.number(all.sample(37, () => rng.next())) }
+  plain.report()
+  allowed = 2s + plain.time() * 4
+
+  aimed = Run("  the same at a cost of 2")
+  one = Quota { rules: drawn.many_rules(edit rng), least: 1 }
+  some_of = QuotaNumbering(Quotas(grammar, list[..list.size - 1] + [one]), 37)
+  for _ in 0..40 { _ = some_of.number(some_of.sample(37, () => rng.next())) }
+  aimed.report()
+  check(aimed.time() < allowed, "the time follows the square of the cost")
 }
 
 fn main() {
   for seed in 0..16 { time_follows_calls(seed, has_long_rules: seed % 2 == 0) }
+  for seed in 0..6 { time_follows_cost(seed) }
 
   overflow(65_536, 1100, 1024, calls: 21_570)
   overflow(256, 10_000, 8192, calls: 221_258)
