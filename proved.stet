@@ -10,7 +10,7 @@ import ./derivations {
 }
 import ./src/natural { equal_by_value }
 import ./src/numbering { number_is_below_count, numbers_differ }
-import ./src/quota { first_missed }
+import ./src/quota_index { QuotaIndex }
 import ./src/quota_numbering
 import ./src/skeleton { Skeleton }
 import ./src/stand_ins { StandIns }
@@ -303,11 +303,11 @@ pub fn fill_under_quotas(
 
 pub fn no_stand_ins_add_nothing(
   skeleton: Skeleton,
-  quotas: [Quota],
+  quotas: QuotaIndex,
   shrunk: Derivation,
   max_size: Size,
 ) -> Derivation {
-  require skeleton.is_valid(shrunk.rules), first_missed(quotas, shrunk.rules) is none
+  require skeleton.is_valid(shrunk.rules), quotas.first_missed(shrunk.rules) is none
   require shrunk.size() <= max_size
   claim succeeds and result == shrunk
   claim UsersTest.still_fails never called

@@ -1,6 +1,7 @@
 // Grammars as users write them, and what can be done with a derivation without counting.
 part proofs/grammar
 
+import ./quota_index { QuotaIndex }
 import ./refusal { Refusal, StandInRefusal }
 import ./shrinking
 import ./skeleton { Derivation, Shape, Skeleton }
@@ -174,7 +175,7 @@ pub fn Grammar.shrink<Token: Owned, E>(
 
   if not @is_valid(derivation) { fail Refusal.invalid_derivation }
   if not still_fails(derivation) { fail Refusal.does_not_fail }
-  shrinking.shrink(@skeleton, [], derivation, still_fails)
+  shrinking.shrink(@skeleton, QuotaIndex.empty(), derivation, still_fails)
 }
 
 // Shrinks, and then makes one pass that swaps each subtree for its name's stand-in if that still
@@ -189,7 +190,7 @@ pub fn Grammar.shrink_with_stand_ins<Token: Owned, E>(
   claim if succeeds { @derives(result) and result.size() <= derivation.size() }
 
   checked = StandIns(@skeleton, stand_ins)
-  checked.fill([], @shrink(derivation, still_fails), derivation.size(), still_fails)
+  checked.fill(QuotaIndex.empty(), @shrink(derivation, still_fails), derivation.size(), still_fails)
 }
 
 // The terms that the claims use. They're a textbook's, and only about what the user wrote.

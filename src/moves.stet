@@ -1,6 +1,7 @@
 // The shrinking moves. Each proposes another derivation of the same name in place of a subtree.
 part proofs/moves
 
+import ./quota_index { QuotaIndex }
 import ./skeleton { Skeleton, a_misfit_is_final, is_subtree, left_after, start, starts_from_start }
 import ./spares { Spares, are_subtrees }
 
@@ -60,26 +61,26 @@ pub type Moves { pub readonly skeleton: read Skeleton, pub readonly smallest: Li
   }
 
 // A name's smallest derivation can be exponentially large, so none above max_size is built.
-pub fn Moves.new(skeleton: Skeleton, banned: Set<Size>, max_size: Size) -> Moves {
+pub fn Moves.new(skeleton: Skeleton, quotas: QuotaIndex, max_size: Size) -> Moves {
   claim result.skeleton == skeleton
 
   var moves = Moves { skeleton, smallest: List.filled(skeleton.alternatives.size, none) }
 
   // No path down a smallest derivation repeats a name, so this many rounds find them all.
   for _ in 0..skeleton.alternatives.size {
-    if not moves.improve_smallest(banned, max_size) { break }
+    if not moves.improve_smallest(quotas, max_size) { break }
   }
 
   moves
 }
 
 // Tries each rule on the smallest children that are known. Returns whether any did better.
-fn Moves.improve_smallest(edit self, banned: Set<Size>, max_size: Size) -> Bool {
+fn Moves.improve_smallest(edit self, quotas: QuotaIndex, max_size: Size) -> Bool {
   claim @skeleton == old @skeleton
 
   var has_improved = false
   for rule in 0..@skeleton.shapes.size {
-    if banned.has(rule) { continue }
+    if quotas.bans(rule) { continue }
     shape = @skeleton.shapes[rule]
     size = 1 + shape.children.sum(child => i128(@smallest[child]?.size else max_size))
     if size < (@smallest[shape.name]?.size else max_size + 1) {

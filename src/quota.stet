@@ -7,33 +7,6 @@ pub module
 // position, and one that's listed twice counts once. A most of 0 bans them.
 pub data Quota { rules: List<Size>, least: Size = 0, most: Size? = none }
 
-// Returns the position of the first quota that these rules miss, and how many uses it found.
-pub fn first_missed(quotas: [Quota], applied: [Size]) -> (Size, Size)? {
-  claim (result is none) == meets_all(quotas, applied)
-  claim if result is some((at, uses)) {
-    at < quotas.size
-      and meets_all(quotas[..at], applied)
-      and not quotas[at].is_met_by(applied)
-      and uses == quotas[at].uses_in(applied)
-  }
-
-  for at, quota in quotas {
-    uses = applied.count(rule => quota.rules.has(rule))
-    if uses < quota.least or (quota.most is some(most) and uses > most) { return (at, uses) }
-  }
-
-  none
-}
-
-pub fn banned_by(quotas: [Quota]) -> Set<Size> {
-  var banned = Set<Size>()
-  for quota in quotas {
-    if quota.most == 0 { banned.extend(quota.rules) }
-  }
-
-  banned
-}
-
 // Returns how many numbers of uses counting has to tell apart. It can drop those above a most, and
 // without a most, all from the least up are alike.
 pub fn Quota.cost(self) -> Int {

@@ -1,6 +1,7 @@
 // A grammar's quotas, and what can be done under them without counting.
 import ./grammar { Grammar }
-import ./quota { Quota, cost_of, cost_only_grows, first_missed, meets_all }
+import ./quota { Quota, cost_of, cost_only_grows, meets_all }
+import ./quota_index { QuotaIndex }
 import ./refusal { QuotaRefusal, Refusal, StandInRefusal }
 import ./shrinking
 import ./skeleton { Derivation, Skeleton }
@@ -8,8 +9,13 @@ import ./stand_ins { StandIns, are_good }
 
 pub const max_cost = 1024
 
-pub type Quotas { internal readonly skeleton: Skeleton, pub readonly list: List<Quota> }
-  claim cost_of(@list) <= max_cost
+pub type Quotas {
+  internal readonly skeleton: Skeleton,
+  pub readonly list: List<Quota>,
+  internal readonly index: QuotaIndex,
+}
+  claim cost_of(@list) <= max_cost and @index.list == @list
+  claim every quota in @list { quota.is_good(@skeleton.shapes.size) }
 
 // Fails if one of the quotas is bad, or if together they're too costly. Quotas that nothing meets
 // are allowed.
@@ -38,7 +44,8 @@ pub fn Quotas.new<Token: Owned>(grammar: Grammar<Token>, take list: List<Quota>)
   }
 
   if is_too_costly(list) { fail :too_costly(max_cost) }
-  Quotas { skeleton: grammar.skeleton, list }
+  index = QuotaIndex(list, grammar.rules.size)
+  Quotas { skeleton: grammar.skeleton, list, index }
 }
 
 // It stops as soon as the product is too large, since the whole of it may not fit in any integer.
@@ -59,7 +66,7 @@ fn is_too_costly(list: [Quota]) -> Bool {
 pub fn Quotas.are_met_by(self, derivation: Derivation) -> Bool {
   claim result == @allow(derivation)
 
-  @skeleton.is_valid(derivation.rules) and first_missed(@list, derivation.rules) is none
+  @skeleton.is_valid(derivation.rules) and @index.first_missed(derivation.rules) is none
 }
 
 // Fails unless this is a valid derivation that meets every quota.
@@ -67,7 +74,7 @@ internal fn Quotas.insist_on(self, derivation: Derivation) fails Refusal | Quota
   claim succeeds == @allow(derivation)
 
   if not @skeleton.is_valid(derivation.rules) { fail Refusal.invalid_derivation }
-  if first_missed(@list, derivation.rules) is some((at, uses)) {
+  if @index.first_missed(derivation.rules) is some((at, uses)) {
     fail QuotaRefusal.missed(at, uses)
   }
 }
@@ -83,7 +90,7 @@ pub fn Quotas.shrink<E>(
 
   @insist_on(derivation)
   if not still_fails(derivation) { fail Refusal.does_not_fail }
-  shrinking.shrink(@skeleton, @list, derivation, still_fails)
+  shrinking.shrink(@skeleton, @index, derivation, still_fails)
 }
 
 // Like Grammar.shrink_with_stand_ins, but a swap is also skipped if it would miss a quota.
@@ -96,7 +103,7 @@ pub fn Quotas.shrink_with_stand_ins<E>(
   claim if succeeds { @allow(result) and result.size() <= derivation.size() }
 
   checked = StandIns(@skeleton, stand_ins)
-  checked.fill(@list, @shrink(derivation, still_fails), derivation.size(), still_fails)
+  checked.fill(@index, @shrink(derivation, still_fails), derivation.size(), still_fails)
 }
 
 // The terms that the claims use.

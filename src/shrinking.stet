@@ -1,7 +1,8 @@
 // The search for a simpler derivation that still fails. The moves only propose, and this decides.
 import ./kinds { Kinds }
 import ./moves { Moves, Tree, replacing_keeps_it_valid }
-import ./quota { Quota, banned_by, first_missed, meets_all }
+import ./quota { meets_all }
+import ./quota_index { QuotaIndex }
 import ./skeleton { Derivation, Skeleton, is_subtree }
 import ./spares { Spares, are_subtrees }
 
@@ -9,19 +10,19 @@ import ./spares { Spares, are_subtrees }
 // simpler one.
 pub fn shrink<E>(
   skeleton: Skeleton,
-  quotas: [Quota],
+  quotas: QuotaIndex,
   failing: Derivation,
   still_fails: fn(Derivation) -> Bool fails E,
 ) -> Derivation fails E {
-  proved require skeleton.derives(failing.rules) and meets_all(quotas, failing.rules)
+  proved require skeleton.derives(failing.rules) and meets_all(quotas.list, failing.rules)
   claim terminates
   claim if succeeds {
     skeleton.derives(result.rules)
-      and meets_all(quotas, result.rules)
+      and meets_all(quotas.list, result.rules)
       and result.size() <= failing.size()
   }
 
-  moves = Moves(skeleton, banned_by(quotas), failing.size())
+  moves = Moves(skeleton, quotas, failing.size())
   var kinds = Kinds(), best = failing, from: Size = 0
   loop {
     invariant best.size() <= failing.size()
@@ -38,7 +39,7 @@ pub fn shrink<E>(
 // where the last change was made and wraps around, since what came before that was just tried.
 fn find_simpler<E>(
   skeleton: Skeleton,
-  quotas: [Quota],
+  quotas: QuotaIndex,
   moves: Moves,
   edit kinds: Kinds,
   best: Derivation,
@@ -61,7 +62,7 @@ fn find_simpler<E>(
 // Tries the moves on one subtree, boldest first. There can be very many, so each is made only when
 // its turn comes.
 fn find_simpler_at<E>(
-  quotas: [Quota],
+  quotas: QuotaIndex,
   moves: Moves,
   edit kinds: Kinds,
   tree: Tree,
@@ -108,7 +109,7 @@ fn starts_earlier(a: [Size], b: [Size]) -> Bool { a < b }
 // One subtree, and whether each simpler replacement so far was fit, so that none is tried twice.
 type Site {
   skeleton: read Skeleton,
-  quotas: [Quota],
+  quotas: read QuotaIndex,
   tree: read Tree,
   at: Size,
   weight: Weight,
@@ -132,7 +133,7 @@ fn Site.judge<E>(
   edit is_fit = @fitness.get_or_insert(replacement, none)
   if is_fit is none {
     candidate = Derivation { rules: @tree.replaced(@at, replacement) }
-    is_fit = first_missed(@quotas, candidate.rules) is none
+    is_fit = @quotas.first_missed(candidate.rules) is none
     proof replacing_keeps_it_valid(@skeleton, @tree, @at, replacement)
     if is_fit == true and still_fails(candidate) { return :failed(candidate) }
   }

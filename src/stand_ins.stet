@@ -1,6 +1,7 @@
 // The user's stand-ins, and the pass that fills a shrunk derivation with them.
 import ./moves { Tree, replacing_keeps_it_valid }
-import ./quota { Quota, first_missed, meets_all }
+import ./quota { meets_all }
+import ./quota_index { QuotaIndex }
 import ./refusal { StandInRefusal }
 import ./skeleton { Derivation, Skeleton, is_subtree, start }
 
@@ -42,17 +43,17 @@ fn name_if_whole(skeleton: Skeleton, rules: [Size]) -> Size? {
 // what it replaces, so max_size is there to keep the result no larger than what the user gave.
 pub fn StandIns.fill<E>(
   self,
-  quotas: [Quota],
+  quotas: QuotaIndex,
   take shrunk: Derivation,
   max_size: Size,
   still_fails: fn(Derivation) -> Bool fails E,
 ) -> Derivation fails E {
-  proved require @skeleton.derives(shrunk.rules) and meets_all(quotas, shrunk.rules)
+  proved require @skeleton.derives(shrunk.rules) and meets_all(quotas.list, shrunk.rules)
   proved require shrunk.size() <= max_size
   claim terminates
   claim if succeeds {
     @skeleton.derives(result.rules)
-      and meets_all(quotas, result.rules)
+      and meets_all(quotas.list, result.rules)
       and result.size() <= max_size
   }
 
@@ -69,7 +70,7 @@ pub fn StandIns.fill<E>(
 // Returns the derivation after the next swap that still fails, and where its stand-in ends.
 fn StandIns.find_swap<E>(
   self,
-  quotas: [Quota],
+  quotas: QuotaIndex,
   filled: Derivation,
   from: Size,
   max_size: Size,
@@ -86,7 +87,7 @@ fn StandIns.find_swap<E>(
       next = tree.ends[at]
     } else if filled.size() - tree.subtree(at).size + stand_in.size <= max_size {
       candidate = Derivation { rules: tree.replaced(at, stand_in) }
-      if first_missed(quotas, candidate.rules) is not none { continue }
+      if quotas.first_missed(candidate.rules) is not none { continue }
       proof replacing_keeps_it_valid(@skeleton, tree, at, stand_in)
       if still_fails(candidate) { return (candidate, at + stand_in.size) }
     }

@@ -36,13 +36,18 @@ pub fn Tallies.new(take quotas: Quotas) -> Tallies {
       sums.size * base,
       tally => is_enough[tally / base] and tally % base >= quota.least,
     )
-    of_rules = List.filled_by(of_rules.size, rule => {
-      with_digit(of_rules[rule], quota, if quota.rules.has(rule) { 1 } else { 0 })
-    })
 
     // There may be any number of bans, and their digit is always 0.
     spec before = sums
-    if base > 1 { sums = widened(sums, quota) }
+    if base > 1 {
+      sums = widened(sums, quota)
+      of_rules = List.filled_by(of_rules.size, rule => {
+        with_digit(of_rules[rule], quota, if quotas.index.listing(rule).has(at) { 1 } else { 0 })
+      })
+    } else if quota.most == 0 {
+      for rule in quota.rules { of_rules[rule] = none }
+    }
+
     proof widening_gives_the_sums(so_far, before, sums)
   }
 

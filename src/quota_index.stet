@@ -1,0 +1,69 @@
+// Finds the quotas that list a rule, without searching their lists, which may be very long.
+import ./quota { Quota, meets_all }
+
+pub type QuotaIndex { pub readonly list: List<Quota>, by_rule: List<List<Size>> }
+  claim every rule: Size { is_listing(@list, rule, @by_rule.get(rule) else []) }
+
+pub fn QuotaIndex.empty() -> QuotaIndex {
+  claim result.list.is_empty()
+
+  QuotaIndex { list: [], by_rule: [] }
+}
+
+pub fn QuotaIndex.new(list: [Quota], rule_count: Size) -> QuotaIndex {
+  proved require every quota in list { quota.is_good(rule_count) }
+  claim result.list == list
+
+  var by_rule = List.filled(rule_count, List<Size>())
+  for at, quota in list {
+    for rule in quota.rules {
+      if by_rule[rule].last() != at { by_rule[rule].push(at) }
+    }
+  }
+
+  QuotaIndex { list, by_rule }
+}
+
+// Returns the positions of the quotas that list this rule.
+pub fn QuotaIndex.listing(self, rule: Size) -> [Size] {
+  claim is_listing(@list, rule, result)
+
+  @by_rule.get(rule) else []
+}
+
+pub fn QuotaIndex.bans(self, rule: Size) -> Bool { @listing(rule).any(at => @list[at].most == 0) }
+
+// Returns the position of the first quota that these rules miss, and how many uses it found.
+pub fn QuotaIndex.first_missed(self, applied: [Size]) -> (Size, Size)? {
+  claim (result is none) == meets_all(@list, applied)
+  claim if result is some((at, uses)) {
+    at < @list.size
+      and meets_all(@list[..at], applied)
+      and not @list[at].is_met_by(applied)
+      and uses == @list[at].uses_in(applied)
+  }
+
+  if @list.is_empty() { return none }
+
+  var uses = List.filled(@list.size, Size(0))
+  for rule in applied {
+    for at in @listing(rule) { uses[at] += 1 }
+  }
+
+  for at, quota in @list {
+    if uses[at] < quota.least or (quota.most is some(most) and uses[at] > most) {
+      return (at, uses[at])
+    }
+  }
+
+  none
+}
+
+// The terms that the claims use.
+
+// Each quota that lists the rule is there once, in order, and no other is.
+pub spec fn is_listing(quotas: [Quota], rule: Size, positions: [Size]) -> Bool {
+  (every at, position in positions {
+    position < quotas.size and every earlier in positions[..at] { earlier < position }
+  }) and every at, quota in quotas { positions.has(at) == quota.rules.has(rule) }
+}
