@@ -13,8 +13,18 @@ import ./tallies { Tallies, is_tally, sum_of, sums_regroup, tally_of, zero_adds_
 pub data Term { tally: Size, count: Natural }
 
 // Each run has a column, with a list of terms for each size. Most tallies never occur, and those
-// are left out.
-pub type QuotaCounts { pub readonly tallies: Tallies, columns: Map<List<Size>, List<List<Term>>> }
+// are left out. For each of a name's rules, first_alike has the place among them of the first with
+// the same children and tally.
+pub type QuotaCounts {
+  pub readonly tallies: Tallies,
+  pub readonly first_alike: List<List<Size>>,
+  columns: Map<List<Size>, List<List<Term>>>,
+}
+  claim @first_alike.size == @tallies.quotas.skeleton.alternatives.size
+  claim every name, firsts in @first_alike {
+    are_alike(@tallies.quotas, @tallies.quotas.skeleton.alternatives[name], firsts)
+  }
+
   claim every run: List<Size> { @columns.has(run) == is_run(@tallies.quotas.skeleton, run) }
   claim every run, column in @columns {
     every size, terms in column { stand_for(@tallies.quotas, terms, Task { run, size }) }
@@ -26,7 +36,8 @@ pub fn QuotaCounts.new(quotas: Quotas, max_size: Size) -> QuotaCounts {
 
   tallies = Tallies(quotas)
   runs = runs_of(tallies.quotas.skeleton)
-  var counts = QuotaCounts { tallies, columns: Map<List<Size>, List<List<Term>>>() }
+  first_alike = tallies.quotas.skeleton.alternatives.map(rules => find_alike(tallies, rules))
+  var counts = QuotaCounts { tallies, first_alike, columns: Map<List<Size>, List<List<Term>>>() }
 
   for run in runs { counts.columns[run] = [] }
   prove every run: List<Size> { counts.columns.has(run) == runs.has(run) }
@@ -41,6 +52,19 @@ pub fn QuotaCounts.new(quotas: Quotas, max_size: Size) -> QuotaCounts {
   }
 
   counts
+}
+
+fn find_alike(tallies: Tallies, rules: [Size]) -> List<Size> {
+  proved require every rule in rules { rule < tallies.quotas.skeleton.shapes.size }
+  claim are_alike(tallies.quotas, rules, result)
+
+  var firsts = List<Size>(), seen = Map<([Size], Size?), Size>()
+  for at, rule in rules {
+    children = tallies.quotas.skeleton.shapes[rule].children[..]
+    firsts.push(seen.get_or_insert((children, tallies.of_rule(rule)), at))
+  }
+
+  firsts
 }
 
 pub fn QuotaCounts.quotas(self) -> read Quotas { @tallies.quotas }
@@ -222,6 +246,14 @@ pub fn QuotaCounts.weights_before(
 }
 
 // The terms that the claims use.
+
+pub spec fn are_alike(quotas: Quotas, rules: [Size], firsts: [Size]) -> Bool {
+  firsts.size == rules.size and every at, first in firsts {
+    first <= at
+      and quotas.skeleton.children_of(rules[first]) == quotas.skeleton.children_of(rules[at])
+      and tally_of(quotas.list, [rules[first]]) == tally_of(quotas.list, [rules[at]])
+  }
+}
 
 // How many sizes have been counted for a run.
 pub spec fn QuotaCounts.height(self, run: [Size]) -> Int { @columns.get(run)?.size else 0 }

@@ -84,6 +84,7 @@ pub fn QuotaNumbering.derivation(self, size: Size, number: Natural) -> Derivatio
 
   // Each option has a block of numbers, which starts where the one before it ends.
   var walk = Walk(@counts, size), option: Size = 0, within = copy number
+  var known = Map<Size, Natural>()
   while not walk.is_done() {
     invariant walk.counts.quotas() == quotas and option <= walk.place().options(quotas)
     invariant ways_by_options(quotas, walk.place(), option) + within.value()
@@ -91,9 +92,11 @@ pub fn QuotaNumbering.derivation(self, size: Size, number: Natural) -> Derivatio
     invariant walk.rules + rules_from(quotas, walk.place(), option, within.value()) == rules
     decreases (effort(walk.place().tasks), walk.place().options(quotas) - option)
 
-    ways = walk.ways_after(option)
+    like = walk.first_like(option)
+    ways = known.get_or_insert_by(like, () => walk.ways_after(like))
     if within.is_below(ways) {
       walk.choose(option)
+      known.clear()
       option = 0
     } else {
       within = within.minus(ways) else never
@@ -117,7 +120,7 @@ pub fn QuotaNumbering.number(self, derivation: Derivation) -> Natural fails Refu
   spec quotas = @counts.quotas()
   proof allowed_derivations_finish(quotas, derivation.size(), derivation.rules)
   tree = Tree(@counts.quotas().skeleton, derivation.rules)
-  var walk = Walk(@counts, derivation.size()), number = Natural(0)
+  var walk = Walk(@counts, derivation.size()), number = Natural(0), known = Map<Size, Natural>()
   while not walk.is_done() {
     // The rules that are left finish the walk, and the rest of the number comes from them.
     invariant walk.counts.quotas() == quotas and walk.rules.size <= derivation.size()
@@ -134,10 +137,12 @@ pub fn QuotaNumbering.number(self, derivation: Derivation) -> Natural fails Refu
     for earlier in 0..option {
       invariant number.value() == before + ways_by_options(quotas, walk.place(), earlier)
 
-      number = number.plus(walk.ways_after(earlier))
+      like = walk.first_like(earlier)
+      number = number.plus(known.get_or_insert_by(like, () => walk.ways_after(like)))
     }
 
     walk.choose(option)
+    known.clear()
   }
 
   number

@@ -102,6 +102,16 @@ pub fn Walk.ways_after(self, option: Size) -> Natural {
   total
 }
 
+// Returns the first option that leads to the same place as this one, and so has as many ways after
+// it. A name may have a million rules that differ only in their tokens.
+pub fn Walk.first_like(self, option: Size) -> Size {
+  spec quotas = @counts.quotas()
+  proved require option < @place().options(quotas)
+  claim result <= option and @place().after(quotas, result) == @place().after(quotas, option)
+
+  if @tasks[@tasks.size - 1].run is [name] { @counts.first_alike[name][option] } else { option }
+}
+
 pub fn Walk.choose(edit self, option: Size) {
   spec quotas = (old self).counts.quotas()
   proved require option < @place().options(quotas)
