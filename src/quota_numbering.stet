@@ -1,7 +1,8 @@
 // Counts, numbers and samples just the derivations that meet some quotas.
 import ./choices {
-  Place, Task, allowed_derivations_finish, each_finish_has_a_number, each_number_finishes, effort,
-  first_place, number_from, rules_from, some_option_leads_on, ways_by_options, ways_on,
+  Place, Task, alike_options_go_together, allowed_derivations_finish, each_finish_has_a_number,
+  each_number_finishes, effort, first_place, number_from, rules_from, some_option_leads_on,
+  ways_by_options, ways_on,
 }
 import ./moves { Tree }
 import ./natural { Natural }
@@ -11,6 +12,9 @@ import ./refusal { QuotaRefusal, Refusal }
 import ./skeleton { Derivation, start }
 import ./uniform { bits_for, max_tries, pick, words_for, words_heard }
 import ./walk { Walk }
+
+// A search passes this many options at once where they're alike, as a text's characters are.
+const stride = 64
 
 // Has the calls of a Numbering. Its order is the same, with the derivations that miss a quota left
 // out and the numbers closed up.
@@ -98,6 +102,10 @@ pub fn QuotaNumbering.derivation(self, size: Size, number: Natural) -> Derivatio
       walk.choose(option)
       known.clear()
       option = 0
+    } else if walk.are_alike(option, stride) and not within.is_below(ways.times(Natural(stride))) {
+      proof alike_options_go_together(quotas, walk.place(), option, stride, within.value())
+      within = within.minus(ways.times(Natural(stride))) else never
+      option += stride
     } else {
       within = within.minus(ways) else never
       option += 1

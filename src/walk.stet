@@ -112,6 +112,17 @@ pub fn Walk.first_like(self, option: Size) -> Size {
   if @tasks[@tasks.size - 1].run is [name] { @counts.first_alike[name][option] } else { option }
 }
 
+// Whether this many options in a row, from this one, all lead to the same place.
+pub fn Walk.are_alike(self, option: Size, count: Size) -> Bool {
+  spec quotas = @counts.quotas()
+  proved require option < @place().options(quotas)
+  claim if result { @place().are_alike(quotas, option, count) }
+
+  [name] = @tasks[@tasks.size - 1].run else return false
+  firsts = @counts.first_alike[name][option..]
+  count <= firsts.size and firsts[..count].all(first => first == firsts[0])
+}
+
 pub fn Walk.choose(edit self, option: Size) {
   spec quotas = (old self).counts.quotas()
   proved require option < @place().options(quotas)

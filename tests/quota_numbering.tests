@@ -143,3 +143,21 @@ test "a sample is refused as it is without quotas" {
   expect with_one_two().sample(8, () => u64.max_value()) fails Refusal.bits_not_random
   expect with_one_two().sample(8, () => fail OutOfBits {}) fails OutOfBits {}
 }
+
+test "long stretches of rules that are alike keep their order" (seed: u32) {
+  var rng = random.new(seed)
+  letters = List.filled(each(63, 64, 65, 200), "C=x")
+  grammar = grammar_of(["S=C", "S=SS"].list() + letters + ["C=S"] + letters)
+  from = 2 + rng.below(letters.size)
+  quota = Quota { rules: List.filled_by(1 + rng.below(letters.size), at => from + at), least: 1 }
+  numbering = QuotaNumbering(Quotas(grammar, [quota]), 4)
+  all = Numbering(grammar, 4)
+  for size in [2, 4] {
+    met = List
+      .filled_by(2 * letters.size, number => all.derivation(size, Natural(u64(number))))
+      .filter(derivation => slow.meets([quota], derivation))
+    expect first_few(numbering, size, met.size) == met
+      and numbering.count(size) == Natural(u64(met.size))
+    expect numbering.number(met[met.size - 1]) == Natural(u64(met.size - 1))
+  }
+}

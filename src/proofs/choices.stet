@@ -212,3 +212,26 @@ pub proof fn each_finish_has_a_number(quotas: Quotas, place: Place, rules: [Size
     earlier_options_are_passed(quotas, place, option, number_from(quotas, next, rest))
   }
 }
+
+pub proof fn alike_options_go_together(
+  quotas: Quotas,
+  place: Place,
+  option: Int,
+  count: Int,
+  number: Int,
+) {
+  require option >= 0, count >= 0, place.are_alike(quotas, option, count)
+  decreases count
+
+  spec ways = count * ways_on(quotas, place.after(quotas, option))
+  claim ways_by_options(quotas, place, option + count)
+    == ways_by_options(quotas, place, option) + ways
+  claim if number >= ways {
+    rules_from(quotas, place, option, number)
+      == rules_from(quotas, place, option + count, number - ways)
+  }
+
+  if count > 0 {
+    alike_options_go_together(quotas, place, option, count - 1, number)
+  }
+}
