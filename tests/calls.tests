@@ -23,6 +23,23 @@ fn crowded(seed: u32) -> Grammar<Char> {
   Grammar("S", rules)
 }
 
+// Many rules have the same children, in among others, and some are long. Quotas then tell them
+// apart.
+fn repetitive(seed: u32) -> Grammar<Char> {
+  names = ["S", "A", "B"]
+  var rng = random.new(seed), rules: List<Rule<Char>> = [Rule("A", []), Rule("B", [])]
+  for name in names {
+    for _ in 0..1 + rng.below(3) {
+      children = if name == "S" { 5 + rng.below(3) } else { rng.below(3) }
+      symbols = List<Symbol<Char>>.filled_by(children, _ => :name(names[1 + rng.below(2)]))
+      rules.grow_by(1 + rng.below(4), Rule(name, symbols))
+    }
+  }
+
+  rng.shuffle(edit rules)
+  Grammar("S", rules)
+}
+
 // A test that fails on the first call, and then at random. Each seed has its own odds.
 type Recorder { rng: random.Rng, odds: F64, asked: List<Derivation> = [] }
 
@@ -66,6 +83,10 @@ test "the calls are the slow model's, with many names" (seed: u32) {
 
 test "the calls are the slow model's, with many rules for a name" (seed: u32) {
   compare_on_samples(crowded(seed), seed)
+}
+
+test "the calls are the slow model's, with rules that are alike" (seed: u32) {
+  compare_on_samples(repetitive(seed), seed)
 }
 
 test "the calls are the slow model's, with cycles and dead ends" (sketches: Sketches, seed: u32) {
