@@ -12,6 +12,7 @@ import ./src/natural { equal_by_value }
 import ./src/numbering { number_is_below_count, numbers_differ }
 import ./src/quota_index { QuotaIndex }
 import ./src/quota_numbering
+import ./src/shrinking { ask }
 import ./src/skeleton { Skeleton }
 import ./src/stand_ins { StandIns }
 import ./src/uniform { bits_for, exchanged, exchanging_is_fair, pick, words_for, words_heard }
@@ -118,6 +119,13 @@ pub port UsersTest {
   still_fails(derivation: Derivation) -> Bool
 }
 
+// Whether each derivation that shrinking heard was failing is one that the user's test said was.
+spec fn hears_the_user() -> Bool {
+  every asked: Derivation {
+    not ask(asked, _) returned true or UsersTest.still_fails(asked) returned true
+  }
+}
+
 pub fn shrink_by_any_test(grammar: Grammar<Int>, failing: Derivation) -> Derivation {
   claim terminates
   claim never panics
@@ -128,6 +136,12 @@ pub fn shrink_by_any_test(grammar: Grammar<Int>, failing: Derivation) -> Derivat
 
   claim if succeeds { UsersTest.still_fails(result) returned true }
   claim if fails and grammar.derives(failing) { UsersTest.still_fails(failing) returned false }
+
+  shrink_by_users_test(grammar, failing)
+}
+
+fn shrink_by_users_test(grammar: Grammar<Int>, failing: Derivation) -> Derivation {
+  claim hears_the_user()
 
   grammar.shrink(failing, candidate => UsersTest.still_fails(candidate))
 }
@@ -241,6 +255,12 @@ pub fn shrink_under_quotas(quotas: Quotas, failing: Derivation) -> Derivation {
   claim if succeeds { UsersTest.still_fails(result) returned true }
   claim if fails and quotas.allow(failing) { UsersTest.still_fails(failing) returned false }
 
+  shrink_under_quotas_by_users_test(quotas, failing)
+}
+
+fn shrink_under_quotas_by_users_test(quotas: Quotas, failing: Derivation) -> Derivation {
+  claim hears_the_user()
+
   quotas.shrink(failing, candidate => UsersTest.still_fails(candidate))
 }
 
@@ -277,6 +297,16 @@ pub fn fill_by_any_test(
     UsersTest.still_fails(failing) returned false
   }
 
+  fill_by_users_test(grammar, failing, stand_ins)
+}
+
+fn fill_by_users_test(
+  grammar: Grammar<Int>,
+  failing: Derivation,
+  stand_ins: [Derivation],
+) -> Derivation {
+  claim hears_the_user()
+
   grammar.shrink_with_stand_ins(failing, stand_ins, candidate => UsersTest.still_fails(candidate))
 }
 
@@ -297,6 +327,16 @@ pub fn fill_under_quotas(
   claim if fails and quotas.accept(stand_ins) and quotas.allow(failing) {
     UsersTest.still_fails(failing) returned false
   }
+
+  fill_under_quotas_by_users_test(quotas, failing, stand_ins)
+}
+
+fn fill_under_quotas_by_users_test(
+  quotas: Quotas,
+  failing: Derivation,
+  stand_ins: [Derivation],
+) -> Derivation {
+  claim hears_the_user()
 
   quotas.shrink_with_stand_ins(failing, stand_ins, candidate => UsersTest.still_fails(candidate))
 }

@@ -3,7 +3,7 @@ part proofs/grammar
 
 import ./quota_index { QuotaIndex }
 import ./refusal { Refusal, StandInRefusal }
-import ./shrinking
+import ./shrinking { ask }
 import ./skeleton { Derivation, Shape, Skeleton }
 import ./stand_ins { StandIns, are_good }
 
@@ -172,9 +172,10 @@ pub fn Grammar.shrink<Token: Owned, E>(
   still_fails: fn(Derivation) -> Bool fails E,
 ) -> Derivation fails Refusal | E {
   claim if succeeds { @derives(result) and result.size() <= derivation.size() }
+  claim if succeeds { ask(result, _) returned true }
 
   if not @is_valid(derivation) { fail Refusal.invalid_derivation }
-  if not still_fails(derivation) { fail Refusal.does_not_fail }
+  if not ask(derivation, still_fails) { fail Refusal.does_not_fail }
   shrinking.shrink(@skeleton, QuotaIndex.empty(), derivation, still_fails)
 }
 
@@ -188,6 +189,7 @@ pub fn Grammar.shrink_with_stand_ins<Token: Owned, E>(
   still_fails: fn(Derivation) -> Bool fails E,
 ) -> Derivation fails StandInRefusal | Refusal | E {
   claim if succeeds { @derives(result) and result.size() <= derivation.size() }
+  claim if succeeds { ask(result, _) returned true }
 
   checked = StandIns(@skeleton, stand_ins)
   checked.fill(QuotaIndex.empty(), @shrink(derivation, still_fails), derivation.size(), still_fails)

@@ -39,6 +39,12 @@ pub fn Tree.new(skeleton: Skeleton, rules: [Size]) -> Tree {
   Tree { rules, ends }
 }
 
+pub fn Tree.rule_at(self, at: Size) -> Size {
+  proved require at < @rules.size
+
+  @rules[at]
+}
+
 pub fn Tree.subtree(self, at: Size) -> [Size] {
   proved require at < @ends.size and at <= @ends[at] <= @rules.size
 

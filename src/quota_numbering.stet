@@ -94,6 +94,7 @@ pub fn QuotaNumbering.derivation(self, size: Size, number: Natural) -> Derivatio
     invariant ways_by_options(quotas, walk.place(), option) + within.value()
       < ways_on(quotas, walk.place())
     invariant walk.rules + rules_from(quotas, walk.place(), option, within.value()) == rules
+    invariant are_known(quotas, walk.place(), known)
     decreases (effort(walk.place().tasks), walk.place().options(quotas) - option)
 
     like = walk.first_like(option)
@@ -136,6 +137,7 @@ pub fn QuotaNumbering.number(self, derivation: Derivation) -> Natural fails Refu
     invariant number.value()
         + number_from(quotas, walk.place(), derivation.rules[walk.rules.size..])
       == @number_of(derivation)
+    invariant known.is_empty()
     decreases effort(walk.place().tasks)
 
     spec rest = derivation.rules[walk.rules.size..]
@@ -144,6 +146,7 @@ pub fn QuotaNumbering.number(self, derivation: Derivation) -> Natural fails Refu
     option = walk.option_toward(tree)
     for earlier in 0..option {
       invariant number.value() == before + ways_by_options(quotas, walk.place(), earlier)
+      invariant are_known(quotas, walk.place(), known)
 
       like = walk.first_like(earlier)
       number = number.plus(known.get_or_insert_by(like, () => walk.ways_after(like)))
@@ -198,6 +201,10 @@ pub spec fn QuotaNumbering.count_of(self, size: Int) -> Int {
 
 pub spec fn QuotaNumbering.number_of(self, derivation: Derivation) -> Int {
   number_from(@counts.quotas(), first_place(derivation.size()), derivation.rules)
+}
+
+spec fn are_known(quotas: Quotas, place: Place, known: Map<Size, Natural>) -> Bool {
+  every option, ways in known { ways.value() == ways_on(quotas, place.after(quotas, option)) }
 }
 
 pub proof fn number_is_below_count(numbering: QuotaNumbering, derivation: Derivation) {

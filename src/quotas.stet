@@ -3,7 +3,7 @@ import ./grammar { Grammar }
 import ./quota { Quota, cost_of, cost_only_grows, meets_all }
 import ./quota_index { QuotaIndex }
 import ./refusal { QuotaRefusal, Refusal, StandInRefusal }
-import ./shrinking
+import ./shrinking { ask }
 import ./skeleton { Derivation, Skeleton }
 import ./stand_ins { StandIns, are_good }
 
@@ -87,9 +87,10 @@ pub fn Quotas.shrink<E>(
   still_fails: fn(Derivation) -> Bool fails E,
 ) -> Derivation fails Refusal | QuotaRefusal | E {
   claim if succeeds { @allow(result) and result.size() <= derivation.size() }
+  claim if succeeds { ask(result, _) returned true }
 
   @insist_on(derivation)
-  if not still_fails(derivation) { fail Refusal.does_not_fail }
+  if not ask(derivation, still_fails) { fail Refusal.does_not_fail }
   shrinking.shrink(@skeleton, @index, derivation, still_fails)
 }
 
@@ -101,6 +102,7 @@ pub fn Quotas.shrink_with_stand_ins<E>(
   still_fails: fn(Derivation) -> Bool fails E,
 ) -> Derivation fails StandInRefusal | Refusal | QuotaRefusal | E {
   claim if succeeds { @allow(result) and result.size() <= derivation.size() }
+  claim if succeeds { ask(result, _) returned true }
 
   checked = StandIns(@skeleton, stand_ins)
   checked.fill(@index, @shrink(derivation, still_fails), derivation.size(), still_fails)

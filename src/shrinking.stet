@@ -20,12 +20,15 @@ pub fn shrink<E>(
     skeleton.derives(result.rules)
       and meets_all(quotas.list, result.rules)
       and result.size() <= failing.size()
+      and (result == failing or ask(result, _) returned true)
   }
 
   moves = Moves(skeleton, quotas, failing.size())
-  var kinds = Kinds(), best = failing, from: Size = 0
+  var kinds = Kinds(skeleton), best = failing, from: Size = 0
   loop {
-    invariant best.size() <= failing.size()
+    invariant best.size() <= failing.size() and kinds.skeleton == skeleton
+    invariant skeleton.derives(best.rules) and meets_all(quotas.list, best.rules)
+    invariant best == failing or ask(best, _) returned true
     decreases (best.size(), best.rules.sum())
 
     (simpler, at) =
@@ -47,6 +50,11 @@ fn find_simpler<E>(
   still_fails: fn(Derivation) -> Bool fails E,
 ) -> (Derivation, Size)? fails E {
   proved require skeleton.derives(best.rules) and moves.skeleton == skeleton
+  proved require kinds.skeleton == skeleton
+  claim kinds.skeleton == skeleton
+  claim if succeeds and result is some((simpler, _)) {
+    is_step(skeleton, quotas, best.rules, simpler.rules) and ask(simpler, _) returned true
+  }
 
   tree = Tree(skeleton, best.rules)
   for step in 0..best.size() {
@@ -70,6 +78,11 @@ fn find_simpler_at<E>(
   still_fails: fn(Derivation) -> Bool fails E,
 ) -> Derivation? fails E {
   proved require tree.is_of(moves.skeleton) and at < tree.rules.size
+  proved require kinds.skeleton == moves.skeleton
+  claim kinds.skeleton == moves.skeleton
+  claim if succeeds and result is some(simpler) {
+    is_step(moves.skeleton, quotas, tree.rules, simpler.rules) and ask(simpler, _) returned true
+  }
 
   var site = Site {
     skeleton: moves.skeleton,
@@ -80,31 +93,34 @@ fn find_simpler_at<E>(
     fitness: Map(),
   }
 
+  spec fresh = site
   for replacement in moves.shortcuts(tree, at) {
+    invariant site.is_where(fresh)
+
     if site.judge(replacement, still_fails) is :failed(simpler) { return simpler }
   }
 
-  // The name's other rules come in order. If one is unfit then so are the later ones of its kind,
-  // so `waiting` has what's left of just the kinds that may still help.
-  (name, children) = (moves.name_of(tree.rules[at]), moves.children(tree, at))
-  kinds.add_name(moves.skeleton, quotas, name)
-  var waiting = Heap.of(kinds.of_name(name), starts_earlier)
-  while waiting.pop(starts_earlier) is some(rules) {
-    if rules[0] != tree.rules[at] {
-      match site.judge_rule(moves, rules[0], children, still_fails) {
-        :unfit => continue
+  (current, children) = (tree.rule_at(at), moves.children(tree, at))
+  name = moves.name_of(current)
+  kinds.add_name(name, quotas)
+  var turns = kinds.turns(name)
+  while turns.next() is some(kind) {
+    invariant turns.skeleton == moves.skeleton and turns.name == name and site.is_where(fresh)
+    decreases turns.left()
+
+    if kind.first != current {
+      match site.judge_rule(moves, kind.first, children, still_fails) {
+        :unfit => continue  // Then so are the later rules of its kind.
         :passed => {}
         :failed(simpler) => return simpler
       }
     }
 
-    if rules.size > 1 { waiting.push(rules[1..], starts_earlier) }
+    turns.put_back(kind.later)
   }
 
   none
 }
-
-fn starts_earlier(a: [Size], b: [Size]) -> Bool { a < b }
 
 // One subtree, and whether each simpler replacement so far was fit, so that none is tried twice.
 type Site {
@@ -127,6 +143,10 @@ fn Site.judge<E>(
   still_fails: fn(Derivation) -> Bool fails E,
 ) -> Verdict fails E {
   proved require is_subtree(@skeleton, @skeleton.name_of(@tree.rules[@at]), replacement)
+  claim @is_where(old self)
+  claim if succeeds and result is :failed(simpler) {
+    is_step(@skeleton, @quotas, @tree.rules, simpler.rules) and ask(simpler, _) returned true
+  }
 
   // These look only at the subtree, so they come before the whole candidate is built.
   if not is_simpler(replacement, @weight) { return :unfit }
@@ -135,7 +155,7 @@ fn Site.judge<E>(
     candidate = Derivation { rules: @tree.replaced(@at, replacement) }
     is_fit = @quotas.first_missed(candidate.rules) is none
     proof replacing_keeps_it_valid(@skeleton, @tree, @at, replacement)
-    if is_fit == true and still_fails(candidate) { return :failed(candidate) }
+    if is_fit == true and ask(candidate, still_fails) { return :failed(candidate) }
   }
 
   if is_fit == true { :passed } else { :unfit }
@@ -153,17 +173,19 @@ fn Site.judge_rule<E>(
   proved require moves.skeleton == @skeleton and are_subtrees(@skeleton, children)
   proved require rule < @skeleton.shapes.size
   proved require @skeleton.name_of(rule) == @skeleton.name_of(@tree.rules[@at])
+  claim @is_where(old self)
+  claim if succeeds and result is :failed(simpler) {
+    is_step(@skeleton, @quotas, @tree.rules, simpler.rules) and ask(simpler, _) returned true
+  }
 
   // Making a long rule's replacement for every turn would take the square of its length. A turn
   // swaps just one child for another, so `least` can tell that most of them are no simpler.
   var spares = Spares(@skeleton, rule, children), least: Weight = (0, 0), verdict = Verdict.unfit
   for first in 0..=children.size {
+    invariant spares.are_of(@skeleton) and @is_where(old self)
+
     if first > 0 {
-      // Leaving out a child that the rule has no use for would only repeat the last replacement.
-      name = moves.name_of(children[first - 1][0])
-      dropped = spares.drop_first(name) else continue
-      added = spares.for_last_child(name) else moves.smallest[name] else break
-      least = after_swap(least, weight_of(dropped), weight_of(added))
+      least = leave_out(children[first - 1], moves, edit spares, least) else continue
     }
 
     if least >= @weight { continue }
@@ -179,6 +201,23 @@ fn Site.judge_rule<E>(
   verdict
 }
 
+// Drops the leftmost child from the spares, and returns a weight that the replacement still has at
+// the least. Returns none if there's no new replacement, as when the rule had no use for the child.
+fn leave_out(child: [Size], moves: Moves, edit spares: Spares, least: Weight) -> Weight? {
+  proved require are_subtrees(moves.skeleton, [child]) and spares.are_of(moves.skeleton)
+  claim spares.are_of(moves.skeleton)
+
+  name = moves.name_of(child[0])
+  dropped = weight_of(try spares.drop_first(name))
+  added = weight_of(spares.for_last_child(name) else try moves.smallest[name])
+  (max(least.0 - max(dropped.0 - added.0, 0), 0), max(least.1 - max(dropped.1 - added.1, 0), 0))
+}
+
+// Every call of the user's test goes through here, since a claim can't name the calls of a closure.
+pub fn ask<E>(candidate: Derivation, still_fails: fn(Derivation) -> Bool fails E) -> Bool fails E {
+  still_fails(candidate)
+}
+
 // Fewer rules are simpler, and so are as many rules from earlier in the grammar. Neither can fall
 // forever, which is why shrinking ends whatever the test says.
 fn is_simpler(rules: [Size], than: Weight) -> Bool {
@@ -186,7 +225,8 @@ fn is_simpler(rules: [Size], than: Weight) -> Bool {
 }
 
 // How many rules there are, and the sum of their positions.
-type Weight = (Int, i128)
+type Weight = (Size, Total)
+type Total = i128 where it >= 0
 
 fn weight_of(rules: [Size]) -> Weight {
   claim result.0 == rules.size and result.1 == rules.sum()
@@ -194,7 +234,18 @@ fn weight_of(rules: [Size]) -> Weight {
   (rules.size, rules.sum(rule => i128(rule)))
 }
 
-// Takes a lower bound on some rules' weight, and returns one that holds after a swap of subtrees.
-fn after_swap(least: Weight, dropped: Weight, added: Weight) -> Weight {
-  (max(least.0 - max(dropped.0 - added.0, 0), 0), max(least.1 - max(dropped.1 - added.1, 0), 0))
+// The terms that the claims use.
+
+// Whether shrinking may go from the one derivation to the other.
+spec fn is_step(skeleton: Skeleton, quotas: QuotaIndex, from: [Size], to: [Size]) -> Bool {
+  skeleton.derives(to)
+    and meets_all(quotas.list, to)
+    and (to.size < from.size or (to.size == from.size and to.sum() < from.sum()))
+}
+
+spec fn Site.is_where(self, other: Site) -> Bool {
+  @skeleton == other.skeleton
+    and @quotas == other.quotas
+    and @tree == other.tree
+    and @at == other.at
 }

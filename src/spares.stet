@@ -23,6 +23,10 @@ pub fn Spares.new(skeleton: Skeleton, rule: Size, subtrees: [[Size]]) -> Spares 
   children = skeleton.shapes[rule].children
   var by_name = Map<Size, Queue>(), ranks = List.filled(children.size, Size(0))
   for child, name in reverse children {
+    invariant every _, queue in by_name {
+      queue.subtrees.is_empty() and queue.room <= children.size - child
+    }
+
     edit queue = by_name.get_or_insert(name, Queue { subtrees: [], room: 0 })
     ranks[child] = queue.room
     queue.room += 1
@@ -44,6 +48,10 @@ pub fn Spares.for_child(self, child: Size, name: Size) -> [Size]? {
 
 // Drops the leftmost subtree of this name, and returns it, unless the rule has no use for one.
 pub fn Spares.drop_first(edit self, name: Size) -> [Size]? {
+  claim every skeleton: Skeleton {
+    if (old self).are_of(skeleton) { @are_of(skeleton) }
+  }
+
   edit queue = try @by_name.get(name)
   queue.subtrees.pop()
 }

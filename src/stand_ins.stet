@@ -3,6 +3,7 @@ import ./moves { Tree, replacing_keeps_it_valid }
 import ./quota { meets_all }
 import ./quota_index { QuotaIndex }
 import ./refusal { StandInRefusal }
+import ./shrinking { ask }
 import ./skeleton { Derivation, Skeleton, is_subtree, start }
 
 // They're kept by name, so the order in which they were listed is forgotten.
@@ -55,10 +56,12 @@ pub fn StandIns.fill<E>(
     @skeleton.derives(result.rules)
       and meets_all(quotas.list, result.rules)
       and result.size() <= max_size
+      and (result == old shrunk or ask(result, _) returned true)
   }
 
   var filled = shrunk, from: Size = 0
   loop {
+    invariant filled == old shrunk or ask(filled, _) returned true
     decreases filled.size() - from
 
     (swapped, end) = @find_swap(quotas, filled, from, max_size, still_fails) else return filled
@@ -77,6 +80,7 @@ fn StandIns.find_swap<E>(
   still_fails: fn(Derivation) -> Bool fails E,
 ) -> (Derivation, Size)? fails E {
   proved require @skeleton.derives(filled.rules)
+  claim if succeeds and result is some((swapped, _)) { ask(swapped, _) returned true }
 
   tree = Tree(@skeleton, filled.rules)
   var next = from
@@ -89,7 +93,7 @@ fn StandIns.find_swap<E>(
       candidate = Derivation { rules: tree.replaced(at, stand_in) }
       if quotas.first_missed(candidate.rules) is not none { continue }
       proof replacing_keeps_it_valid(@skeleton, tree, at, stand_in)
-      if still_fails(candidate) { return (candidate, at + stand_in.size) }
+      if ask(candidate, still_fails) { return (candidate, at + stand_in.size) }
     }
   }
 

@@ -36,22 +36,45 @@ pub fn Tallies.new(take quotas: Quotas) -> Tallies {
       sums.size * base,
       tally => is_enough[tally / base] and tally % base >= quota.least,
     )
+    add_digits(edit of_rules, quotas, at)
 
     // There may be any number of bans, and their digit is always 0.
     spec before = sums
-    if base > 1 {
-      sums = widened(sums, quota)
-      of_rules = List.filled_by(of_rules.size, rule => {
-        with_digit(of_rules[rule], quota, if quotas.index.listing(rule).has(at) { 1 } else { 0 })
-      })
-    } else if quota.most == 0 {
-      for rule in quota.rules { of_rules[rule] = none }
-    }
-
+    if base > 1 { sums = widened(sums, quota) }
     proof widening_gives_the_sums(so_far, before, sums)
   }
 
   Tallies { sums, of_rules, is_enough, quotas }
+}
+
+// Adds the digit of the quota at this position to each rule's tally.
+fn add_digits(edit of_rules: List<Size?>, quotas: Quotas, at: Size) {
+  proved require at < quotas.list.size and cost_of(quotas.list[..at + 1]) <= max_cost
+  proved require of_rules.size == quotas.skeleton.shapes.size
+  proved require are_of_rules(quotas.list[..at], of_rules)
+  claim of_rules.size == old of_rules.size and are_of_rules(quotas.list[..at + 1], of_rules)
+
+  quota = quotas.list[at]
+  prove every rule, tally in of_rules {
+    tally_of(quotas.list[..at + 1], [rule])
+      == appended(tally, quota, if quota.rules.has(rule) { 1 } else { 0 })
+  }
+
+  // A quota that costs nothing mustn't take a pass over the whole grammar.
+  if quota.cost() > 1 {
+    of_rules = List.filled_by(of_rules.size, rule => {
+      with_digit(of_rules[rule], quota, if quotas.index.listing(rule).has(at) { 1 } else { 0 })
+    })
+  } else if quota.most == 0 {
+    for done, rule in quota.rules {
+      invariant of_rules.size == old of_rules.size
+      invariant every other, tally in of_rules {
+        tally == if quota.rules[..done].has(other) { none } else { (old of_rules)[other] }
+      }
+
+      of_rules[rule] = none
+    }
+  }
 }
 
 fn widened(sums: [List<Size?>], quota: Quota) -> List<List<Size?>> {

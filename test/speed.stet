@@ -39,22 +39,19 @@ fn picture_of(pixels: Size, grey_at: fn(Size) -> Size) -> Derivation {
   Derivation { rules: [Size(1)] + List<Size>.filled_by(pixels, at => 4 + grey_at(at)) }
 }
 
-// One run, which has to keep to the limit apart from the time in the user's test.
-type Run { title: Text, start: MonotonicTime, in_test: Duration = 0s, calls: Int = 0 }
+// One run, which has to keep to the limit. That includes the time in the tests below, which is
+// short.
+type Run { title: Text, start: MonotonicTime, calls: Int = 0 }
 
 fn Run.new(title: Str) -> Run { Run { title, start: Clock.monotonic() } }
 
 fn Run.time(self) -> Duration {
-  time = Clock.monotonic() - @start - @in_test
+  time = Clock.monotonic() - @start
   if time > limit { panic("{@title} took {time}") }
   time
 }
 
-fn Run.ask(edit self, still_fails: fn() -> Bool) -> Bool {
-  _ = @time()
-  asked = Clock.monotonic()
-  answer = still_fails()
-  @in_test += Clock.monotonic() - asked
+fn Run.count(edit self, answer: Bool) -> Bool {
   @calls += 1
   answer
 }
@@ -70,7 +67,7 @@ fn shrink(
   still_fails: fn(Derivation) -> Bool,
 ) -> Outcome {
   var run = Run(title)
-  shrunk = grammar.shrink(given, next => run.ask(() => still_fails(next)))
+  shrunk = grammar.shrink(given, next => run.count(still_fails(next)))
   run.report()
   Outcome { shrunk, calls: run.calls }
 }
@@ -82,7 +79,7 @@ fn shrink_under(
   still_fails: fn(Derivation) -> Bool,
 ) -> Outcome {
   var run = Run(title)
-  shrunk = quotas.shrink(given, next => run.ask(() => still_fails(next)))
+  shrunk = quotas.shrink(given, next => run.count(still_fails(next)))
   run.report()
   Outcome { shrunk, calls: run.calls }
 }
@@ -202,7 +199,7 @@ fn time_follows_calls(seed: Int, has_long_rules: Bool) {
   drawn = Drawn(seed, has_long_rules)
   grammar = Grammar("list", drawn.rules)
   var run = Run("Drawn grammar {seed}, of {drawn.rules.size} rules")
-  _ = grammar.shrink(drawn.given, next => run.ask(() => drawn.still_fails(next)))
+  _ = grammar.shrink(drawn.given, next => run.count(drawn.still_fails(next)))
   run.check_follows_calls(drawn.given)
 }
 
@@ -230,7 +227,7 @@ fn time_follows_cost(seed: Int) {
   var rng = random.new(seed)
   list = drawn.tight_quotas(edit rng)
   var run = Run("Drawn grammar {seed}, under {list.size} quotas")
-  _ = Quotas(grammar, list).shrink(drawn.given, next => run.ask(() => drawn.still_fails(next)))
+  _ = Quotas(grammar, list).shrink(drawn.given, next => run.count(drawn.still_fails(next)))
   run.check_follows_calls(drawn.given)
 
   plain = Run("  counted, sampled and numbered")
