@@ -118,6 +118,12 @@ pub fn Moves.name_of(self, rule: Size) -> Size {
   @skeleton.shapes[rule].name
 }
 
+pub fn Moves.child_count(self, rule: Size) -> Size {
+  proved require rule < @skeleton.shapes.size
+
+  @skeleton.shapes[rule].children.size
+}
+
 // Returns the subtrees directly below this one, leftmost first.
 pub fn Moves.children(self, tree: Tree, at: Size) -> List<[Size]> {
   proved require tree.is_of(@skeleton) and at < tree.rules.size

@@ -178,6 +178,8 @@ fn Site.judge_rule<E>(
     is_step(@skeleton, @quotas, @tree.rules, simpler.rules) and ask(simpler, _) returned true
   }
 
+  if moves.child_count(rule) >= @weight.0 { return :unfit }
+
   // Making a long rule's replacement for every turn would take the square of its length. A turn
   // swaps just one child for another, so `least` can tell that most of them are no simpler.
   var spares = Spares(@skeleton, rule, children), least: Weight = (0, 0), verdict = Verdict.unfit
