@@ -17,12 +17,14 @@ pub data Term { tally: Size, count: Natural }
 // the same children and tally.
 pub type QuotaCounts {
   pub readonly tallies: Tallies,
-  pub readonly first_alike: List<List<Size>>,
+  pub readonly first_alike: List<List<Size>?>,
   columns: Map<List<Size>, List<List<Term>>>,
 }
   claim @first_alike.size == @tallies.quotas.skeleton.alternatives.size
-  claim every name, firsts in @first_alike {
-    are_alike(@tallies.quotas, @tallies.quotas.skeleton.alternatives[name], firsts)
+  claim every name, found in @first_alike {
+    if found is some(firsts) {
+      are_alike(@tallies.quotas, @tallies.quotas.skeleton.alternatives[name], firsts)
+    }
   }
 
   claim every run: List<Size> { @columns.has(run) == is_run(@tallies.quotas.skeleton, run) }
@@ -54,9 +56,10 @@ pub fn QuotaCounts.new(quotas: Quotas, max_size: Size) -> QuotaCounts {
   counts
 }
 
-fn find_alike(tallies: Tallies, rules: [Size]) -> List<Size> {
+// Returns none unless most of the rules are like earlier ones, since it wouldn't save any time.
+fn find_alike(tallies: Tallies, rules: [Size]) -> List<Size>? {
   proved require every rule in rules { rule < tallies.quotas.skeleton.shapes.size }
-  claim are_alike(tallies.quotas, rules, result)
+  claim if result is some(firsts) { are_alike(tallies.quotas, rules, firsts) }
 
   var firsts = List<Size>(), seen = Map<([Size], Size?), Size>()
   for at, rule in rules {
@@ -71,7 +74,7 @@ fn find_alike(tallies: Tallies, rules: [Size]) -> List<Size> {
     firsts.push(seen.get_or_insert((children, tallies.of_rule(rule)), at))
   }
 
-  firsts
+  if rules.size > 4 * seen.size { firsts } else { none }
 }
 
 pub fn QuotaCounts.quotas(self) -> read Quotas { @tallies.quotas }

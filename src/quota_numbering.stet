@@ -1,8 +1,7 @@
 // Counts, numbers and samples just the derivations that meet some quotas.
 import ./choices {
-  Place, Task, alike_options_go_together, allowed_derivations_finish, each_finish_has_a_number,
-  each_number_finishes, effort, first_place, number_from, rules_from, some_option_leads_on,
-  ways_by_options, ways_on,
+  Place, Task, allowed_derivations_finish, each_finish_has_a_number, each_number_finishes, effort,
+  first_place, number_from, rules_from, some_option_leads_on, ways_by_options, ways_on,
 }
 import ./moves { Tree }
 import ./natural { Natural }
@@ -12,9 +11,6 @@ import ./refusal { QuotaRefusal, Refusal }
 import ./skeleton { Derivation, start }
 import ./uniform { bits_for, max_tries, pick, words_for, words_heard }
 import ./walk { Walk }
-
-// A search passes this many options at once where they're alike, as a text's characters are.
-const stride = 64
 
 // Has the calls of a Numbering. Its order is the same, with the derivations that miss a quota left
 // out and the numbers closed up.
@@ -88,25 +84,18 @@ pub fn QuotaNumbering.derivation(self, size: Size, number: Natural) -> Derivatio
 
   // Each option has a block of numbers, which starts where the one before it ends.
   var walk = Walk(@counts, size), option: Size = 0, within = copy number
-  var known = Map<Size, Natural>()
   while not walk.is_done() {
     invariant walk.counts.quotas() == quotas and option <= walk.place().options(quotas)
     invariant ways_by_options(quotas, walk.place(), option) + within.value()
       < ways_on(quotas, walk.place())
     invariant walk.rules + rules_from(quotas, walk.place(), option, within.value()) == rules
-    invariant are_known(quotas, walk.place(), known)
     decreases (effort(walk.place().tasks), walk.place().options(quotas) - option)
 
-    like = walk.first_like(option)
-    ways = known.get_or_insert_by(like, () => walk.ways_after(like))
+    if option == 0 and walk.is_repetitive() { (option, within) = walk.pass_over(within) }
+    ways = walk.ways_after(option)
     if within.is_below(ways) {
       walk.choose(option)
-      known.clear()
       option = 0
-    } else if walk.are_alike(option, stride) and not within.is_below(ways.times(Natural(stride))) {
-      proof alike_options_go_together(quotas, walk.place(), option, stride, within.value())
-      within = within.minus(ways.times(Natural(stride))) else never
-      option += stride
     } else {
       within = within.minus(ways) else never
       option += 1
@@ -129,7 +118,7 @@ pub fn QuotaNumbering.number(self, derivation: Derivation) -> Natural fails Refu
   spec quotas = @counts.quotas()
   proof allowed_derivations_finish(quotas, derivation.size(), derivation.rules)
   tree = Tree(@counts.quotas().skeleton, derivation.rules)
-  var walk = Walk(@counts, derivation.size()), number = Natural(0), known = Map<Size, Natural>()
+  var walk = Walk(@counts, derivation.size()), number = Natural(0)
   while not walk.is_done() {
     // The rules that are left finish the walk, and the rest of the number comes from them.
     invariant walk.counts.quotas() == quotas and walk.rules.size <= derivation.size()
@@ -137,23 +126,23 @@ pub fn QuotaNumbering.number(self, derivation: Derivation) -> Natural fails Refu
     invariant number.value()
         + number_from(quotas, walk.place(), derivation.rules[walk.rules.size..])
       == @number_of(derivation)
-    invariant known.is_empty()
     decreases effort(walk.place().tasks)
 
     spec rest = derivation.rules[walk.rules.size..]
     spec before = number.value()
     proof some_option_leads_on(quotas, walk.place(), rest)
     option = walk.option_toward(tree)
-    for earlier in 0..option {
-      invariant number.value() == before + ways_by_options(quotas, walk.place(), earlier)
-      invariant are_known(quotas, walk.place(), known)
+    if walk.is_repetitive() {
+      number = number.plus(walk.ways_before(option))
+    } else {
+      for earlier in 0..option {
+        invariant number.value() == before + ways_by_options(quotas, walk.place(), earlier)
 
-      like = walk.first_like(earlier)
-      number = number.plus(known.get_or_insert_by(like, () => walk.ways_after(like)))
+        number = number.plus(walk.ways_after(earlier))
+      }
     }
 
     walk.choose(option)
-    known.clear()
   }
 
   number
@@ -201,10 +190,6 @@ pub spec fn QuotaNumbering.count_of(self, size: Int) -> Int {
 
 pub spec fn QuotaNumbering.number_of(self, derivation: Derivation) -> Int {
   number_from(@counts.quotas(), first_place(derivation.size()), derivation.rules)
-}
-
-spec fn are_known(quotas: Quotas, place: Place, known: Map<Size, Natural>) -> Bool {
-  every option, ways in known { ways.value() == ways_on(quotas, place.after(quotas, option)) }
 }
 
 pub proof fn number_is_below_count(numbering: QuotaNumbering, derivation: Derivation) {

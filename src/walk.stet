@@ -2,8 +2,11 @@
 //
 // order.stet numbers each child alone. That can't be done here, since how many derivations a child
 // has to choose from depends on the quotas that those to its left have used.
+part repetitive
+
 import ./choices {
-  Place, Task, a_subtree_is_taken_whole, first_place, some_option_leads_on, ways_on,
+  Place, Task, a_subtree_is_taken_whole, alike_options_go_together, first_place, rules_from,
+  some_option_leads_on, ways_by_options, ways_on,
 }
 import ./counts { share_in }
 import ./moves { Tree }
@@ -100,27 +103,6 @@ pub fn Walk.ways_after(self, option: Size) -> Natural {
   }
 
   total
-}
-
-// Returns the first option that leads to the same place as this one, and so has as many ways after
-// it. A name may have a million rules that differ only in their tokens.
-pub fn Walk.first_like(self, option: Size) -> Size {
-  spec quotas = @counts.quotas()
-  proved require option < @place().options(quotas)
-  claim result <= option and @place().after(quotas, result) == @place().after(quotas, option)
-
-  if @tasks[@tasks.size - 1].run is [name] { @counts.first_alike[name][option] } else { option }
-}
-
-// Whether this many options in a row, from this one, all lead to the same place.
-pub fn Walk.are_alike(self, option: Size, count: Size) -> Bool {
-  spec quotas = @counts.quotas()
-  proved require option < @place().options(quotas)
-  claim if result { @place().are_alike(quotas, option, count) }
-
-  [name] = @tasks[@tasks.size - 1].run else return false
-  firsts = @counts.first_alike[name][option..]
-  count <= firsts.size and firsts[..count].all(first => first == firsts[0])
 }
 
 pub fn Walk.choose(edit self, option: Size) {
