@@ -193,6 +193,26 @@ With quotas, each count is split up by the uses of each quota, into at most as m
 
 The second takes 14 s to count to size 100.
 
+How many rules a quota lists makes little difference. These are texts with a rule for each character, under a quota of cost 2, from test/speed.stet.
+
+| Characters | At least one | Size | Counting, once | One sample |
+|-:|-|-:|-:|-:|
+| 65,536 | That isn't ASCII | 201 | 0.2 s | 5 ms |
+| 1,114,112 | Above 65,535 | 21 | 0.6 s | |
+
+A quota whose rules are scattered, such as every second character, is slower to sample. That takes about three times as long as with no quota, where the first row's sample takes 35 ms.
+
+Shrinking builds a whole derivation for each call of your test, so its time follows the number of calls times the derivation's size. These times are from test/speed.stet too.
+
+| Input | It fails with | Calls | Shrinking |
+|-|-|-:|-:|
+| A text of 1,100, from 65,536 characters | Over 1,024 characters | 21,570 | 70 ms |
+| A text of 10,000, from 256 characters | Over 8,192 characters | 221,258 | 6 s |
+| A text of 100, under the first quota above | Three given characters | 354,338 | 0.2 s |
+| A picture, with two rules of 4,096 names | One given pixel | 2,734 | 60 ms |
+
+Moves that don't reach your test can still add up. If a name has many rules that all have different children, each is looked at wherever the name is used. And a very long rule can take the square of its length there, if its moves repeat each other or miss a quota.
+
 Stand-ins add at most one call of your test for each rule of the shrunk derivation, and each call takes time in proportion to the derivation's size. Making 5,000 swaps in one derivation takes 0.3 s.
 
 ## What's proved
@@ -209,13 +229,14 @@ These hold for every grammar, size and number. proved.stet states the main ones 
 
 **Where the proofs stop.** They assume that your closures return an answer, that memory doesn't run out, that your thread has that much stack left, and that Stet's own library does what it claims.
 
-`stet add` warns of 1 guard that could panic and 7 loops that may not end. The proofs above rule those out, and `stet prove deps` checks them in your project. Your own release proves a few of them again, for your token type.
+`stet add` warns of 3 guards that could panic and 8 loops that may not end. The proofs above rule those out, and `stet prove deps` checks them in your project. Your own release proves a few of them again, for your token type.
 
 **Only tested:**
 - That numbers follow the order given above. They're compared with a slow model on generated grammars, which have up to 10 names, 30 rules and 7 names in a rule, and with saved numbers of up to 23 digits.
 - That the order under quotas is that order with the others left out, and so that quotas which exclude nothing change nothing. It's compared with the slow model, with the numbers without quotas, and with one saved number of 36 digits.
 - The rules and pieces that `fold` passes to your closure, their order, and the value that it returns.
-- How far shrinking gets. The proofs would allow it to return what it was given, so its moves are checked on generated grammars, as is that a ban doesn't stall them.
+- How far shrinking gets. The proofs would allow it to return what it was given, so its moves are checked on generated grammars, as is that a ban doesn't stall them. Its result, and every call of your test in order, are compared with a slow model.
 - That stand-ins are swapped in at all, where and in what order, and that a swap is kept only if your test fails with it. The proofs cover your test's answer just for the final result. That result and every call of the test are compared with `shrink` followed by a slow model, on generated grammars.
+- How long anything takes. Shrinking, and counting and sampling under quotas, are timed on generated grammars with very many rules or very long ones.
 - The digits that a `Natural` prints and reads, which are compared with Stet's own big numbers.
 - Which `Refusal`, `QuotaRefusal` or `StandInRefusal` you get, and what it names, and that a failure of your own closure is passed on.
