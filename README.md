@@ -213,7 +213,7 @@ Shrinking builds a whole derivation for each call of your test, so its time foll
 
 Moves that don't reach your test can still add up. If a name has many rules that all have different children, each is looked at wherever the name is used. And a very long rule can take the square of its length there, if its moves repeat each other or miss a quota.
 
-Stand-ins add at most one call of your test for each rule of the shrunk derivation, and each call takes time in proportion to the derivation's size. Making 5,000 swaps in one derivation takes 0.3 s.
+Stand-ins add at most one call of your test for each rule of the shrunk derivation, and each call takes time in proportion to the derivation's size. Making 5,000 swaps in one derivation takes 0.1 s.
 
 ## What's proved
 These hold for every grammar, size and number. proved.stet states the main ones on the calls above, with Int as the token type, since none of this code looks at a token. A derivation is *valid* if each of its rules, as you wrote it, replaces the leftmost name, and only tokens are left at the end.
