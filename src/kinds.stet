@@ -28,8 +28,6 @@ fn sort_rules(skeleton: Skeleton, name: Size, quotas: QuotaIndex) -> List<List<S
 
   var kinds = Map<([Size], [Size]), List<Size>>()
   for rule in skeleton.alternatives[name] {
-    invariant every _, rules in kinds { are_for(skeleton, name, rules) }
-
     if quotas.bans(rule) { continue }
     kinds.get_or_insert((skeleton.shapes[rule].children[..], quotas.listing(rule)), []).push(rule)
   }

@@ -63,7 +63,6 @@ fn find_alike(tallies: Tallies, rules: [Size]) -> List<Size>? {
 
   var firsts = List<Size>(), seen = Map<([Size], Size?), Size>()
   for at, rule in rules {
-    invariant are_alike(tallies.quotas, rules[..at], firsts)
     invariant every key, first in seen {
       first < at
         and key.0 == tallies.quotas.skeleton.children_of(rules[first])

@@ -16,12 +16,10 @@ pub fn QuotaIndex.new(list: [Quota], rule_count: Size) -> QuotaIndex {
 
   var by_rule = List.filled(rule_count, List<Size>())
   for at, quota in list {
-    invariant by_rule.size == rule_count
     invariant every rule, positions in by_rule { is_listing(list[..at], rule, positions) }
 
     spec before = by_rule
     for done, rule in quota.rules {
-      invariant by_rule.size == rule_count
       invariant every other, positions in by_rule {
         positions
           == if quota.rules[..done].has(other) { before[other] + [at] } else { before[other] }
@@ -57,13 +55,11 @@ pub fn QuotaIndex.first_missed(self, applied: [Size]) -> (Size, Size)? {
 
   var uses = List.filled(@list.size, Size(0))
   for done, rule in applied {
-    invariant uses.size == @list.size
     invariant every at, quota in @list { uses[at] == quota.uses_in(applied[..done]) }
 
     spec before = uses
     listing = @listing(rule)
     for step, at in listing {
-      invariant uses.size == @list.size
       invariant every other, count in uses {
         count == before[other] + if listing[..step].has(other) { 1 } else { 0 }
       }

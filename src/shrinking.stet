@@ -26,9 +26,10 @@ pub fn shrink<E>(
   moves = Moves(skeleton, quotas, failing.size())
   var kinds = Kinds(skeleton), best = failing, from: Size = 0
   loop {
-    invariant best.size() <= failing.size() and kinds.skeleton == skeleton
+    // The best so far is always an answer that could be returned.
     invariant skeleton.derives(best.rules) and meets_all(quotas.list, best.rules)
     invariant best == failing or ask(best, _) returned true
+    invariant best.size() <= failing.size() and kinds.skeleton == skeleton
     decreases (best.size(), best.rules.sum())
 
     (simpler, at) =
@@ -93,10 +94,7 @@ fn find_simpler_at<E>(
     fitness: Map(),
   }
 
-  spec fresh = site
   for replacement in moves.shortcuts(tree, at) {
-    invariant site.is_where(fresh)
-
     if site.judge(replacement, still_fails) is :failed(simpler) { return simpler }
   }
 
@@ -105,7 +103,6 @@ fn find_simpler_at<E>(
   kinds.add_name(name, quotas)
   var turns = kinds.turns(name)
   while turns.next() is some(kind) {
-    invariant turns.skeleton == moves.skeleton and turns.name == name and site.is_where(fresh)
     decreases turns.left()
 
     if kind.first != current {
@@ -184,8 +181,6 @@ fn Site.judge_rule<E>(
   // swaps just one child for another, so `least` can tell that most of them are no simpler.
   var spares = Spares(@skeleton, rule, children), least: Weight = (0, 0), verdict = Verdict.unfit
   for first in 0..=children.size {
-    invariant spares.are_of(@skeleton) and @is_where(old self)
-
     if first > 0 {
       least = leave_out(children[first - 1], moves, edit spares, least) else continue
     }

@@ -25,13 +25,10 @@ pub fn Tallies.new(take quotas: Quotas) -> Tallies {
   // Each quota adds a digit at the low end.
   for at, quota in quotas.list {
     invariant are_sums(quotas.list[..at], sums) and are_enough(quotas.list[..at], is_enough)
-    invariant of_rules.size == quotas.skeleton.shapes.size
-    invariant are_of_rules(quotas.list[..at], of_rules)
 
     spec so_far = quotas.list[..at + 1]
     proof cost_only_grows(quotas.list, at + 1)
     base = quota.cost()
-    prove sums.size * base == cost_of(so_far) <= max_cost
     is_enough = List.filled_by(
       sums.size * base,
       tally => is_enough[tally / base] and tally % base >= quota.least,
