@@ -1,6 +1,7 @@
 // Times the package on texts and pictures, whose grammars have very many rules or very long ones.
 import derivations { Derivation, Grammar, Numbering, Quota, QuotaNumbering, Quotas, Rule, Symbol }
 import random
+import unix
 
 const limit = 20s
 
@@ -39,14 +40,19 @@ fn picture_of(pixels: Size, grey_at: fn(Size) -> Size) -> Derivation {
   Derivation { rules: [Size(1)] + List<Size>.filled_by(pixels, at => 4 + grey_at(at)) }
 }
 
+// The scripts run side by side, so the clock on the wall would count the others' work too.
+fn cpu_time() -> Duration {
+  Duration.from_ms(unix.Process.read_clock(:thread) / 1_000_000)
+}
+
 // One run, which has to keep to the limit. That includes the time in the tests below, which is
 // short.
-type Run { title: Text, start: MonotonicTime, calls: Int = 0 }
+type Run { title: Text, start: Duration, calls: Int = 0 }
 
-fn Run.new(title: Str) -> Run { Run { title, start: Clock.monotonic() } }
+fn Run.new(title: Str) -> Run { Run { title, start: cpu_time() } }
 
 fn Run.time(self) -> Duration {
-  time = Clock.monotonic() - @start
+  time = cpu_time() - @start
   if time > limit { panic("{@title} took {time}") }
   time
 }
