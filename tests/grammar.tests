@@ -12,6 +12,13 @@ test "the start's rules needn't come first" {
   expect spelling(grammar_of(["A=a", "B=b", "S=<A,B>"]), Derivation { rules: [2, 0, 1] }) == "<a,b>"
 }
 
+// A constant can't hold every type, so a change to a Grammar's private fields could break this.
+const constant_grammar = Grammar<Char>.new("S", [Rule("S", [:token('x')])])
+
+test "a user can keep a grammar in a constant" {
+  expect spelling(constant_grammar, Derivation { rules: [0] }) == "x"
+}
+
 test "each rule replaces the leftmost name" {
   expect spelling(brackets(), Derivation { rules: [0] }) == ""
   expect spelling(brackets(), Derivation { rules: [1, 1, 0, 0, 0] }) == "(())"

@@ -20,6 +20,13 @@ pub fn arithmetic() -> Grammar<Char> {
 // README.md's grammar.
 pub fn sums() -> Grammar<Char> { grammar_of(["S=D", "S=(S+S)", "D=1", "D=2"]) }
 
+// Rule 2 + c is for the character c.
+pub fn texts(characters: Size) -> Grammar<Size> {
+  var rules: List<Rule<Size>> = [Rule("text", []), Rule("text", [:name("char"), :name("text")])]
+  for character in 0..characters { rules.push(Rule("char", [:token(character)])) }
+  Grammar("text", rules)
+}
+
 pub fn spelling(grammar: Grammar<Char>, derivation: Derivation) -> Text {
   grammar.tokens(derivation).map(letter => "{letter}").join("")
 }

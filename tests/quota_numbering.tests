@@ -3,7 +3,7 @@ import derivations {
   Derivation, Grammar, Natural, Numbering, Quota, QuotaNumbering, QuotaRefusal, Quotas, Refusal,
 }
 import random
-import ./grammars { Sketches, grammar_of, quotas_for, roomy, spelling, sums }
+import ./grammars { Sketches, grammar_of, quotas_for, roomy, spelling, sums, texts }
 import ./slow
 
 fn first_few(numbering: QuotaNumbering, size: Size, count: Size) -> List<Derivation> {
@@ -134,6 +134,19 @@ test "a sample takes one draw, however rare the derivations are" {
   expect draws == 1 and spelling(grammar, sample) == "b".repeat(99) + "y"
 }
 
+test "under a ban, a sample asks for bits only if there's a choice left" {
+  numbering = QuotaNumbering(Quotas(sums(), [Quota { rules: [2], most: 0 }]), 8)
+  expect spelling(sums(), numbering.sample(5, () => panic("called"))) == "(2+2)"
+
+  var draws = 0
+  sample = numbering.sample(8, () => {
+    draws += 1
+    1 << 63
+  })
+
+  expect draws == 1 and spelling(sums(), sample) == "((2+2)+2)"
+}
+
 data OutOfBits {}
 
 test "a sample is refused as it is without quotas" {
@@ -160,4 +173,29 @@ test "long stretches of rules that are alike keep their order" (seed: u32) {
       and numbering.count(size) == Natural(u64(met.size))
     expect numbering.number(met[met.size - 1]) == Natural(u64(met.size - 1))
   }
+}
+
+// Returns the text with this number, among those of two characters that have an odd one.
+fn text_with_an_odd_character(number: u64) -> List<Size> {
+  odd = Quota { rules: List.filled_by(128, at => 3 + 2 * at), least: 1 }
+  numbering = QuotaNumbering(Quotas(texts(256), [odd]), 5)
+  expect numbering.count(5) == Natural(49_152)
+  derivation = numbering.derivation(5, Natural(number))
+  expect numbering.number(derivation) == Natural(number)
+  texts(256).tokens(derivation)
+}
+
+test text_with_an_odd_character {
+  0      => [0, 1]
+  127    => [0, 255]
+  128    => [1, 0]
+  384    => [2, 1]
+  49_151 => [255, 255]
+}
+
+test "a max_size of 0 leaves nothing to count or sample, under an empty list of quotas" {
+  numbering = QuotaNumbering(Quotas(sums(), []), 0)
+  expect numbering.sizes().is_empty() and numbering.count(0) == Natural(0)
+  expect numbering.sample(0, () => 0) fails Refusal.no_derivations(0)
+  expect numbering.count(1) fails :too_large(1, 0)
 }

@@ -1,6 +1,6 @@
 import derivations { Derivation, Grammar, Numbering, Quota, QuotaRefusal, Quotas, Refusal, Rule }
 import random
-import ./grammars { grammar_of, quotas_for, roomy, spelling, sums }
+import ./grammars { grammar_of, quotas_for, roomy, spelling, sums, texts }
 import ./slow
 
 test "the test sees only derivations that meet the quotas, and the last to fail wins" (seed: u32) {
@@ -67,6 +67,19 @@ test "a ban on a rule of the smallest derivation doesn't stall shrinking" {
   })
 
   expect spelling(grammar, shrunk) == "1"
+}
+
+test "shrinking tries a text's characters in order, and passes over a banned one" {
+  grammar = texts(5)
+  quotas = Quotas(grammar, [Quota { rules: [3], most: 0 }])
+  var asked = List<List<Size>>()
+  shrunk = quotas.shrink(Derivation { rules: [1, 6, 0] }, next => {
+    asked.push(grammar.tokens(next))
+    grammar.tokens(next).any(character => character >= 3)
+  })
+
+  expect grammar.tokens(shrunk) == [3]
+  expect "{asked}" == "[[4], [], [0], [2], [3], [0], [2], []]"
 }
 
 // This is too long to be part of any derivation below.

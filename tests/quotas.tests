@@ -28,6 +28,13 @@ test "a bad quota is refused by its position" {
   expect Quotas(sums(), List.filled(11, good) + [Quota { rules: [] }]) fails :no_rules(11)
 }
 
+test "a quota with several faults is refused for the first" {
+  crossed = Quota { rules: [3], least: 2, most: 1 }
+  expect Quotas(sums(), [Quota { ..crossed, rules: [] }]) fails :no_rules(0)
+  expect Quotas(sums(), [Quota { ..crossed, rules: [3, 9, 4] }]) fails :no_such_rule(0, 9)
+  expect Quotas(sums(), [crossed, Quota { rules: [] }]) fails :least_above_most(0)
+}
+
 test "a cost of 1,024 is accepted, and more is refused" {
   ones = Quota { rules: [2], most: 31 }
   _ = Quotas(sums(), [ones, Quota { rules: [3], least: 31 }])

@@ -1,6 +1,6 @@
 import derivations { Derivation, Natural, Numbering, Refusal }
 import random
-import ./grammars { arithmetic, brackets, grammar_of, spelling }
+import ./grammars { arithmetic, brackets, grammar_of, spelling, sums }
 
 test "samples are spread evenly over the derivations" {
   numbering = Numbering(brackets(), 11)
@@ -35,6 +35,13 @@ test "a size with nothing to sample is refused" {
   numbering = Numbering(brackets(), 7)
   expect numbering.sample(6, () => 0) fails Refusal.no_derivations(6)
   expect numbering.sample(9, () => 0) fails Refusal.too_large(9, 7)
+}
+
+test "a max_size of 0 leaves nothing to count or sample" {
+  numbering = Numbering(sums(), 0)
+  expect numbering.sizes().is_empty() and numbering.count(0) == Natural(0)
+  expect numbering.sample(0, () => 0) fails Refusal.no_derivations(0)
+  expect numbering.count(1) fails :too_large(1, 0)
 }
 
 test "bits that are stuck give an answer or a refusal, and never a hang" {

@@ -1,5 +1,5 @@
 import derivations { Derivation, Grammar, Quota, QuotaRefusal, Quotas, Refusal, StandInRefusal }
-import ./grammars { grammar_of, spelling }
+import ./grammars { grammar_of, spelling, sums }
 
 // S is an expression, A an atom, C a column and N a number.
 fn expressions() -> Grammar<Char> {
@@ -196,6 +196,54 @@ test "a failure of the test during the pass is passed on" {
     if next == parsed("a") { fail Crashed {} }
     true
   }) fails Crashed {}
+}
+
+const digit_two = Derivation { rules: [3] }
+const one_plus_one = Derivation { rules: [1, 0, 2, 0, 2] }
+const two_plus_two = Derivation { rules: [1, 0, 3, 0, 3] }
+
+fn sums_with_a_plus() -> Quotas { Quotas(sums(), [Quota { rules: [1], least: 1 }]) }
+
+test "under quotas, stand-ins don't save a derivation that's invalid or passes" {
+  quotas = sums_with_a_plus()
+  unfinished = Derivation { rules: [1, 0, 3] }
+  expect quotas.shrink_with_stand_ins(
+    two_plus_two,
+    [digit_two],
+    _ => false,
+  ) fails Refusal.does_not_fail
+  expect quotas.shrink_with_stand_ins(
+    unfinished,
+    [digit_two],
+    _ => true,
+  ) fails Refusal.invalid_derivation
+}
+
+test "under quotas, a failure of the test during the pass is passed on" {
+  var asked = List<Text>()
+  expect sums_with_a_plus().shrink_with_stand_ins(one_plus_one, [digit_two], next => {
+    asked.push(spelling(sums(), next))
+    if next.rules.has(3) { fail Crashed {} }
+    true
+  }) fails Crashed {}
+
+  expect asked == ["(1+1)", "(2+1)"]
+}
+
+test "a stand-in whose name is never reached adds no call" {
+  grammar = grammar_of(["S=D", "S=(S+S)", "D=1", "D=2", "Z=z"])
+  var with_none = List<Derivation>(), with_spare = List<Derivation>()
+  _ = grammar.shrink(two_plus_two, next => {
+    with_none.push(next)
+    next.rules.has(1)
+  })
+
+  filled = grammar.shrink_with_stand_ins(two_plus_two, [Derivation { rules: [4] }], next => {
+    with_spare.push(next)
+    next.rules.has(1)
+  })
+
+  expect filled == one_plus_one and with_spare == with_none
 }
 
 // A user's program may list what it fails with, so a new failure would stop it from compiling.
