@@ -1,8 +1,8 @@
 // Compares each call that shrinking makes of the user's test with the slow model's.
-import derivations { Derivation, Grammar, Numbering, Quota, Quotas, Rule, Symbol }
+import derivations { Derivation, Grammar, Quota, Rule, Symbol }
 import random
-import ./grammars { Sketches, quotas_for, roomy }
-import ./slow
+import ./grammars { Sketches, roomy }
+import ./helpers { Recorder, Shrinker, largest_samples, quotas_met_by }
 import ./slow_shrinking { Model }
 
 // Three names with many rules, so that rules often tie in size and can keep each other's children.
@@ -40,39 +40,18 @@ fn repetitive(seed: u32) -> Grammar<Char> {
   Grammar("S", rules)
 }
 
-// A test that fails on the first call, and then at random. Each seed has its own odds.
-type Recorder { rng: random.Rng, odds: F64, asked: List<Derivation> = [] }
-
-fn Recorder.new(seed: u32) -> Recorder {
-  var rng = random.new(seed)
-  odds = [0.0, 0.03, 0.1, 0.3][rng.below(4)]
-  Recorder { rng, odds }
-}
-
-fn Recorder.still_fails(edit self, derivation: Derivation) -> Bool {
-  @asked.push(derivation)
-  @asked.size == 1 or @rng.chance(@odds)
-}
-
-fn compare(grammar: Grammar<Char>, list: [Quota], given: Derivation, seed: u32) {
-  var model = Recorder(seed), real = Recorder(seed)
-  expected = Model(grammar.rules, list).shrink(given, next => model.still_fails(next))
-  shrunk = if list.is_empty() {
-    grammar.shrink(given, next => real.still_fails(next))
-  } else {
-    Quotas(grammar, list).shrink(given, next => real.still_fails(next))
-  }
-
+fn compare(grammar: Grammar<Char>, list: List<Quota>?, given: Derivation, seed: u32) {
+  var model = Recorder.with_any_odds(seed), real = Recorder.with_any_odds(seed)
+  expected = Model(grammar.rules, list else []).shrink(given, next => model.still_fails(next))
+  shrunk = Shrinker { grammar, list }.shrink(given, next => real.still_fails(next))
   expect real.asked == model.asked and shrunk == expected
 }
 
 fn compare_on_samples(grammar: Grammar<Char>, seed: u32) {
-  numbering = Numbering(grammar, 18)
   var rng = random.new(seed)
-  for size in numbering.sizes().last_items(4) {
-    given = numbering.sample(size, () => rng.next())
-    list = quotas_for(grammar, u32.wrap(rng.next())).filter(quota => slow.meets([quota], given))
-    compare(grammar, [], given, u32.wrap(rng.next()))
+  for given in largest_samples(grammar, edit rng, max_size: 18, count: 4) {
+    list = quotas_met_by(grammar, given, edit rng)
+    compare(grammar, none, given, u32.wrap(rng.next()))
     compare(grammar, list, given, u32.wrap(rng.next()))
   }
 }

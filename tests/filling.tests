@@ -1,7 +1,8 @@
 // Compares shrinking with stand-ins with the slow model, on generated grammars.
-import derivations { Derivation, Grammar, Numbering, Quotas, StandInRefusal }
+import derivations { Derivation, Grammar, Numbering, StandInRefusal }
 import random
-import ./grammars { quotas_for, roomy }
+import ./grammars { roomy }
+import ./helpers { Recorder, Shrinker, largest_samples, quotas_met_by }
 import ./slow
 
 // Small derivations of about half of the names, in any order.
@@ -17,58 +18,36 @@ fn stand_ins_for(grammar: Grammar<Char>, edit rng: random.Rng) -> List<Derivatio
   stand_ins
 }
 
-fn samples_of(grammar: Grammar<Char>, edit rng: random.Rng) -> List<Derivation> {
-  numbering = Numbering(grammar, 16)
-  numbering.sizes().last_items(8).map(size => numbering.sample(size, () => rng.next()))
-}
-
-// A test that fails on the first call, and then at random, so it needn't even be consistent. Two of
-// these give the same answers for as long as they're asked in step.
-type Fickle { rng: random.Rng, asked: List<Derivation> = [] }
-
-fn Fickle.new(seed: u32) -> Fickle { Fickle { rng: random.new(seed) } }
-
-fn Fickle.still_fails(edit self, derivation: Derivation) -> Bool {
-  @asked.push(derivation)
-
-  // Small ones seldom fail, or little would be left to fill.
-  @asked.size == 1 or @rng.chance(if derivation.size() * 2 < @asked[0].size() { 0.02 } else { 0.3 })
-}
-
-test "the result and the calls are plain shrinking's, and then the slow pass's" (seed: u32) {
+fn compare_on_samples(seed: u32, has_quotas: Bool) {
   grammar = roomy(seed)
   var rng = random.new(seed)
-  for given in samples_of(grammar, edit rng) {
+  for given in largest_samples(grammar, edit rng, max_size: 16, count: 8) {
+    list = if has_quotas { quotas_met_by(grammar, given, edit rng) } else { none }
+    shrinker = Shrinker { grammar, list }
     stand_ins = if rng.chance(0.1) { List<Derivation>() } else { stand_ins_for(grammar, edit rng) }
-    var model = Fickle(seed), real = Fickle(seed)
-    shrunk = grammar.shrink(given, next => model.still_fails(next))
-    pass = slow.Pass { rules: grammar.rules, quotas: [], stand_ins, max_size: given.size() }
+    var model = Recorder.favoring_large(seed), real = Recorder.favoring_large(seed)
+    shrunk = shrinker.shrink(given, next => model.still_fails(next))
+    pass = slow.Pass {
+      rules: grammar.rules,
+      quotas: list else [],
+      stand_ins,
+      max_size: given.size(),
+    }
+
     expected = pass.filled([], shrunk.rules, [], next => model.still_fails(next))
 
     // The order of the list changes nothing.
     filled =
-      grammar.shrink_with_stand_ins(given, stand_ins.reversed(), next => real.still_fails(next))
+      shrinker.shrink_with_stand_ins(given, stand_ins.reversed(), next => real.still_fails(next))
     expect filled.rules == expected and real.asked == model.asked
   }
 }
 
-test "that holds under quotas too" (seed: u32) {
-  grammar = roomy(seed)
-  var rng = random.new(seed)
-  for given in samples_of(grammar, edit rng) {
-    list = quotas_for(grammar, u32.wrap(rng.next())).filter(quota => slow.meets([quota], given))
-    quotas = Quotas(grammar, list)
-    stand_ins = if rng.chance(0.1) { List<Derivation>() } else { stand_ins_for(grammar, edit rng) }
-    var model = Fickle(seed), real = Fickle(seed)
-    shrunk = quotas.shrink(given, next => model.still_fails(next))
-    pass = slow.Pass { rules: grammar.rules, quotas: list, stand_ins, max_size: given.size() }
-    expected = pass.filled([], shrunk.rules, [], next => model.still_fails(next))
-
-    filled =
-      quotas.shrink_with_stand_ins(given, stand_ins.reversed(), next => real.still_fails(next))
-    expect filled.rules == expected and real.asked == model.asked
-  }
+test "the result and the calls are plain shrinking's, and then the slow pass's" (seed: u32) {
+  compare_on_samples(seed, has_quotas: false)
 }
+
+test "that holds under quotas too" (seed: u32) { compare_on_samples(seed, has_quotas: true) }
 
 fn first_bad(grammar: Grammar<Char>, stand_ins: [Derivation]) -> StandInRefusal? {
   names = stand_ins.map(stand_in => slow.name_derived(grammar.rules, stand_in.rules))
@@ -95,7 +74,7 @@ fn refusal_of(
 test "among damaged and repeated stand-ins, the first bad one is refused" (seed: u32) {
   grammar = roomy(seed)
   var rng = random.new(seed)
-  for given in samples_of(grammar, edit rng) {
+  for given in largest_samples(grammar, edit rng, max_size: 16, count: 8) {
     var stand_ins =
       stand_ins_for(grammar, edit rng) + stand_ins_for(grammar, edit rng).first_items(1)
     rng.shuffle(edit stand_ins)

@@ -3,6 +3,7 @@
 import derivations { Derivation, Grammar, Numbering, Rule }
 import random
 import ./grammars { grammar_of, roomy, spelling }
+import ./helpers { largest_samples }
 import ./slow
 
 const max_size = 24
@@ -18,12 +19,6 @@ fn with_few_leaves(seed: u32) -> Grammar<Char> {
 
 fn names_in(rule: Rule<Char>) -> List<Text> {
   rule.symbols.filter_map(symbol => if symbol is :name(name) { name } else { none })
-}
-
-fn largest_samples(grammar: Grammar<Char>, seed: u32) -> List<Derivation> {
-  numbering = Numbering(grammar, max_size)
-  var rng = random.new(seed)
-  numbering.sizes().last_items(3).map(size => numbering.sample(size, () => rng.next()))
 }
 
 // A subtree of a derivation, and what shrinking tried in its place when nothing else failed.
@@ -65,7 +60,8 @@ test "each subtree is replaced by its name's smallest, and each other rule's" (s
   grammar = with_few_leaves(seed)
   names = Set.of(grammar.rules.map(rule => rule.name)).keys()
   smallest = Map.of(names, name => (name, smallest_size(grammar, name)))
-  for original in largest_samples(grammar, seed) {
+  var rng = random.new(seed)
+  for original in largest_samples(grammar, edit rng, max_size, count: 3) {
     for place in places_in(grammar, original) {
       expect place.rules.size == smallest[place.name]
         or place.tried.any(rules => rules.size == smallest[place.name])
@@ -82,7 +78,8 @@ test "each subtree is replaced by its name's smallest, and each other rule's" (s
 
 test "each subtree is replaced by those of its name that are 1, 2, 4, 8… repeats down" (seed: u32) {
   grammar = with_few_leaves(seed)
-  for original in largest_samples(grammar, seed) {
+  var rng = random.new(seed)
+  for original in largest_samples(grammar, edit rng, max_size, count: 3) {
     places = places_in(grammar, original)
     for outer in places {
       repeats = places.filter(place => place.name == outer.name and outer.holds(place))
@@ -97,7 +94,7 @@ test "each subtree is replaced by those of its name that are 1, 2, 4, 8… repea
 test "shrinking the result again changes nothing" (seed: u32) {
   grammar = with_few_leaves(seed)
   var rng = random.new(seed)
-  for original in largest_samples(grammar, seed) {
+  for original in largest_samples(grammar, edit rng, max_size, count: 3) {
     // The answers are random, but a derivation always gets the same one.
     var answers = Map.of_pairs([(original, true)])
     shrunk = grammar.shrink(original, next => answers.get_or_insert(next, rng.chance(0.15)))

@@ -1,6 +1,7 @@
-import derivations { Derivation, Grammar, Numbering, Quota, QuotaRefusal, Quotas, Refusal, Rule }
+import derivations { Derivation, Grammar, Quota, QuotaRefusal, Quotas, Refusal, Rule }
 import random
 import ./grammars { grammar_of, quotas_for, roomy, spelling, sums, texts }
+import ./helpers { largest_samples }
 import ./slow
 
 test "the test sees only derivations that meet the quotas, and the last to fail wins" (seed: u32) {
@@ -93,9 +94,7 @@ test "under bans, the test is asked what it would be if those rules derived noth
     if banned.has(at) { disabled(grammar.rules[at]) } else { grammar.rules[at] }
   }))
 
-  numbering = Numbering(without, 24)
-  for size in numbering.sizes().last_items(3) {
-    original = numbering.sample(size, () => rng.next())
+  for original in largest_samples(without, edit rng, max_size: 24, count: 3) {
     var answers = Map.of_pairs([(original, true)]), asked = Set<Derivation>()
     shrunk = without.shrink(original, next => answers.get_or_insert(next, rng.chance(0.15)))
     quotas = Quotas(grammar, banned.map(rule => Quota { rules: [rule], most: 0 }))

@@ -1,19 +1,18 @@
 import derivations { Derivation, Grammar, Natural, Numbering, Refusal, Rule }
 import random
 import ./grammars { Sketches, arithmetic, brackets, grammar_of, spelling }
+import ./helpers { largest_samples }
 
 test "whatever the test says, the result is the last derivation that failed it" (
   sketches: Sketches,
   seed: u32,
 ) {
   grammar = sketches.grammar()
-  numbering = Numbering(grammar, 14)
   var rng = random.new(seed)
-  for size in numbering.sizes().last_items(2) {
-    original = numbering.sample(size, () => rng.next())
+  for original in largest_samples(grammar, edit rng, max_size: 14, count: 2) {
     var failed = List<Derivation>()
     shrunk = grammar.shrink(original, candidate => {
-      expect grammar.is_valid(candidate) and candidate.size() <= size
+      expect grammar.is_valid(candidate) and candidate.size() <= original.size()
       is_failing = failed.is_empty() or rng.chance(0.3)
       if is_failing { failed.push(candidate) }
       is_failing

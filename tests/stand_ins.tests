@@ -1,5 +1,6 @@
 import derivations { Derivation, Grammar, Quota, QuotaRefusal, Quotas, Refusal, StandInRefusal }
 import ./grammars { grammar_of, spelling, sums }
+import ./helpers { Shrinker }
 
 // S is an expression, A an atom, C a column and N a number.
 fn expressions() -> Grammar<Char> {
@@ -32,42 +33,26 @@ table rules_for(letter: u8) -> List<Size> {
 data Outcome { shrunk: Text, filled: Text, asked: List<Text> }
 
 // The test fails on anything that has the part.
-fn outcome(given: Str, part: Str, stand_ins: [Derivation]) -> Outcome {
-  grammar = expressions()
+fn outcome(given: Str, part: Str, stand_ins: [Derivation], under: Quota? = none) -> Outcome {
+  shrinker = Shrinker { grammar: expressions(), list: under.map(quota => [quota].list()) }
   var before = List<Text>(), after = List<Text>()
-  shrunk = grammar.shrink(parsed(given), next => has_part(next, part, edit before))
-  filled = grammar.shrink_with_stand_ins(
-    parsed(given),
-    stand_ins,
-    next => has_part(next, part, edit after),
-  )
-  outcome_of(shrunk, filled, before, after)
-}
-
-fn outcome_under(quota: Quota, given: Str, part: Str, stand_ins: [Derivation]) -> Outcome {
-  quotas = Quotas(expressions(), [quota])
-  var before = List<Text>(), after = List<Text>()
-  shrunk = quotas.shrink(parsed(given), next => has_part(next, part, edit before))
-  filled = quotas.shrink_with_stand_ins(parsed(given), stand_ins, next => {
+  shrunk = shrinker.shrink(parsed(given), next => has_part(next, part, edit before))
+  filled = shrinker.shrink_with_stand_ins(parsed(given), stand_ins, next => {
     has_part(next, part, edit after)
   })
 
-  outcome_of(shrunk, filled, before, after)
-}
-
-fn has_part(derivation: Derivation, part: Str, edit asked: List<Text>) -> Bool {
-  text = spelling(expressions(), derivation)
-  asked.push(text)
-  text.contains(part)
-}
-
-fn outcome_of(shrunk: Derivation, filled: Derivation, before: [Text], after: [Text]) -> Outcome {
   expect after.first_items(before.size) == before
   Outcome {
     shrunk: spelling(expressions(), shrunk),
     filled: spelling(expressions(), filled),
     asked: after[before.size..],
   }
+}
+
+fn has_part(derivation: Derivation, part: Str, edit asked: List<Text>) -> Bool {
+  text = spelling(expressions(), derivation)
+  asked.push(text)
+  text.contains(part)
 }
 
 test "with no stand-ins, the result and the calls are those of plain shrinking" {
@@ -121,7 +106,7 @@ test "the pass goes inside a subtree whose stand-in is too large" {
 }
 
 test "what a quota keeps is filled too" {
-  expect outcome_under(Quota { rules: [1], least: 2 }, "((b+1)+(1+b))", "", [atom_a]) == Outcome {
+  expect outcome("((b+1)+(1+b))", "", [atom_a], under: Quota { rules: [1], least: 2 }) == Outcome {
     shrunk: "(null+(null+null))",
     filled: "(a+(a+a))",
     asked: ["(a+(null+null))", "(a+(a+null))", "(a+(a+a))"],
@@ -129,14 +114,14 @@ test "what a quota keeps is filled too" {
 }
 
 test "a swap that misses a quota is skipped, with no call" {
-  expect outcome_under(Quota { rules: [5], most: 1 }, "(b+(1+b))", "+", [atom_a])
+  expect outcome("(b+(1+b))", "+", [atom_a], under: Quota { rules: [5], most: 1 })
     == Outcome { shrunk: "(null+null)", filled: "(a+null)", asked: ["(a+null)"] }
-  expect outcome_under(Quota { rules: [2], least: 1 }, "(b+(null+b))", "+", [atom_a])
+  expect outcome("(b+(null+b))", "+", [atom_a], under: Quota { rules: [2], least: 1 })
     == Outcome { shrunk: "(null+null)", filled: "(a+null)", asked: ["(a+null)"] }
 }
 
 test "a stand-in with a banned rule is never used, and the pass goes inside its subtree" {
-  expect outcome_under(Quota { rules: [8], most: 0 }, "(b+(0+b))", "+", [just_one, atom_a])
+  expect outcome("(b+(0+b))", "+", [just_one, atom_a], under: Quota { rules: [8], most: 0 })
     == Outcome { shrunk: "(null+null)", filled: "(a+a)", asked: ["(a+null)", "(a+a)"] }
 }
 
