@@ -56,18 +56,21 @@ fn compare_on_samples(grammar: Grammar<Char>, seed: u32) {
   }
 }
 
-test "the calls are the slow model's, with many names" (seed: u32) {
+test "shrinking's calls are the slow model's, with many names" (seed: u32) {
   compare_on_samples(roomy(seed), seed)
 }
 
-test "the calls are the slow model's, with many rules for a name" (seed: u32) {
+test "shrinking's calls are the slow model's, with many rules for a name" (seed: u32) {
   compare_on_samples(crowded(seed), seed)
 }
 
-test "the calls are the slow model's, with rules that are alike" (seed: u32) {
+test "shrinking's calls are the slow model's, with many rules of one kind" (seed: u32) {
   compare_on_samples(repetitive(seed), seed)
 }
 
-test "the calls are the slow model's, with cycles and dead ends" (sketches: Sketches, seed: u32) {
+test "shrinking's calls are the slow model's, with cycles and dead ends" (
+  sketches: Sketches,
+  seed: u32,
+) {
   compare_on_samples(sketches.grammar(), seed)
 }

@@ -2,7 +2,7 @@ import derivations { Natural, Numbering, Piece, Rule }
 import ./grammars { Sketches, arithmetic, brackets, grammar_of, roomy, spelling }
 import ./slow
 
-test "counts and spellings agree with slow enumeration" (sketches: Sketches) {
+test "counts and spellings agree with slow enumeration in cyclic grammars" (sketches: Sketches) {
   grammar = sketches.grammar()
   numbering = Numbering(grammar, 5)
   for size in 0..=5 {
@@ -13,7 +13,7 @@ test "counts and spellings agree with slow enumeration" (sketches: Sketches) {
   }
 }
 
-test "so do those of grammars with many names and long rules" (seed: u32) {
+test "counts, spellings and folds agree with slow enumeration, with long rules" (seed: u32) {
   grammar = roomy(seed)
   sizes = slow.enumerate_sizes(grammar.rules)
   numbering = Numbering(grammar, sizes.size - 1)

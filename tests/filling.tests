@@ -43,11 +43,15 @@ fn compare_on_samples(seed: u32, has_quotas: Bool) {
   }
 }
 
-test "the result and the calls are plain shrinking's, and then the slow pass's" (seed: u32) {
+test "with stand-ins, the result and calls are shrinking's, then the slow pass's" (seed: u32) {
   compare_on_samples(seed, has_quotas: false)
 }
 
-test "that holds under quotas too" (seed: u32) { compare_on_samples(seed, has_quotas: true) }
+test "with stand-ins and quotas, the result and calls are shrinking's, then the slow pass's" (
+  seed: u32,
+) {
+  compare_on_samples(seed, has_quotas: true)
+}
 
 fn first_bad(grammar: Grammar<Char>, stand_ins: [Derivation]) -> StandInRefusal? {
   names = stand_ins.map(stand_in => slow.name_derived(grammar.rules, stand_in.rules))

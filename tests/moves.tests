@@ -91,7 +91,7 @@ test "each subtree is replaced by those of its name that are 1, 2, 4, 8… repea
   }
 }
 
-test "shrinking the result again changes nothing" (seed: u32) {
+test "shrinking a shrunk derivation changes nothing" (seed: u32) {
   grammar = with_few_leaves(seed)
   var rng = random.new(seed)
   for original in largest_samples(grammar, edit rng, max_size, count: 3) {

@@ -19,7 +19,7 @@ test "the numbers below the count give every derivation once" (sketches: Sketche
   }
 }
 
-test "large numbers come back" (words: [u64; 3]) {
+test "a large number comes back from its derivation" (words: [u64; 3]) {
   grammar = grammar_of(["S=", "S=a", "S=SS", "S=[SAS]", "A=S", "A=A", "A=b"])
   numbering = Numbering(grammar, 70)
   count = numbering.count(70)

@@ -14,7 +14,7 @@ fn expect_counts(grammar: Grammar<Char>, list: [Quota], sizes: [List<slow.Found>
   expect numbering.sizes() == with_any
 }
 
-test "counts match the slow model in cyclic and ambiguous grammars" (
+test "counts under quotas match the slow model in cyclic and ambiguous grammars" (
   sketches: Sketches,
   seed: u32,
 ) {
@@ -23,7 +23,7 @@ test "counts match the slow model in cyclic and ambiguous grammars" (
   expect_counts(grammar, quotas_for(grammar, seed), sizes)
 }
 
-test "counts match the slow model in grammars with long rules" (seed: u32) {
+test "counts under quotas match the slow model in grammars with long rules" (seed: u32) {
   grammar = roomy(seed)
   expect_counts(grammar, quotas_for(grammar, seed), slow.enumerate_sizes(grammar.rules))
 }
@@ -44,7 +44,7 @@ test "quotas may share a rule and list one twice, in either order" {
   expect "{[8, 11, 14, 50].map(size => numbering.count(size))}" == "[8, 25, 84, 636438060]"
 }
 
-test "empty and cyclic rules are counted" {
+test "empty and cyclic rules are counted under quotas" {
   list = [Quota { rules: [2], least: 1 }, Quota { rules: [1], most: 1 }]
   numbering = QuotaNumbering(Quotas(grammar_of(["S=", "S=S", "S=SS"]), list), 8)
   expect "{List.filled_by(8, at => numbering.count(at + 1))}" == "[0, 0, 1, 3, 2, 10, 5, 35]"

@@ -38,7 +38,7 @@ test "only a valid derivation of a counted size that meets the quotas has a numb
   }) fails QuotaRefusal.missed(0, 3)
 }
 
-test "empty and cyclic rules keep their order" {
+test "empty and cyclic rules keep their order under quotas" {
   list = [Quota { rules: [2], least: 1 }, Quota { rules: [1], most: 1 }]
   numbering = QuotaNumbering(Quotas(grammar_of(["S=", "S=S", "S=SS"]), list), 4)
   expect first_few(numbering, 4, 3).map(each => each.rules)
@@ -65,7 +65,7 @@ fn expect_in_order(grammar: Grammar<Char>, list: [Quota], sizes: [List<slow.Foun
   }
 }
 
-test "numbers match the slow model in cyclic and ambiguous grammars" (
+test "numbers under quotas match the slow model in cyclic and ambiguous grammars" (
   sketches: Sketches,
   seed: u32,
 ) {
@@ -74,12 +74,12 @@ test "numbers match the slow model in cyclic and ambiguous grammars" (
   expect_in_order(grammar, quotas_for(grammar, seed), sizes)
 }
 
-test "numbers match the slow model in grammars with long rules" (seed: u32) {
+test "numbers under quotas match the slow model in grammars with long rules" (seed: u32) {
   grammar = roomy(seed)
   expect_in_order(grammar, quotas_for(grammar, seed), slow.enumerate_sizes(grammar.rules))
 }
 
-test "the order is the plain one at sizes that can't be enumerated" (seed: u32) {
+test "quotas keep the plain order at sizes that can't be enumerated" (seed: u32) {
   grammar = roomy(seed)
   list = quotas_for(grammar, seed)
   (plain, numbering) = (Numbering(grammar, 24), QuotaNumbering(Quotas(grammar, list), 24))
@@ -121,7 +121,7 @@ test "quotas that exclude nothing change no number, and no sample from the same 
   }
 }
 
-test "a sample takes one draw, however rare the derivations are" {
+test "a sample takes one draw, however few derivations meet the quotas" {
   // Of the 2^100 derivations, two meet these.
   grammar = grammar_of(["S=A", "S=aS", "S=bS", "A=x", "A=y"])
   numbering = QuotaNumbering(Quotas(grammar, [Quota { rules: [1], most: 0 }]), 101)
@@ -149,7 +149,7 @@ test "under a ban, a sample asks for bits only if there's a choice left" {
 
 data OutOfBits {}
 
-test "a sample is refused as it is without quotas" {
+test "a sample under quotas is refused for the same reasons as one without" {
   banned = QuotaNumbering(Quotas(sums(), [Quota { rules: [2, 3], most: 0 }]), 8)
   expect banned.sample(8, () => 0) fails Refusal.no_derivations(8)
   expect with_one_two().sample(11, () => 0) fails Refusal.too_large(11, 8)
@@ -157,7 +157,7 @@ test "a sample is refused as it is without quotas" {
   expect with_one_two().sample(8, () => fail OutOfBits {}) fails OutOfBits {}
 }
 
-test "long stretches of rules that are alike keep their order" (seed: u32) {
+test "under quotas, long stretches of rules of one kind keep their order" (seed: u32) {
   var rng = random.new(seed)
   letters = List.filled(each(63, 64, 65, 200), "C=x")
   grammar = grammar_of(["S=C", "S=SS"].list() + letters + ["C=S"] + letters)

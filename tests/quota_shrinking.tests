@@ -30,7 +30,7 @@ test "shrinking keeps the uses that a quota needs" {
   expect spelling(sums(), quotas.shrink(original, _ => true)) == "(2+2)"
 }
 
-test "a start that's invalid or misses a quota is refused before the test is called" {
+test "shrinking refuses what's invalid or misses a quota, before it calls the test" {
   quotas = Quotas(sums(), [
     Quota { rules: [1] },
     Quota { rules: [3], least: 2 },
@@ -46,7 +46,7 @@ test "a start that's invalid or misses a quota is refused before the test is cal
 
 data Crashed {}
 
-test "a start that passes is refused, and a failure of the test itself is passed on" {
+test "under quotas, shrinking refuses what passes, and passes on a failure of the test itself" {
   quotas = Quotas(sums(), [Quota { rules: [3], least: 1 }])
   sum = Derivation { rules: [1, 0, 2, 0, 3] }
   expect quotas.shrink(sum, _ => false) fails Refusal.does_not_fail

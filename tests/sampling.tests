@@ -52,6 +52,6 @@ test "bits that are stuck give an answer or a refusal, and never a hang" {
 
 data OutOfBits {}
 
-test "a failure of the user's source is passed on" {
+test "a failure of the user's source of bits is passed on" {
   expect Numbering(arithmetic(), 9).sample(9, () => fail OutOfBits {}) fails OutOfBits {}
 }

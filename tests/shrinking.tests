@@ -3,7 +3,7 @@ import random
 import ./grammars { Sketches, arithmetic, brackets, grammar_of, spelling }
 import ./helpers { largest_samples }
 
-test "whatever the test says, the result is the last derivation that failed it" (
+test "whatever the test says, shrinking returns the last derivation that failed it" (
   sketches: Sketches,
   seed: u32,
 ) {
@@ -23,7 +23,7 @@ test "whatever the test says, the result is the last derivation that failed it" 
   }
 }
 
-test "if everything fails, the result has the smallest size" (sketches: Sketches) {
+test "if everything fails, shrinking reaches the smallest size" (sketches: Sketches) {
   grammar = sketches.grammar()
   numbering = Numbering(grammar, 12)
   for size in numbering.sizes() {
@@ -51,7 +51,7 @@ fn shrunk_around(grammar: Grammar<Char>, size: Size, part: Str, seed: Int) -> Te
   fail NeverSampled {}
 }
 
-test "all that a failure doesn't need is taken away" {
+test "shrinking takes away all that a failure doesn't need" {
   seed = each(0..10)
   expect shrunk_around(arithmetic(), 61, "3*2", seed) == "3*2"
   expect shrunk_around(arithmetic(), 61, "*(", seed) == "1*(1)"
@@ -94,7 +94,7 @@ test "there's nothing to shrink in a derivation that's invalid or passes" {
   expect brackets().shrink(Derivation { rules: [0] }, _ => false) fails Refusal.does_not_fail
 }
 
-test "a failure of the test itself is passed on" {
+test "shrinking passes on a failure of the test itself" {
   pair = Derivation { rules: [1, 0, 0] }
   expect brackets()
     .shrink(pair, next => if next == pair { true } else { fail Crashed {} }) fails Crashed {}

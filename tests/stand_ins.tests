@@ -65,7 +65,7 @@ test "what doesn't matter is filled with the stand-in, from the left" {
     == Outcome { shrunk: "(null+null)", filled: "(a+a)", asked: ["(a+null)", "(a+a)"] }
 }
 
-test "a null that matters stays" {
+test "a null that matters isn't swapped for the stand-in" {
   expect outcome("((null+b)+1)", "null+", [atom_a])
     == Outcome { shrunk: "(null+null)", filled: "(null+a)", asked: ["(a+null)", "(null+a)"] }
 }
@@ -105,7 +105,7 @@ test "the pass goes inside a subtree whose stand-in is too large" {
     == Outcome { shrunk: "null", filled: "a", asked: ["a"] }
 }
 
-test "what a quota keeps is filled too" {
+test "what a quota keeps is filled with the stand-in" {
   expect outcome("((b+1)+(1+b))", "", [atom_a], under: Quota { rules: [1], least: 2 }) == Outcome {
     shrunk: "(null+(null+null))",
     filled: "(a+(a+a))",
@@ -168,7 +168,7 @@ test "a bad stand-in is refused before a missed quota" {
   ) fails QuotaRefusal.missed(0, 0)
 }
 
-test "there's still nothing to shrink in a derivation that's invalid or passes" {
+test "with stand-ins, a derivation that's invalid or passes is refused" {
   grammar = expressions()
   expect grammar.shrink_with_stand_ins(atom_a, [atom_a], _ => true) fails Refusal.invalid_derivation
   expect grammar.shrink_with_stand_ins(just_one, [atom_a], _ => false) fails Refusal.does_not_fail
@@ -176,7 +176,7 @@ test "there's still nothing to shrink in a derivation that's invalid or passes" 
 
 data Crashed {}
 
-test "a failure of the test during the pass is passed on" {
+test "a failure of the test on a stand-in is passed on" {
   expect expressions().shrink_with_stand_ins(just_one, [a_plus_a, atom_a], next => {
     if next == parsed("a") { fail Crashed {} }
     true
@@ -189,7 +189,7 @@ const two_plus_two = Derivation { rules: [1, 0, 3, 0, 3] }
 
 fn sums_with_a_plus() -> Quotas { Quotas(sums(), [Quota { rules: [1], least: 1 }]) }
 
-test "under quotas, stand-ins don't save a derivation that's invalid or passes" {
+test "with stand-ins and quotas, a derivation that's invalid or passes is refused" {
   quotas = sums_with_a_plus()
   unfinished = Derivation { rules: [1, 0, 3] }
   expect quotas.shrink_with_stand_ins(
@@ -204,7 +204,7 @@ test "under quotas, stand-ins don't save a derivation that's invalid or passes" 
   ) fails Refusal.invalid_derivation
 }
 
-test "under quotas, a failure of the test during the pass is passed on" {
+test "under quotas, a failure of the test on a stand-in is passed on" {
   var asked = List<Text>()
   expect sums_with_a_plus().shrink_with_stand_ins(one_plus_one, [digit_two], next => {
     asked.push(spelling(sums(), next))
