@@ -1,6 +1,7 @@
 // Runs each call on sizes that are too slow for a plain test, and prints how long each takes.
 import derivations { Derivation, Grammar, Natural, Numbering, Piece, Rule }
 import random
+import ./timing { Run, check, timed }
 
 fn arithmetic() -> Grammar<Char> {
   Grammar("sum", [
@@ -41,7 +42,7 @@ fn long_rule(names: Size) {
     Rule("cell", [:token('y')]),
   ])
 
-  numbering = timed("count", () => Numbering(grammar, names + 1))
+  numbering = timed("  count", () => Numbering(grammar, names + 1))
   check(numbering.count(names + 1).bit_width() == names + 1, "each name doubles the count")
   second = numbering.derivation(names + 1, Natural(1))
   check(
@@ -51,35 +52,24 @@ fn long_rule(names: Size) {
   check(numbering.number(second) == Natural(1), "its number comes back")
 }
 
-fn check(holds: Bool, rule: Str) {
-  if not holds { panic("it isn't true that {rule}") }
-}
-
-fn timed<T: Owned, E>(label: Str, work: fn() -> T fails E) -> T fails E {
-  start = Clock.monotonic()
-  answer = work()
-  Console.print("  {label}: {Clock.monotonic() - start}")
-  answer
-}
-
 fn exercise(title: Str, grammar: Grammar<Char>, size: Size, samples: Size) {
   Console.print("{title}, at size {size}")
-  numbering = timed("count", () => Numbering(grammar, size))
+  numbering = timed("  count", () => Numbering(grammar, size))
   count = numbering.count(size)
   check(Natural.parse("{count}") == count, "a count reads back")
 
   var rng = random.new(2)
-  found = timed("sample {samples}", () => {
+  found = timed("  sample {samples}", () => {
     List.filled_by(samples, _ => numbering.sample(size, () => rng.next()))
   })
 
-  numbers = timed("number them", () => found.map(derivation => numbering.number(derivation)))
+  numbers = timed("  number them", () => found.map(derivation => numbering.number(derivation)))
   for at, derivation in found {
     check(numbering.derivation(size, numbers[at]) == derivation, "a number gives its derivation")
     check(grammar.fold(derivation, count_rules) == size, "a sample has the size that was asked for")
   }
 
-  shrunk = timed("shrink one", () => grammar.shrink(found[0], next => has_y(grammar, next)))
+  shrunk = timed("  shrink one", () => grammar.shrink(found[0], next => has_y(grammar, next)))
   check(has_y(grammar, shrunk) and shrunk.size() < 20, "little is left after shrinking")
 }
 
@@ -95,16 +85,11 @@ fn count_rules(_rule: Rule<Char>, pieces: [Piece<Char, Int>]) -> Int {
 fn shrink_by_size(size: Size) {
   Console.print("A test that only half of size {size} fails")
   grammar = arithmetic()
-  var rng = random.new(3), tests = 0
+  var rng = random.new(3)
   original = Numbering(grammar, size).sample(size, () => rng.next())
-  shrunk = timed("shrink", () => {
-    grammar.shrink(original, next => {
-      tests += 1
-      next.size() >= size / 2
-    })
-  })
-
-  Console.print("  {tests} tests")
+  var run = Run("  shrink")
+  shrunk = grammar.shrink(original, next => run.count(next.size() >= size / 2))
+  _ = run.finish()
   check(size / 2 <= shrunk.size() < size / 2 + 3, "shrinking stops where the test does")
 }
 
@@ -118,22 +103,17 @@ fn fill_a_row(cells: Size) {
   ])
 
   row = Derivation { rules: [Size(0)] + List.filled(cells, Size(1)) }
-  var tests = 0
-  filled = timed("shrink and fill", () => {
-    grammar.shrink_with_stand_ins(row, [Derivation { rules: [2] }], _ => {
-      tests += 1
-      true
-    })
-  })
-
+  var run = Run("  shrink and fill")
+  filled = grammar.shrink_with_stand_ins(row, [Derivation { rules: [2] }], _ => run.count(true))
+  _ = run.finish()
   check(grammar.tokens(filled) == List.filled(cells, 'y'), "every cell is filled")
-  check(tests == 1 + cells, "each cell takes one test")
+  check(run.calls == 1 + cells, "each cell takes one test")
 }
 
 fn fill_with_a_deep_stand_in(size: Size) {
   Console.print("A stand-in of size {size}")
   list = Derivation { rules: List.filled(size - 1, Size(1)) + [0] }
-  filled = timed("shrink and fill", () => deep().shrink_with_stand_ins(list, [list], _ => true))
+  filled = timed("  shrink and fill", () => deep().shrink_with_stand_ins(list, [list], _ => true))
   check(filled == list, "the stand-in takes the place of the shortest list")
 }
 

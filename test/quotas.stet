@@ -2,6 +2,7 @@
 // times.
 import derivations { Derivation, Grammar, Natural, Quota, QuotaNumbering, Quotas, Rule, Symbol }
 import random
+import ./timing { Run, check, timed }
 
 const sql: List<Text> = [
   "query → select | query UNION select",
@@ -45,10 +46,6 @@ fn symbol_of(word: Str, names: [Str]) -> Symbol<Text> {
   if names.has(word) { :name(word) } else { :token(word) }
 }
 
-fn check(holds: Bool, rule: Str) {
-  if not holds { panic("it isn't true that {rule}") }
-}
-
 fn aim_at_sql() {
   grammar = grammar_of(sql)
   arithmetic: List<Size> = [39, 40, 42, 43, 48]
@@ -58,14 +55,15 @@ fn aim_at_sql() {
     Quota { rules: arithmetic, most: 4 },
   ])
 
-  start = Clock.monotonic()
-  numbering = QuotaNumbering(quotas, 100)
-  counting = Clock.monotonic() - start
+  Console.print("SQL at size 100")
+  both = Run("  in all")
+  numbering = timed("  count", () => QuotaNumbering(quotas, 100))
   var rng = random.new(1)
-  samples = List.filled_by(1000, _ => numbering.sample(100, () => rng.next()))
-  took = Clock.monotonic() - start
-  Console.print("SQL at size 100\n  count: {counting}\n  sample 1000: {took - counting}")
-  check(took < 10s, "counting and sampling take under 10 seconds")
+  samples = timed("  sample 1000", () => {
+    List.filled_by(1000, _ => numbering.sample(100, () => rng.next()))
+  })
+
+  check(both.finish() < 10s, "counting and sampling take under 10 seconds")
 
   for sample in samples {
     words = grammar.tokens(sample)
@@ -114,12 +112,11 @@ fn fill_with_a_column(grammar: Grammar<Text>, quotas: Quotas, query: Derivation)
 fn exercise(title: Str, lines: [Text], list: [Quota], size: Size, samples: Size) {
   Console.print("{title}, at size {size}")
   quotas = Quotas(grammar_of(lines), list)
-  start = Clock.monotonic()
-  numbering = QuotaNumbering(quotas, size)
-  counted = Clock.monotonic()
+  numbering = timed("  count", () => QuotaNumbering(quotas, size))
   var rng = random.new(2)
-  found = List.filled_by(samples, _ => numbering.sample(size, () => rng.next()))
-  Console.print("  count: {counted - start}\n  sample {samples}: {Clock.monotonic() - counted}")
+  found = timed("  sample {samples}", () => {
+    List.filled_by(samples, _ => numbering.sample(size, () => rng.next()))
+  })
 
   check(found.all(sample => sample.size() == size and quotas.are_met_by(sample)), "samples fit")
   check(numbering.derivation(size, numbering.number(found[0])) == found[0], "a number comes back")

@@ -1,13 +1,12 @@
 // Times the package on texts and pictures, whose grammars have very many rules or very long ones.
 import derivations { Derivation, Grammar, Numbering, Quota, QuotaNumbering, Quotas, Rule, Symbol }
 import random
-import unix
+import ./timing { Run, check, timed }
 
-const limit = 20s
-
-fn check(holds: Bool, rule: Str) {
-  if not holds { panic("it isn't true that {rule}") }
-}
+// How many characters there are in each of these sets.
+const ascii = 128
+const basic_plane = 65_536
+const all_of_unicode = 1_114_112
 
 // Rule 2 + c is for the character c.
 fn texts(characters: Size) -> Grammar<Size> {
@@ -22,6 +21,7 @@ fn text_of(characters: [Size]) -> Derivation {
   Derivation { rules: rules + [0] }
 }
 
+// The step is odd and large, so neighbors are far apart and every character gets a turn.
 fn mixed(length: Size, characters: Size) -> List<Size> {
   List.filled_by(length, at => (40_503 * at + 1) % characters)
 }
@@ -40,30 +40,6 @@ fn picture_of(pixels: Size, grey_at: fn(Size) -> Size) -> Derivation {
   Derivation { rules: [Size(1)] + List<Size>.filled_by(pixels, at => 4 + grey_at(at)) }
 }
 
-// The scripts run side by side, so the clock on the wall would count the others' work too.
-fn cpu_time() -> Duration {
-  Duration.from_ms(unix.Process.read_clock(:thread) / 1_000_000)
-}
-
-// One run, which has to keep to the limit. That includes the time in the tests below, which is
-// short.
-type Run { title: Text, start: Duration, calls: Int = 0 }
-
-fn Run.new(title: Str) -> Run { Run { title, start: cpu_time() } }
-
-fn Run.time(self) -> Duration {
-  time = cpu_time() - @start
-  if time > limit { panic("{@title} took {time}") }
-  time
-}
-
-fn Run.count(edit self, answer: Bool) -> Bool {
-  @calls += 1
-  answer
-}
-
-fn Run.report(self) { Console.print("{@title}: {@time()}, {@calls} calls") }
-
 data Outcome { shrunk: Derivation, calls: Int }
 
 fn shrink(
@@ -74,7 +50,7 @@ fn shrink(
 ) -> Outcome {
   var run = Run(title)
   shrunk = grammar.shrink(given, next => run.count(still_fails(next)))
-  run.report()
+  _ = run.finish()
   Outcome { shrunk, calls: run.calls }
 }
 
@@ -86,7 +62,7 @@ fn shrink_under(
 ) -> Outcome {
   var run = Run(title)
   shrunk = quotas.shrink(given, next => run.count(still_fails(next)))
-  run.report()
+  _ = run.finish()
   Outcome { shrunk, calls: run.calls }
 }
 
@@ -121,21 +97,22 @@ fn has_all(text: Derivation, characters: [Size]) -> Bool {
 
 fn three_characters() {
   three: List<Size> = [55_296, 56_320, 65_535]
-  given = text_of(mixed(50, 65_536) + three + mixed(47, 65_536))
-  shrink("Three characters", texts(65_536), given, next => has_all(next, three))
+  given = text_of(mixed(50, basic_plane) + three + mixed(47, basic_plane))
+  shrink("Three characters", texts(basic_plane), given, next => has_all(next, three))
     .check_is(text_of(three), 354_343)
   shrink_under(
     "The same, not all ASCII",
-    one_from(128, 65_536),
+    one_from(ascii, basic_plane),
     given,
     next => has_all(next, three),
   ).check_is(text_of(three), 354_338)
 }
 
 fn count_unicode() {
-  run = Run("Counting all of Unicode")
-  count = QuotaNumbering(one_from(65_536, 1_114_112), 21).count(21)
-  run.report()
+  count = timed("Counting all of Unicode", () => {
+    QuotaNumbering(one_from(basic_plane, all_of_unicode), 21).count(21)
+  })
+
   check(
     "{count}" == "2946378386353865298115072087633797803356834898256961625653248",
     "the count is exact",
@@ -143,26 +120,31 @@ fn count_unicode() {
 }
 
 fn sample_texts() {
-  run = Run("Counting and 100 samples, not all ASCII")
-  numbering = QuotaNumbering(one_from(128, 65_536), 201)
-  var rng = random.new(1)
-  samples = List.filled_by(100, _ => numbering.sample(201, () => rng.next()))
-  run.report()
+  samples = timed("Counting and 100 samples, not all ASCII", () => {
+    numbering = QuotaNumbering(one_from(ascii, basic_plane), 201)
+    var rng = random.new(1)
+    List.filled_by(100, _ => numbering.sample(201, () => rng.next()))
+  })
+
   check(
     samples[99].rules[..6] == [1, 51_735, 1, 43_778, 1, 23_965],
     "the same bits give the same samples",
   )
 }
 
-// A list of items. An item has very many short rules, or a few very long ones, and the other names
-// have three rules each, with no children.
-type Drawn { rules: List<Rule<Size>>, given: Derivation, items: Size }
+// A list of items. An item has very many short rules, or a few very long ones. Their children are
+// leaves, whose rules have no children. The list's rules come first, then the leaves', and the
+// item's are from first_item on.
+type Drawn { rules: List<Rule<Size>>, first_item: Size, given: Derivation, items: Size }
+
+const rules_per_leaf = 3
 
 fn Drawn.new(seed: Int, has_long_rules: Bool) -> Drawn {
   var rng = random.new(seed)
   var rules: List<Rule<Size>> = [Rule("list", []), Rule("list", [:name("item"), :name("list")])]
   leaves = if has_long_rules { [1, 2, 1000][rng.below(3)] } else { 2 }
-  for at in 0..3 * leaves { rules.push(Rule("{at / 3}", [:token(at)])) }
+  first_leaf = rules.size
+  for at in 0..rules_per_leaf * leaves { rules.push(Rule("{at / rules_per_leaf}", [:token(at)])) }
 
   bodies = List.filled_by(2 + rng.below(2), _ => {
     length = if has_long_rules { 2000 + rng.below(2) } else { rng.below(3) }
@@ -182,10 +164,12 @@ fn Drawn.new(seed: Int, has_long_rules: Bool) -> Drawn {
   for _ in 0..items {
     choice = rng.below(item_rules)
     applied.extend([1, first_item + choice])
-    for leaf in bodies[body_of[choice]] { applied.push(2 + 3 * leaf + rng.below(3)) }
+    for leaf in bodies[body_of[choice]] {
+      applied.push(first_leaf + rules_per_leaf * leaf + rng.below(rules_per_leaf))
+    }
   }
 
-  Drawn { rules, given: Derivation { rules: applied + [0] }, items }
+  Drawn { rules, first_item, given: Derivation { rules: applied + [0] }, items }
 }
 
 // Most of the items have to stay. If there's just one, so does its last rule.
@@ -195,10 +179,14 @@ fn Drawn.still_fails(self, next: Derivation) -> Bool {
 }
 
 // Each call of the user's test takes a whole derivation to be built. Whatever the grammar and the
-// quotas are like, shrinking shouldn't take much more time than that needs.
-fn Run.check_follows_calls(self, given: Derivation) {
-  @report()
-  check(@time() < 3s + 1us * (@calls * given.size() / 50), "the time follows the calls")
+// quotas are like, shrinking shouldn't take much more time than that needs. The times allowed are
+// several times those measured, so that a slow machine passes.
+const time_to_read_the_grammar = 3s
+const rules_built_per_microsecond = 50
+
+fn check_follows_calls(run: Run, given: Derivation) {
+  building = 1us * (run.calls * given.size() / rules_built_per_microsecond)
+  check(run.finish() < time_to_read_the_grammar + building, "the time follows the calls")
 }
 
 fn time_follows_calls(seed: Int, has_long_rules: Bool) {
@@ -206,12 +194,12 @@ fn time_follows_calls(seed: Int, has_long_rules: Bool) {
   grammar = Grammar("list", drawn.rules)
   var run = Run("Drawn grammar {seed}, of {drawn.rules.size} rules")
   _ = grammar.shrink(drawn.given, next => run.count(drawn.still_fails(next)))
-  run.check_follows_calls(drawn.given)
+  check_follows_calls(run, drawn.given)
 }
 
 // Lists a long stretch of the items' rules, or every second or third one in it, in any order.
 fn Drawn.many_rules(self, edit rng: random.Rng) -> List<Size> {
-  (from, step) = (8 + rng.below(2) * rng.below(20_000), 1 + rng.below(3))
+  (from, step) = (@first_item + rng.below(2) * rng.below(20_000), 1 + rng.below(3))
   var rules = List<Size>.filled_by((70_000 + rng.below(10_000)) / step, at => from + at * step)
   rng.shuffle(edit rules)
   rules
@@ -227,6 +215,13 @@ fn Drawn.tight_quotas(self, edit rng: random.Rng) -> List<Quota> {
   bans + [if rng.chance(0.5) { Quota { rules, least: uses } } else { Quota { rules, most: uses } }]
 }
 
+// A sample of this size has about ten items, and so as many choices among an item's many rules.
+const sample_size = 37
+const sample_count = 40
+
+// Allows for the machine's noise when two short runs are compared.
+const slack = 2s
+
 fn time_follows_cost(seed: Int) {
   drawn = Drawn(seed, has_long_rules: false)
   grammar = Grammar("list", drawn.rules)
@@ -234,28 +229,30 @@ fn time_follows_cost(seed: Int) {
   list = drawn.tight_quotas(edit rng)
   var run = Run("Drawn grammar {seed}, under {list.size} quotas")
   _ = Quotas(grammar, list).shrink(drawn.given, next => run.count(drawn.still_fails(next)))
-  run.check_follows_calls(drawn.given)
+  check_follows_calls(run, drawn.given)
 
   plain = Run("  counted, sampled and numbered")
-  all = Numbering(grammar, 37)
-  for _ in 0..40 { _ = all.number(all.sample(37, () => rng.next())) }
-  plain.report()
-  allowed = 2s + plain.time() * 4
+  all = Numbering(grammar, sample_size)
+  for _ in 0..sample_count { _ = all.number(all.sample(sample_size, () => rng.next())) }
+  plain_time = plain.finish()
 
   aimed = Run("  the same at a cost of 2")
   one = Quota { rules: drawn.many_rules(edit rng), least: 1 }
-  some_of = QuotaNumbering(Quotas(grammar, list[..list.size - 1] + [one]), 37)
-  for _ in 0..40 { _ = some_of.number(some_of.sample(37, () => rng.next())) }
-  aimed.report()
-  check(aimed.time() < allowed, "the time follows the square of the cost")
+  some_of = QuotaNumbering(Quotas(grammar, list[..list.size - 1] + [one]), sample_size)
+  for _ in 0..sample_count {
+    _ = some_of.number(some_of.sample(sample_size, () => rng.next()))
+  }
+
+  allowed = slack + plain_time * (one.cost() * one.cost())
+  check(aimed.finish() < allowed, "the time follows the square of the cost")
 }
 
 fn main() {
   for seed in 0..16 { time_follows_calls(seed, has_long_rules: seed % 2 == 0) }
   for seed in 0..6 { time_follows_cost(seed) }
 
-  overflow(65_536, 1100, 1024, calls: 21_570)
-  overflow(256, 10_000, 8192, calls: 221_258)
+  overflow(characters: basic_plane, length: 1100, room: 1024, calls: 21_570)
+  overflow(characters: 256, length: 10_000, room: 8192, calls: 221_258)
   one_grey_pixel()
   three_characters()
   count_unicode()
