@@ -7,7 +7,7 @@ import ./counts { nth_share }
 import ./order { turn_for }
 import ./quota { meets_all }
 import ./quotas { Quotas }
-import ./skeleton { Skeleton, is_subtree, left_after, start, starts_from_start }
+import ./skeleton { Skeleton, is_subtree, left_after, start }
 import ./tallies {
   is_tally, no_rules_are_zero, suffices, sum_of, sums_regroup, tallies_add_up, tally_of,
   the_tally_decides, zero_adds_nothing,

@@ -4,7 +4,7 @@ part proofs/grammar
 import ./quota_index { QuotaIndex }
 import ./refusal { Refusal, StandInRefusal }
 import ./shrinking { ask }
-import ./skeleton { Derivation, Shape, Skeleton }
+import ./skeleton { Derivation, Shape, Skeleton, left_after }
 import ./stand_ins { StandIns, are_good }
 
 // A name is a nonterminal, and a token is a terminal.
@@ -143,7 +143,7 @@ pub fn Grammar.fold<Token: Owned + Copy, Value: Owned, E>(
   var values = List<Value>()
   for step, rule in reverse derivation.rules {
     // There's a value for each name that the earlier rules leave.
-    invariant @skeleton.names_left(derivation.rules[..step]) is some(names)
+    invariant left_after(@skeleton, [skeleton.start], derivation.rules[..step]) is some(names)
       and names.size == values.size
 
     prove derivation.rules[..step + 1][..step] == derivation.rules[..step]

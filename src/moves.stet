@@ -2,7 +2,7 @@
 part proofs/moves
 
 import ./quota_index { QuotaIndex }
-import ./skeleton { Skeleton, a_misfit_is_final, is_subtree, left_after, start, starts_from_start }
+import ./skeleton { Skeleton, a_misfit_is_final, is_subtree, left_after, start }
 import ./spares { Spares, are_subtrees }
 
 // A valid derivation's rules. The subtree that starts at a position is rules[at..ends[at]].

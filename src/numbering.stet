@@ -6,7 +6,7 @@ import ./grammar { Grammar }
 import ./natural { Natural }
 import ./order { Label, Subtree, fits, label_of, labels_of, parent_of, size_of }
 import ./refusal { Refusal }
-import ./skeleton { Derivation, Skeleton, start }
+import ./skeleton { Derivation, Skeleton, left_after, start }
 import ./uniform { bits_for, max_tries, pick, words_for, words_heard }
 
 // A grammar's counts, for every size up to max_size. It never changes once it's made.

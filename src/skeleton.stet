@@ -72,27 +72,16 @@ pub spec fn Skeleton.children_of(self, rule: Size) -> [Size] {
 // What it means to be a derivation: each rule fits the leftmost name that's left, and no name is
 // left at the end.
 pub spec fn Skeleton.derives(self, rules: [Size]) -> Bool {
-  @names_left(rules) is some(names) and names.is_empty()
+  left_after(self, [start], rules) is some(names) and names.is_empty()
 }
 
-// The names that these rules leave, last first, or none if one of them doesn't fit.
-pub spec fn Skeleton.names_left(self, rules: [Size]) -> [Size]? {
-  rule = rules.last() else return [start]
-  names = try @names_left(rules[..rules.size - 1])
-  shape = try @shapes.get(rule)
-  if names.last() == shape.name { names[..names.size - 1] + shape.children } else { none }
-}
-
-// Like Skeleton.names_left, but from any names.
+// The names that are left when these rules are applied to these names, or none if a rule doesn't
+// fit. Both lists of names are last first.
 pub spec fn left_after(skeleton: Skeleton, names: [Size], rules: [Size]) -> [Size]? {
   rule = rules.last() else return names
   left = try left_after(skeleton, names, rules[..rules.size - 1])
   shape = try skeleton.shapes.get(rule)
   if left.last() == shape.name { left[..left.size - 1] + shape.children } else { none }
-}
-
-pub proof fn starts_from_start(skeleton: Skeleton, rules: [Size]) {
-  claim skeleton.names_left(rules) == left_after(skeleton, [start], rules)
 }
 
 // Whether these rules are a whole derivation of the name.
@@ -107,7 +96,6 @@ pub spec fn is_subtree(skeleton: Skeleton, name: Size, rules: [Size]) -> Bool {
 pub fn Skeleton.is_valid(self, rules: [Size]) -> Bool {
   claim result == @derives(rules)
 
-  proof starts_from_start(self, rules)
   @is_whole(start, rules)
 }
 

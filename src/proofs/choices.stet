@@ -47,7 +47,6 @@ pub proof fn allowed_derivations_finish(quotas: Quotas, size: Size, rules: [Size
     == (rules.size == size and quotas.skeleton.derives(rules) and meets_all(quotas.list, rules))
 
   taking_follows_the_names(quotas.skeleton, [start], rules, rules.size)
-  starts_from_start(quotas.skeleton, rules)
   zero_adds_nothing(quotas.list, tally_of(quotas.list, rules))
   the_tally_decides(quotas.list, rules)
 }

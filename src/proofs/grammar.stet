@@ -53,9 +53,10 @@ proof fn tokens_have_no_names<Token: Owned>(symbols: [Symbol<Token>], positions:
 }
 
 proof fn skeleton_follows_rules<Token: Owned>(grammar: Grammar<Token>, applied: [Size]) {
-  claim (grammar.rewritten(applied) is none) == (grammar.skeleton.names_left(applied) is none)
+  spec left = left_after(grammar.skeleton, [skeleton.start], applied)
+  claim (grammar.rewritten(applied) is none) == (left is none)
   claim if grammar.rewritten(applied) is some(symbols) {
-    grammar.skeleton.names_left(applied) == names_in(symbols, grammar.positions)
+    left == names_in(symbols, grammar.positions)
   }
 
   if applied.last() is some(position) {
@@ -114,8 +115,6 @@ proof fn next_rule_replaces_the_name<Token: Owned>(
   claim grammar.rewritten(applied[..step + 1]) is some(symbols)
     and identical(symbols, done + grammar.rules[applied[step]].symbols + waiting)
 
-  skeleton.starts_from_start(grammar.skeleton, applied)
   skeleton.a_misfit_is_final(grammar.skeleton, [skeleton.start], applied, step + 1)
-  skeleton.starts_from_start(grammar.skeleton, applied[..step + 1])
   skeleton_follows_rules(grammar, applied[..step + 1])
 }

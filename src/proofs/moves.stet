@@ -42,7 +42,6 @@ proof fn each_rule_fits(skeleton: Skeleton, rules: [Size], at: Int) {
   claim left_after(skeleton, [start], rules[..at]) is some(left)
     and left.last() == skeleton.name_of(rules[at])
 
-  starts_from_start(skeleton, rules)
   a_misfit_is_final(skeleton, [start], rules, at + 1)
 }
 
@@ -62,7 +61,6 @@ proof fn the_next_child_follows(
   later = names[..names.size - 1]
   later_names_wait(skeleton, later, [skeleton.name_of(rules[at])], rules[at..end])
   one_part_then_another(skeleton, [start], rules[..at], rules[at..end])
-  starts_from_start(skeleton, rules[..end])
   if end < rules.size { each_rule_fits(skeleton, rules, end) }
 }
 
@@ -84,5 +82,4 @@ pub proof fn replacing_keeps_it_valid(
   a_subtree_takes_one_name(skeleton, [start], before, left, replacement)
   one_part_then_another(skeleton, [start], before + subtree, after)
   one_part_then_another(skeleton, [start], before + replacement, after)
-  starts_from_start(skeleton, tree.rules)
 }

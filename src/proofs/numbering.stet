@@ -3,7 +3,7 @@ part of numbering
 
 // Whether the stack has a subtree for each name that these rules leave.
 spec fn completes(skeleton: Skeleton, rules: [Size], stack: [Label]) -> Bool {
-  skeleton.names_left(rules) is some(names) and fits(skeleton, names, stack)
+  left_after(skeleton, [start], rules) is some(names) and fits(skeleton, names, stack)
 }
 
 proof fn splitting_is_undone(
