@@ -292,8 +292,8 @@ pub fn fill_by_any_test(
   }
 
   claim if succeeds { UsersTest.still_fails(result) returned true }
-  claim if not grammar.accepts(stand_ins) { fails and UsersTest.still_fails never called }
-  claim if fails and grammar.accepts(stand_ins) and grammar.derives(failing) {
+  claim if not grammar.accepts_stand_ins(stand_ins) { fails and UsersTest.still_fails never called }
+  claim if fails and grammar.accepts_stand_ins(stand_ins) and grammar.derives(failing) {
     UsersTest.still_fails(failing) returned false
   }
 
@@ -323,8 +323,8 @@ pub fn fill_under_quotas(
   }
 
   claim if succeeds { UsersTest.still_fails(result) returned true }
-  claim if not quotas.accept(stand_ins) { fails and UsersTest.still_fails never called }
-  claim if fails and quotas.accept(stand_ins) and quotas.allow(failing) {
+  claim if not quotas.accept_stand_ins(stand_ins) { fails and UsersTest.still_fails never called }
+  claim if fails and quotas.accept_stand_ins(stand_ins) and quotas.allow(failing) {
     UsersTest.still_fails(failing) returned false
   }
 
@@ -339,6 +339,16 @@ fn fill_under_quotas_by_users_test(
   claim hears_the_user()
 
   quotas.shrink_with_stand_ins(failing, stand_ins, candidate => UsersTest.still_fails(candidate))
+}
+
+// Users' claims may have the shorter names, so the laws above hold of those too.
+pub proof fn the_shorter_names_mean_the_same(
+  grammar: Grammar<Int>,
+  quotas: Quotas,
+  stand_ins: [Derivation],
+) {
+  claim grammar.accepts(stand_ins) == grammar.accepts_stand_ins(stand_ins)
+  claim quotas.accept(stand_ins) == quotas.accept_stand_ins(stand_ins)
 }
 
 pub fn no_stand_ins_add_nothing(

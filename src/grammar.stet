@@ -220,8 +220,14 @@ pub spec fn Grammar.rewritten<Token: Owned>(self, applied: [Size]) -> [Symbol<To
   none
 }
 
-pub spec fn Grammar.accepts<Token: Owned>(self, stand_ins: [Derivation]) -> Bool {
+// Whether each stand-in is a whole derivation of a name, and no two have the same name.
+pub spec fn Grammar.accepts_stand_ins<Token: Owned>(self, stand_ins: [Derivation]) -> Bool {
   are_good(@skeleton, stand_ins)
+}
+
+// Another name for accepts_stand_ins, which users' claims may have.
+pub spec fn Grammar.accepts<Token: Owned>(self, stand_ins: [Derivation]) -> Bool {
+  @accepts_stand_ins(stand_ins)
 }
 
 pub spec fn as_symbols<Token: Owned>(tokens: [Token]) -> [Symbol<Token>] {

@@ -110,8 +110,15 @@ pub fn Quotas.shrink_with_stand_ins<E>(
 
 // The terms that the claims use.
 
+// Whether the derivation is valid and meets every quota. It's are_met_by, for claims.
 pub spec fn Quotas.allow(self, derivation: Derivation) -> Bool {
   @skeleton.derives(derivation.rules) and meets_all(@list, derivation.rules)
 }
 
-pub spec fn Quotas.accept(self, stand_ins: [Derivation]) -> Bool { are_good(@skeleton, stand_ins) }
+// Means what Grammar.accepts_stand_ins does. A stand-in needn't meet any quota.
+pub spec fn Quotas.accept_stand_ins(self, stand_ins: [Derivation]) -> Bool {
+  are_good(@skeleton, stand_ins)
+}
+
+// Another name for accept_stand_ins, which users' claims may have.
+pub spec fn Quotas.accept(self, stand_ins: [Derivation]) -> Bool { @accept_stand_ins(stand_ins) }
