@@ -10,10 +10,8 @@ import ./derivations {
 }
 import ./src/natural { equal_by_value }
 import ./src/numbering { number_is_below_count, numbers_differ }
-import ./src/quota_index { QuotaIndex }
 import ./src/quota_numbering
 import ./src/shrinking { ask }
-import ./src/skeleton { Skeleton }
 import ./src/stand_ins { StandIns }
 import ./src/uniform { bits_for, exchanged, exchanging_is_fair, pick, words_for, words_heard }
 
@@ -351,29 +349,22 @@ pub proof fn the_shorter_names_mean_the_same(
   claim quotas.accept(stand_ins) == quotas.accept_stand_ins(stand_ins)
 }
 
-pub fn no_stand_ins_add_nothing(
-  skeleton: Skeleton,
-  quotas: QuotaIndex,
-  shrunk: Derivation,
-  max_size: Size,
-) -> Derivation {
-  require skeleton.is_valid(shrunk.rules), quotas.first_missed(shrunk.rules) is none
-  require shrunk.size() <= max_size
+pub fn no_stand_ins_add_nothing(quotas: Quotas, shrunk: Derivation, max_size: Size) -> Derivation {
+  require quotas.are_met_by(shrunk), shrunk.size() <= max_size
   claim succeeds and result == shrunk
   claim UsersTest.still_fails never called
 
-  StandIns(skeleton, [])
-    .fill(quotas, shrunk, max_size, candidate => UsersTest.still_fails(candidate))
+  StandIns(quotas, []).fill(shrunk, max_size, candidate => UsersTest.still_fails(candidate))
 }
 
 // The pass sees only a StandIns, so it can't tell two orders of one list apart.
 pub fn the_order_of_stand_ins_is_forgotten(
-  skeleton: Skeleton,
+  quotas: Quotas,
   a: [Derivation],
   b: [Derivation],
 ) -> ProofOnly<Bool> {
   claim if succeeds { result }
 
-  (from_a, from_b) = (StandIns(skeleton, a), StandIns(skeleton, b))
+  (from_a, from_b) = (StandIns(quotas, a), StandIns(quotas, b))
   proof_only(if is_permutation(a, b) { identical(from_a, from_b) })
 }

@@ -1,7 +1,7 @@
 // Grammars as users write them, and what can be done with a derivation without counting.
 part proofs/grammar
 
-import ./quota_index { QuotaIndex }
+import ./quotas { Quotas }
 import ./refusal { Refusal, StandInRefusal }
 import ./shrinking { ask }
 import ./skeleton { Derivation, Shape, Skeleton, left_after }
@@ -17,13 +17,18 @@ pub fn Rule.new(take name: Text, take symbols: List<Symbol<Token>>) -> Rule<Toke
   Rule { name, symbols }
 }
 
+// Shrinking always works under quotas, and they hold a skeleton. So a grammar keeps its own
+// skeleton in an empty list of them, and needn't copy it for each shrink.
 pub type Grammar<Token: Owned> {
   pub readonly rules: List<Rule<Token>>,
-  internal readonly skeleton: Skeleton,
+  no_quotas: Quotas,
   pub readonly start: ProofOnly<Text>,
   positions: ProofOnly<Map<Text, Size>>,
 }
-  claim is_skeleton_of(@skeleton, @start, @rules, @positions)
+  claim is_skeleton_of(@no_quotas.skeleton, @start, @rules, @positions)
+  claim @no_quotas.list.is_empty()
+
+internal fn Grammar.skeleton(self) -> read Skeleton { @no_quotas.skeleton }
 
 // Fails if a name is used but has no rule. If a misspelled name just derived nothing, part of the
 // language would silently go untested.
@@ -48,7 +53,7 @@ pub fn Grammar.new(start: Str, take rules: List<Rule<Token>>) -> Grammar<Token> 
   shapes = rules.map(rule => shape_of(rule, positions))
   Grammar {
     rules,
-    skeleton: Skeleton(positions.size, shapes),
+    no_quotas: Quotas.empty(Skeleton(positions.size, shapes)),
     start: proof_only(start),
     positions: proof_only(positions),
   }
@@ -81,7 +86,7 @@ fn position_of(name: Str, positions: Map<Text, Size>) -> Size {
 pub fn Grammar.is_valid(self, derivation: Derivation) -> Bool {
   claim result == @derives(derivation)
 
-  @skeleton.is_valid(derivation.rules)
+  @skeleton().is_valid(derivation.rules)
 }
 
 // Returns the string that a derivation spells.
@@ -143,11 +148,11 @@ pub fn Grammar.fold<Token: Owned + Copy, Value: Owned, E>(
   var values = List<Value>()
   for step, rule in reverse derivation.rules {
     // There's a value for each name that the earlier rules leave.
-    invariant left_after(@skeleton, [skeleton.start], derivation.rules[..step]) is some(names)
+    invariant left_after(@skeleton(), [skeleton.start], derivation.rules[..step]) is some(names)
       and names.size == values.size
 
     prove derivation.rules[..step + 1][..step] == derivation.rules[..step]
-    spec others = values.size - @skeleton.children_of(rule).size
+    spec others = values.size - @skeleton().children_of(rule).size
     var pieces = List<Piece<Token, Value>>()
     for at, symbol in @rules[rule].symbols {
       invariant values.size == others + names_in(@rules[rule].symbols[at..], @positions).size
@@ -176,7 +181,7 @@ pub fn Grammar.shrink<Token: Owned, E>(
 
   if not @is_valid(derivation) { fail Refusal.invalid_derivation }
   if not ask(derivation, still_fails) { fail Refusal.does_not_fail }
-  shrinking.shrink(@skeleton, QuotaIndex.empty(), derivation, still_fails)
+  shrinking.shrink(@no_quotas, derivation, still_fails)
 }
 
 // Shrinks, and then makes one pass that swaps each subtree for its name's stand-in if that still
@@ -191,14 +196,14 @@ pub fn Grammar.shrink_with_stand_ins<Token: Owned, E>(
   claim if succeeds { @derives(result) and result.size() <= derivation.size() }
   claim if succeeds { ask(result, _) returned true }
 
-  checked = StandIns(@skeleton, stand_ins)
-  checked.fill(QuotaIndex.empty(), @shrink(derivation, still_fails), derivation.size(), still_fails)
+  checked = StandIns(@no_quotas, stand_ins)
+  checked.fill(@shrink(derivation, still_fails), derivation.size(), still_fails)
 }
 
 // The terms that the claims use. They're a textbook's, and only about what the user wrote.
 
 pub spec fn Grammar.derives<Token: Owned>(self, derivation: Derivation) -> Bool {
-  claim result == @skeleton.derives(derivation.rules) by {
+  claim result == @skeleton().derives(derivation.rules) by {
     skeleton_follows_rules(self, derivation.rules)
     tokens_have_no_names(@rewritten(derivation.rules) else [], @positions)
   }
@@ -222,7 +227,7 @@ pub spec fn Grammar.rewritten<Token: Owned>(self, applied: [Size]) -> [Symbol<To
 
 // Whether each stand-in is a whole derivation of a name, and no two have the same name.
 pub spec fn Grammar.accepts_stand_ins<Token: Owned>(self, stand_ins: [Derivation]) -> Bool {
-  are_good(@skeleton, stand_ins)
+  are_good(@skeleton(), stand_ins)
 }
 
 // Another name for accepts_stand_ins, which users' claims may have.

@@ -1,6 +1,6 @@
 // Sorts a name's rules into kinds, such as all of a text's characters. Rules of one kind have the
 // same children and are listed by the same quotas, so shrinking sees only their positions differ.
-import ./quota_index { QuotaIndex }
+import ./quotas { Quotas }
 import ./skeleton { Skeleton }
 
 // It starts with no names, since a short shrink would spend most of its time on sorting them all.
@@ -15,14 +15,14 @@ pub fn Kinds.new(skeleton: Skeleton) -> Kinds {
   Kinds { skeleton, by_name: Map() }
 }
 
-pub fn Kinds.add_name(edit self, name: Size, quotas: QuotaIndex) {
+pub fn Kinds.add_name(edit self, name: Size, quotas: Quotas) {
   proved require name < @skeleton.alternatives.size
   claim @skeleton == old @skeleton and @has(name)
 
   if not @by_name.has(name) { @by_name[name] = sort_rules(@skeleton, name, quotas) }
 }
 
-fn sort_rules(skeleton: Skeleton, name: Size, quotas: QuotaIndex) -> List<List<Size>> {
+fn sort_rules(skeleton: Skeleton, name: Size, quotas: Quotas) -> List<List<Size>> {
   proved require name < skeleton.alternatives.size
   claim every rules in result { are_for(skeleton, name, rules) }
 

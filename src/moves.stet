@@ -1,7 +1,7 @@
 // The shrinking moves. Each proposes another derivation of the same name in place of a subtree.
 part proofs/moves
 
-import ./quota_index { QuotaIndex }
+import ./quotas { Quotas }
 import ./skeleton { Skeleton, a_misfit_is_final, is_subtree, left_after, start }
 import ./spares { Spares, are_subtrees }
 
@@ -67,7 +67,7 @@ pub type Moves { pub readonly skeleton: read Skeleton, pub readonly smallest: Li
   }
 
 // A name's smallest derivation can be exponentially large, so none above max_size is built.
-pub fn Moves.new(skeleton: Skeleton, quotas: QuotaIndex, max_size: Size) -> Moves {
+pub fn Moves.new(skeleton: Skeleton, quotas: Quotas, max_size: Size) -> Moves {
   claim result.skeleton == skeleton
 
   var moves = Moves { skeleton, smallest: List.filled(skeleton.alternatives.size, none) }
@@ -81,7 +81,7 @@ pub fn Moves.new(skeleton: Skeleton, quotas: QuotaIndex, max_size: Size) -> Move
 }
 
 // Tries each rule on the smallest children that are known. Returns whether any did better.
-fn Moves.improve_smallest(edit self, quotas: QuotaIndex, max_size: Size) -> Bool {
+fn Moves.improve_smallest(edit self, quotas: Quotas, max_size: Size) -> Bool {
   claim @skeleton == old @skeleton
 
   var has_improved = false

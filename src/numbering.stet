@@ -20,7 +20,7 @@ pub fn Numbering.new<Token: Owned>(grammar: Grammar<Token>, max_size: Size) -> N
   claim result.max_size == max_size
   claim every derivation: Derivation { result.derives(derivation) == grammar.derives(derivation) }
 
-  Numbering { counts: Counts(grammar.skeleton, max_size), max_size }
+  Numbering { counts: Counts(grammar.skeleton(), max_size), max_size }
 }
 
 // Returns how many derivations apply exactly this many rules.

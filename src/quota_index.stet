@@ -1,18 +1,10 @@
 // Finds the quotas that list a rule, without searching their lists, which may be very long.
-import ./quota { Quota, meets_all }
+part of quotas
 
-pub type QuotaIndex { pub readonly list: List<Quota>, by_rule: List<List<Size>> }
-  claim every rule: Size { is_listing(@list, rule, @by_rule.get(rule) else []) }
-
-pub fn QuotaIndex.empty() -> QuotaIndex {
-  claim result.list.is_empty()
-
-  QuotaIndex { list: [], by_rule: [] }
-}
-
-pub fn QuotaIndex.new(list: [Quota], rule_count: Size) -> QuotaIndex {
+// Returns, for each rule, the positions of the quotas that list it.
+fn index_by_rule(list: [Quota], rule_count: Size) -> List<List<Size>> {
   proved require every quota in list { quota.is_good(rule_count) }
-  claim result.list == list
+  claim is_index_of(list, result)
 
   var by_rule = List.filled(rule_count, List<Size>())
   for at, quota in list {
@@ -29,20 +21,20 @@ pub fn QuotaIndex.new(list: [Quota], rule_count: Size) -> QuotaIndex {
     }
   }
 
-  QuotaIndex { list, by_rule }
+  by_rule
 }
 
 // Returns the positions of the quotas that list this rule.
-pub fn QuotaIndex.listing(self, rule: Size) -> [Size] {
+internal fn Quotas.listing(self, rule: Size) -> [Size] {
   claim is_listing(@list, rule, result)
 
   @by_rule.get(rule) else []
 }
 
-pub fn QuotaIndex.bans(self, rule: Size) -> Bool { @listing(rule).any(at => @list[at].most == 0) }
+internal fn Quotas.bans(self, rule: Size) -> Bool { @listing(rule).any(at => @list[at].most == 0) }
 
 // Returns the position of the first quota that these rules miss, and how many uses it found.
-pub fn QuotaIndex.first_missed(self, applied: [Size]) -> (Size, Size)? {
+internal fn Quotas.first_missed(self, applied: [Size]) -> (Size, Size)? {
   claim (result is none) == meets_all(@list, applied)
   claim if result is some((at, uses)) {
     at < @list.size
@@ -79,9 +71,13 @@ pub fn QuotaIndex.first_missed(self, applied: [Size]) -> (Size, Size)? {
 
 // The terms that the claims use.
 
+spec fn is_index_of(list: [Quota], by_rule: [List<Size>]) -> Bool {
+  every rule: Size { is_listing(list, rule, by_rule.get(rule) else []) }
+}
+
 // Each quota that lists the rule is there once, in order, and no other is.
-pub spec fn is_listing(quotas: [Quota], rule: Size, positions: [Size]) -> Bool {
+pub spec fn is_listing(list: [Quota], rule: Size, positions: [Size]) -> Bool {
   (every at, position in positions {
-    position < quotas.size and every earlier in positions[..at] { earlier < position }
-  }) and every at, quota in quotas { positions.has(at) == quota.rules.has(rule) }
+    position < list.size and every earlier in positions[..at] { earlier < position }
+  }) and every at, quota in list { positions.has(at) == quota.rules.has(rule) }
 }

@@ -1,7 +1,8 @@
 // A grammar's quotas, and what can be done under them without counting.
+part quota_index
+
 import ./grammar { Grammar }
 import ./quota { Quota, cost_of, cost_only_grows, meets_all }
-import ./quota_index { QuotaIndex }
 import ./refusal { QuotaRefusal, Refusal, StandInRefusal }
 import ./shrinking { ask }
 import ./skeleton { Derivation, Skeleton }
@@ -9,12 +10,13 @@ import ./stand_ins { StandIns, are_good }
 
 pub const max_cost = 1024
 
+// by_rule is an index of the list, which quota_index.stet builds and reads.
 pub type Quotas {
   internal readonly skeleton: Skeleton,
   pub readonly list: List<Quota>,
-  internal readonly index: QuotaIndex,
+  by_rule: List<List<Size>>,
 }
-  claim cost_of(@list) <= max_cost and @index.list == @list
+  claim cost_of(@list) <= max_cost and is_index_of(@list, @by_rule)
   claim every quota in @list { quota.is_good(@skeleton.shapes.size) }
 
 // Fails if one of the quotas is bad, or if together they're too costly. Quotas that nothing meets
@@ -44,8 +46,15 @@ pub fn Quotas.new<Token: Owned>(grammar: Grammar<Token>, take list: List<Quota>)
   }
 
   if is_too_costly(list) { fail :too_costly(max_cost) }
-  index = QuotaIndex(list, grammar.rules.size)
-  Quotas { skeleton: grammar.skeleton, list, index }
+  by_rule = index_by_rule(list, grammar.rules.size)
+  Quotas { skeleton: grammar.skeleton(), list, by_rule }
+}
+
+// These allow every valid derivation.
+internal fn Quotas.empty(take skeleton: Skeleton) -> Quotas {
+  claim result.skeleton == old skeleton and result.list.is_empty()
+
+  Quotas { skeleton, list: [], by_rule: [] }
 }
 
 // It stops as soon as the product is too large, since the whole of it may not fit in any integer.
@@ -66,7 +75,7 @@ fn is_too_costly(list: [Quota]) -> Bool {
 pub fn Quotas.are_met_by(self, derivation: Derivation) -> Bool {
   claim result == @allow(derivation)
 
-  @skeleton.is_valid(derivation.rules) and @index.first_missed(derivation.rules) is none
+  @skeleton.is_valid(derivation.rules) and @first_missed(derivation.rules) is none
 }
 
 // Fails unless this is a valid derivation that meets every quota.
@@ -74,9 +83,7 @@ internal fn Quotas.insist_on(self, derivation: Derivation) fails Refusal | Quota
   claim succeeds == @allow(derivation)
 
   if not @skeleton.is_valid(derivation.rules) { fail Refusal.invalid_derivation }
-  if @index.first_missed(derivation.rules) is some((at, uses)) {
-    fail QuotaRefusal.missed(at, uses)
-  }
+  if @first_missed(derivation.rules) is some((at, uses)) { fail QuotaRefusal.missed(at, uses) }
 }
 
 // Like Grammar.shrink, but the given derivation, the result, and all that still_fails is asked
@@ -91,7 +98,7 @@ pub fn Quotas.shrink<E>(
 
   @insist_on(derivation)
   if not ask(derivation, still_fails) { fail Refusal.does_not_fail }
-  shrinking.shrink(@skeleton, @index, derivation, still_fails)
+  shrinking.shrink(self, derivation, still_fails)
 }
 
 // Like Grammar.shrink_with_stand_ins, but a swap is also skipped if it would miss a quota.
@@ -104,8 +111,8 @@ pub fn Quotas.shrink_with_stand_ins<E>(
   claim if succeeds { @allow(result) and result.size() <= derivation.size() }
   claim if succeeds { ask(result, _) returned true }
 
-  checked = StandIns(@skeleton, stand_ins)
-  checked.fill(@index, @shrink(derivation, still_fails), derivation.size(), still_fails)
+  checked = StandIns(self, stand_ins)
+  checked.fill(@shrink(derivation, still_fails), derivation.size(), still_fails)
 }
 
 // The terms that the claims use.

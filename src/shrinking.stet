@@ -2,32 +2,31 @@
 import ./kinds { Kinds }
 import ./moves { Moves, Tree, replacing_keeps_it_valid }
 import ./quota { meets_all }
-import ./quota_index { QuotaIndex }
+import ./quotas { Quotas }
 import ./skeleton { Derivation, Skeleton, is_subtree }
 import ./spares { Spares, are_subtrees }
 
 // Starts from a valid derivation that meets the quotas and fails, and goes on until no move finds a
 // simpler one.
 pub fn shrink<E>(
-  skeleton: Skeleton,
-  quotas: QuotaIndex,
+  quotas: Quotas,
   failing: Derivation,
   still_fails: fn(Derivation) -> Bool fails E,
 ) -> Derivation fails E {
-  proved require skeleton.derives(failing.rules) and meets_all(quotas.list, failing.rules)
+  proved require quotas.allow(failing)
   claim terminates
   claim if succeeds {
-    skeleton.derives(result.rules)
-      and meets_all(quotas.list, result.rules)
+    quotas.allow(result)
       and result.size() <= failing.size()
       and (result == failing or ask(result, _) returned true)
   }
 
+  skeleton = quotas.skeleton
   moves = Moves(skeleton, quotas, failing.size())
   var kinds = Kinds(skeleton), best = failing, from: Size = 0
   loop {
     // The best so far is always an answer that could be returned.
-    invariant skeleton.derives(best.rules) and meets_all(quotas.list, best.rules)
+    invariant quotas.allow(best)
     invariant best == failing or ask(best, _) returned true
     invariant best.size() <= failing.size() and kinds.skeleton == skeleton
     decreases (best.size(), best.rules.sum())
@@ -43,7 +42,7 @@ pub fn shrink<E>(
 // where the last change was made and wraps around, since what came before that was just tried.
 fn find_simpler<E>(
   skeleton: Skeleton,
-  quotas: QuotaIndex,
+  quotas: Quotas,
   moves: Moves,
   edit kinds: Kinds,
   best: Derivation,
@@ -71,7 +70,7 @@ fn find_simpler<E>(
 // Tries the moves on one subtree, boldest first. There can be very many, so each is made only when
 // its turn comes.
 fn find_simpler_at<E>(
-  quotas: QuotaIndex,
+  quotas: Quotas,
   moves: Moves,
   edit kinds: Kinds,
   tree: Tree,
@@ -122,7 +121,7 @@ fn find_simpler_at<E>(
 // One subtree, and whether each simpler replacement so far was fit, so that none is tried twice.
 type Site {
   skeleton: read Skeleton,
-  quotas: read QuotaIndex,
+  quotas: read Quotas,
   tree: read Tree,
   at: Size,
   weight: Weight,
@@ -234,7 +233,7 @@ fn weight_of(rules: [Size]) -> Weight {
 // The terms that the claims use.
 
 // Whether shrinking may go from the one derivation to the other.
-spec fn is_step(skeleton: Skeleton, quotas: QuotaIndex, from: [Size], to: [Size]) -> Bool {
+spec fn is_step(skeleton: Skeleton, quotas: Quotas, from: [Size], to: [Size]) -> Bool {
   skeleton.derives(to)
     and meets_all(quotas.list, to)
     and (to.size < from.size or (to.size == from.size and to.sum() < from.sum()))

@@ -1,35 +1,35 @@
 // The user's stand-ins, and the pass that fills a shrunk derivation with them.
 import ./moves { Tree, replacing_keeps_it_valid }
-import ./quota { meets_all }
-import ./quota_index { QuotaIndex }
+import ./quotas { Quotas }
 import ./refusal { StandInRefusal }
 import ./shrinking { ask }
 import ./skeleton { Derivation, Skeleton, is_subtree, start }
 
 // They're kept by name, so the order in which they were listed is forgotten.
-pub type StandIns { pub readonly skeleton: read Skeleton, by_name: List<List<Size>?> }
-  claim @by_name.size == @skeleton.alternatives.size
+pub type StandIns { pub readonly quotas: read Quotas, by_name: List<List<Size>?> }
+  claim @by_name.size == @quotas.skeleton.alternatives.size
   claim every name, given in @by_name {
-    if given is some(rules) { is_subtree(@skeleton, name, rules) }
+    if given is some(rules) { is_subtree(@quotas.skeleton, name, rules) }
   }
 
 // Fails at the first that isn't a whole derivation of a name, or has the name of an earlier one.
-pub fn StandIns.new(skeleton: Skeleton, list: [Derivation]) -> StandIns fails StandInRefusal {
-  claim succeeds == are_good(skeleton, list)
+pub fn StandIns.new(quotas: Quotas, stand_ins: [Derivation]) -> StandIns fails StandInRefusal {
+  claim succeeds == are_good(quotas.skeleton, stand_ins)
   claim if succeeds {
-    result.skeleton == skeleton and are_kept(skeleton, list, result.by_name)
+    result.quotas == quotas and are_kept(quotas.skeleton, stand_ins, result.by_name)
   }
 
-  var by_name = List<List<Size>?>.filled(skeleton.alternatives.size, none)
-  for at, stand_in in list {
-    invariant are_good(skeleton, list[..at]) and are_kept(skeleton, list[..at], by_name)
+  var by_name = List<List<Size>?>.filled(quotas.skeleton.alternatives.size, none)
+  for at, stand_in in stand_ins {
+    invariant are_good(quotas.skeleton, stand_ins[..at])
+      and are_kept(quotas.skeleton, stand_ins[..at], by_name)
 
-    name = name_if_whole(skeleton, stand_in.rules) else fail :not_whole(at)
+    name = name_if_whole(quotas.skeleton, stand_in.rules) else fail :not_whole(at)
     if by_name[name] is not none { fail :repeated_name(at) }
     by_name[name] = stand_in.rules
   }
 
-  StandIns { skeleton, by_name }
+  StandIns { quotas, by_name }
 }
 
 fn name_if_whole(skeleton: Skeleton, rules: [Size]) -> Size? {
@@ -44,17 +44,14 @@ fn name_if_whole(skeleton: Skeleton, rules: [Size]) -> Size? {
 // what it replaces, so max_size is there to keep the result no larger than what the user gave.
 pub fn StandIns.fill<E>(
   self,
-  quotas: QuotaIndex,
   take shrunk: Derivation,
   max_size: Size,
   still_fails: fn(Derivation) -> Bool fails E,
 ) -> Derivation fails E {
-  proved require @skeleton.derives(shrunk.rules) and meets_all(quotas.list, shrunk.rules)
-  proved require shrunk.size() <= max_size
+  proved require @quotas.allow(shrunk) and shrunk.size() <= max_size
   claim terminates
   claim if succeeds {
-    @skeleton.derives(result.rules)
-      and meets_all(quotas.list, result.rules)
+    @quotas.allow(result)
       and result.size() <= max_size
       and (result == old shrunk or ask(result, _) returned true)
   }
@@ -64,7 +61,7 @@ pub fn StandIns.fill<E>(
     invariant filled == old shrunk or ask(filled, _) returned true
     decreases filled.size() - from
 
-    (swapped, end) = @find_swap(quotas, filled, from, max_size, still_fails) else return filled
+    (swapped, end) = @find_swap(filled, from, max_size, still_fails) else return filled
     filled = swapped
     from = end
   }
@@ -73,16 +70,15 @@ pub fn StandIns.fill<E>(
 // Returns the derivation after the next swap that still fails, and where its stand-in ends.
 fn StandIns.find_swap<E>(
   self,
-  quotas: QuotaIndex,
   filled: Derivation,
   from: Size,
   max_size: Size,
   still_fails: fn(Derivation) -> Bool fails E,
 ) -> (Derivation, Size)? fails E {
-  proved require @skeleton.derives(filled.rules)
+  proved require @quotas.skeleton.derives(filled.rules)
   claim if succeeds and result is some((swapped, _)) { ask(swapped, _) returned true }
 
-  tree = Tree(@skeleton, filled.rules)
+  tree = Tree(@quotas.skeleton, filled.rules)
   var next = from
   for at in from..filled.size() {
     if at < next { continue }
@@ -91,8 +87,8 @@ fn StandIns.find_swap<E>(
       next = tree.ends[at]
     } else if filled.size() - tree.subtree(at).size + stand_in.size <= max_size {
       candidate = Derivation { rules: tree.replaced(at, stand_in) }
-      if quotas.first_missed(candidate.rules) is not none { continue }
-      proof replacing_keeps_it_valid(@skeleton, tree, at, stand_in)
+      if @quotas.first_missed(candidate.rules) is not none { continue }
+      proof replacing_keeps_it_valid(@quotas.skeleton, tree, at, stand_in)
       if ask(candidate, still_fails) { return (candidate, at + stand_in.size) }
     }
   }
@@ -101,18 +97,18 @@ fn StandIns.find_swap<E>(
 }
 
 fn StandIns.for_subtree(self, tree: Tree, at: Size) -> [Size]? {
-  proved require tree.is_of(@skeleton) and at < tree.rules.size
+  proved require tree.is_of(@quotas.skeleton) and at < tree.rules.size
 
-  try @by_name[@skeleton.shapes[tree.rules[at]].name]
+  try @by_name[@quotas.skeleton.shapes[tree.rules[at]].name]
 }
 
 // The terms that the claims use.
 
 // Each is a whole derivation of a name, and no two have the same name.
-pub spec fn are_good(skeleton: Skeleton, list: [Derivation]) -> Bool {
-  every at, stand_in in list {
+pub spec fn are_good(skeleton: Skeleton, stand_ins: [Derivation]) -> Bool {
+  every at, stand_in in stand_ins {
     is_subtree(skeleton, name_of(skeleton, stand_in.rules), stand_in.rules)
-      and every earlier in list[..at] {
+      and every earlier in stand_ins[..at] {
         name_of(skeleton, earlier.rules) != name_of(skeleton, stand_in.rules)
       }
   }
@@ -123,14 +119,14 @@ spec fn name_of(skeleton: Skeleton, rules: [Size]) -> Size {
 }
 
 // Each stand-in is under its name, and nothing else is there.
-spec fn are_kept(skeleton: Skeleton, list: [Derivation], by_name: [List<Size>?]) -> Bool {
-  (every stand_in in list {
+spec fn are_kept(skeleton: Skeleton, stand_ins: [Derivation], by_name: [List<Size>?]) -> Bool {
+  (every stand_in in stand_ins {
     name_of(skeleton, stand_in.rules) < by_name.size
       and by_name[name_of(skeleton, stand_in.rules)] == stand_in.rules
   })
     and every name, given in by_name {
       if given is some(rules) {
-        any stand_in in list { stand_in.rules == rules and name_of(skeleton, rules) == name }
+        any stand_in in stand_ins { stand_in.rules == rules and name_of(skeleton, rules) == name }
       }
     }
 }

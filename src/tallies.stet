@@ -60,7 +60,7 @@ fn add_digits(edit of_rules: List<Size?>, quotas: Quotas, at: Size) {
   // A quota that costs nothing mustn't take a pass over the whole grammar.
   if quota.cost() > 1 {
     of_rules = List.filled_by(of_rules.size, rule => {
-      with_digit(of_rules[rule], quota, if quotas.index.listing(rule).has(at) { 1 } else { 0 })
+      with_digit(of_rules[rule], quota, if quotas.listing(rule).has(at) { 1 } else { 0 })
     })
   } else if quota.most == 0 {
     for done, rule in quota.rules {

@@ -53,7 +53,7 @@ proof fn tokens_have_no_names<Token: Owned>(symbols: [Symbol<Token>], positions:
 }
 
 proof fn skeleton_follows_rules<Token: Owned>(grammar: Grammar<Token>, applied: [Size]) {
-  spec left = left_after(grammar.skeleton, [skeleton.start], applied)
+  spec left = left_after(grammar.skeleton(), [skeleton.start], applied)
   claim (grammar.rewritten(applied) is none) == (left is none)
   claim if grammar.rewritten(applied) is some(symbols) {
     left == names_in(symbols, grammar.positions)
@@ -107,7 +107,7 @@ proof fn next_rule_replaces_the_name<Token: Owned>(
   done: [Symbol<Token>],
   waiting: [Symbol<Token>],
 ) {
-  require 0 <= step < applied.size, grammar.skeleton.derives(applied)
+  require 0 <= step < applied.size, grammar.skeleton().derives(applied)
   require every symbol in done { symbol is :token(_) }
   require grammar.rewritten(applied[..step]) is some(symbols)
     and stops_at_name(symbols, done, waiting)
@@ -115,6 +115,6 @@ proof fn next_rule_replaces_the_name<Token: Owned>(
   claim grammar.rewritten(applied[..step + 1]) is some(symbols)
     and identical(symbols, done + grammar.rules[applied[step]].symbols + waiting)
 
-  skeleton.a_misfit_is_final(grammar.skeleton, [skeleton.start], applied, step + 1)
+  skeleton.a_misfit_is_final(grammar.skeleton(), [skeleton.start], applied, step + 1)
   skeleton_follows_rules(grammar, applied[..step + 1])
 }
