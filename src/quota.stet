@@ -23,8 +23,8 @@ pub spec fn Quota.is_met_by(self, applied: [Size]) -> Bool {
   @least <= @uses_in(applied) and if @most is some(most) { @uses_in(applied) <= most }
 }
 
-pub spec fn meets_all(quotas: [Quota], applied: [Size]) -> Bool {
-  every quota in quotas { quota.is_met_by(applied) }
+pub spec fn meets_all(list: [Quota], applied: [Size]) -> Bool {
+  every quota in list { quota.is_met_by(applied) }
 }
 
 pub spec fn Quota.is_good(self, rule_count: Int) -> Bool {
@@ -39,16 +39,16 @@ pub spec fn Quota.levels(self) -> Int {
   (@most else @least) + 1
 }
 
-pub spec fn cost_of(quotas: [Quota]) -> Int {
+pub spec fn cost_of(list: [Quota]) -> Int {
   claim result >= 1
 
-  quota = quotas.last() else return 1
-  cost_of(quotas[..quotas.size - 1]) * quota.levels()
+  quota = list.last() else return 1
+  cost_of(list[..list.size - 1]) * quota.levels()
 }
 
-pub proof fn cost_only_grows(quotas: [Quota], end: Int) {
-  require 0 <= end <= quotas.size
-  claim cost_of(quotas[..end]) <= cost_of(quotas)
+pub proof fn cost_only_grows(list: [Quota], end: Int) {
+  require 0 <= end <= list.size
+  claim cost_of(list[..end]) <= cost_of(list)
 
-  if end < quotas.size { cost_only_grows(quotas[..quotas.size - 1], end) }
+  if end < list.size { cost_only_grows(list[..list.size - 1], end) }
 }

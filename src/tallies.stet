@@ -122,31 +122,31 @@ pub fn Tallies.add(self, a: Size?, b: Size?) -> Size? {
 
 // The terms that the claims use.
 
-pub spec fn is_tally(quotas: [Quota], tally: Int?) -> Bool {
-  if tally is some(number) { 0 <= number < cost_of(quotas) }
+pub spec fn is_tally(list: [Quota], tally: Int?) -> Bool {
+  if tally is some(number) { 0 <= number < cost_of(list) }
 }
 
-pub spec fn tally_of(quotas: [Quota], applied: [Size]) -> Int? {
-  claim is_tally(quotas, result)
+pub spec fn tally_of(list: [Quota], applied: [Size]) -> Int? {
+  claim is_tally(list, result)
 
-  quota = quotas.last() else return 0
-  appended(tally_of(quotas[..quotas.size - 1], applied), quota, quota.uses_in(applied))
+  quota = list.last() else return 0
+  appended(tally_of(list[..list.size - 1], applied), quota, quota.uses_in(applied))
 }
 
-pub spec fn sum_of(quotas: [Quota], a: Int?, b: Int?) -> Int? {
-  claim is_tally(quotas, result)
+pub spec fn sum_of(list: [Quota], a: Int?, b: Int?) -> Int? {
+  claim is_tally(list, result)
 
   (x, y) = (try a, try b)
-  quota = quotas.last() else return 0
+  quota = list.last() else return 0
   base = quota.levels()
-  appended(sum_of(quotas[..quotas.size - 1], x / base, y / base), quota, x % base + y % base)
+  appended(sum_of(list[..list.size - 1], x / base, y / base), quota, x % base + y % base)
 }
 
 // Whether every quota has its least.
-pub spec fn suffices(quotas: [Quota], tally: Int?) -> Bool {
+pub spec fn suffices(list: [Quota], tally: Int?) -> Bool {
   number = tally else return false
-  quota = quotas.last() else return true
-  suffices(quotas[..quotas.size - 1], number / quota.levels())
+  quota = list.last() else return true
+  suffices(list[..list.size - 1], number / quota.levels())
     and number % quota.levels() >= quota.least
 }
 
@@ -155,17 +155,17 @@ spec fn appended(tally: Int?, quota: Quota, uses: Int) -> Int? {
   (try tally) * quota.levels() + min(uses, quota.levels() - 1)
 }
 
-spec fn are_sums(quotas: [Quota], sums: [List<Size?>]) -> Bool {
-  sums.size == cost_of(quotas) and every a, row in sums {
-    row.size == sums.size and every b, sum in row { sum == sum_of(quotas, a, b) }
+spec fn are_sums(list: [Quota], sums: [List<Size?>]) -> Bool {
+  sums.size == cost_of(list) and every a, row in sums {
+    row.size == sums.size and every b, sum in row { sum == sum_of(list, a, b) }
   }
 }
 
-spec fn are_enough(quotas: [Quota], answers: [Bool]) -> Bool {
-  answers.size == cost_of(quotas)
-    and every tally, answer in answers { answer == suffices(quotas, tally) }
+spec fn are_enough(list: [Quota], answers: [Bool]) -> Bool {
+  answers.size == cost_of(list)
+    and every tally, answer in answers { answer == suffices(list, tally) }
 }
 
-spec fn are_of_rules(quotas: [Quota], tallies: [Size?]) -> Bool {
-  every rule, tally in tallies { tally == tally_of(quotas, [rule]) }
+spec fn are_of_rules(list: [Quota], tallies: [Size?]) -> Bool {
+  every rule, tally in tallies { tally == tally_of(list, [rule]) }
 }

@@ -8,48 +8,48 @@ proof fn digits_come_back(high: Int?, quota: Quota, uses: Int) {
   }
 }
 
-proof fn high_digits_are_a_tally(quotas: [Quota], tally: Int) {
-  require quotas.size > 0, is_tally(quotas, tally)
-  claim is_tally(quotas[..quotas.size - 1], tally / quotas[quotas.size - 1].levels())
+proof fn high_digits_are_a_tally(list: [Quota], tally: Int) {
+  require list.size > 0, is_tally(list, tally)
+  claim is_tally(list[..list.size - 1], tally / list[list.size - 1].levels())
 }
 
-pub proof fn zero_adds_nothing(quotas: [Quota], tally: Int?) {
-  require is_tally(quotas, tally)
-  claim sum_of(quotas, tally, 0) == tally and sum_of(quotas, 0, tally) == tally
+pub proof fn zero_adds_nothing(list: [Quota], tally: Int?) {
+  require is_tally(list, tally)
+  claim sum_of(list, tally, 0) == tally and sum_of(list, 0, tally) == tally
 
-  if quotas.last() is some(quota) and tally is some(number) {
-    zero_adds_nothing(quotas[..quotas.size - 1], number / quota.levels())
+  if list.last() is some(quota) and tally is some(number) {
+    zero_adds_nothing(list[..list.size - 1], number / quota.levels())
   }
 }
 
-pub proof fn sums_regroup(quotas: [Quota], a: Int?, b: Int?, c: Int?) {
-  require is_tally(quotas, a), is_tally(quotas, b), is_tally(quotas, c)
-  claim sum_of(quotas, sum_of(quotas, a, b), c) == sum_of(quotas, a, sum_of(quotas, b, c))
+pub proof fn sums_regroup(list: [Quota], a: Int?, b: Int?, c: Int?) {
+  require is_tally(list, a), is_tally(list, b), is_tally(list, c)
+  claim sum_of(list, sum_of(list, a, b), c) == sum_of(list, a, sum_of(list, b, c))
 
-  if quotas.last() is some(quota) and a is some(x) and b is some(y) and c is some(z) {
-    (others, base) = (quotas[..quotas.size - 1], quota.levels())
+  if list.last() is some(quota) and a is some(x) and b is some(y) and c is some(z) {
+    (others, base) = (list[..list.size - 1], quota.levels())
     sums_regroup(others, x / base, y / base, z / base)
     digits_come_back(sum_of(others, x / base, y / base), quota, x % base + y % base)
   }
 }
 
-pub proof fn no_rules_are_zero(quotas: [Quota]) { claim tally_of(quotas, []) == 0 }
+pub proof fn no_rules_are_zero(list: [Quota]) { claim tally_of(list, []) == 0 }
 
-pub proof fn tallies_add_up(quotas: [Quota], a: [Size], b: [Size]) {
-  claim tally_of(quotas, a + b) == sum_of(quotas, tally_of(quotas, a), tally_of(quotas, b))
+pub proof fn tallies_add_up(list: [Quota], a: [Size], b: [Size]) {
+  claim tally_of(list, a + b) == sum_of(list, tally_of(list, a), tally_of(list, b))
 
-  if quotas.last() is some(quota) {
-    others = quotas[..quotas.size - 1]
+  if list.last() is some(quota) {
+    others = list[..list.size - 1]
     tallies_add_up(others, a, b)
     digits_come_back(tally_of(others, a), quota, quota.uses_in(a))
   }
 }
 
-pub proof fn the_tally_decides(quotas: [Quota], applied: [Size]) {
-  claim suffices(quotas, tally_of(quotas, applied)) == meets_all(quotas, applied)
+pub proof fn the_tally_decides(list: [Quota], applied: [Size]) {
+  claim suffices(list, tally_of(list, applied)) == meets_all(list, applied)
 
-  if quotas.last() is some(quota) {
-    others = quotas[..quotas.size - 1]
+  if list.last() is some(quota) {
+    others = list[..list.size - 1]
     the_tally_decides(others, applied)
   }
 }
@@ -78,21 +78,21 @@ spec fn entry_of(sums: [List<Size?>], a: Int, b: Int) -> Int? {
   if sums.get(a) is some(row) and row.get(b) is some(sum) { sum } else { none }
 }
 
-proof fn widening_gives_the_sums(quotas: [Quota], sums: [List<Size?>], wider: [List<Size?>]) {
-  require quotas.size > 0, are_sums(quotas[..quotas.size - 1], sums)
+proof fn widening_gives_the_sums(list: [Quota], sums: [List<Size?>], wider: [List<Size?>]) {
+  require list.size > 0, are_sums(list[..list.size - 1], sums)
 
-  spec quota = quotas[quotas.size - 1]
+  spec quota = list[list.size - 1]
 
   require if quota.levels() > 1 { is_widening(sums, quota, wider) } else { wider == sums }
 
-  claim are_sums(quotas, wider)
+  claim are_sums(list, wider)
 
   prove every a, row in wider {
-    row.size == wider.size and every b, sum in row { sum == sum_of(quotas, a, b) }
+    row.size == wider.size and every b, sum in row { sum == sum_of(list, a, b) }
   } by {
-    prove every b, sum in row { sum == sum_of(quotas, a, b) } by {
-      high_digits_are_a_tally(quotas, a)
-      high_digits_are_a_tally(quotas, b)
+    prove every b, sum in row { sum == sum_of(list, a, b) } by {
+      high_digits_are_a_tally(list, a)
+      high_digits_are_a_tally(list, b)
     }
   }
 }
