@@ -15,6 +15,14 @@ pub fn Quota.cost(self) -> Int {
   (@most else @least) + 1
 }
 
+// What one use of a quota's rules does. An idle quota has a least of 0 and no most, so it's met
+// whatever happens. Only a counted one costs more than 1.
+internal type Effect = counted | banned | idle
+
+internal fn Quota.effect(self) -> Effect {
+  if @cost() > 1 { :counted } else if @most == 0 { :banned } else { :idle }
+}
+
 // The terms that the claims use.
 
 pub spec fn Quota.uses_in(self, applied: [Size]) -> Int { applied.count(rule => @rules.has(rule)) }

@@ -57,13 +57,13 @@ fn add_digits(edit of_rules: List<Size?>, quotas: Quotas, at: Size) {
       == appended(tally, quota, if quota.rules.has(rule) { 1 } else { 0 })
   }
 
-  // A quota that costs nothing mustn't take a pass over the whole grammar.
-  if quota.cost() > 1 {
-    of_rules = List.filled_by(of_rules.size, rule => {
+  // Only a counted quota may take a pass over the whole grammar, since there can be any number of
+  // the others. Their digit is always 0, in base 1, so it leaves a tally as it was.
+  match quota.effect() {
+    :counted => of_rules = List.filled_by(of_rules.size, rule => {
       with_digit(of_rules[rule], quota, if quotas.listing(rule).has(at) { 1 } else { 0 })
     })
-  } else if quota.most == 0 {
-    for done, rule in quota.rules {
+    :banned => for done, rule in quota.rules {
       invariant of_rules.size == old of_rules.size
       invariant every other, tally in of_rules {
         tally == if quota.rules[..done].has(other) { none } else { (old of_rules)[other] }
@@ -71,6 +71,7 @@ fn add_digits(edit of_rules: List<Size?>, quotas: Quotas, at: Size) {
 
       of_rules[rule] = none
     }
+    :idle => {}
   }
 }
 
