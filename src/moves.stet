@@ -1,62 +1,8 @@
 // The shrinking moves. Each proposes another derivation of the same name in place of a subtree.
-part proofs/moves
-
 import ./quotas { Quotas }
-import ./skeleton { Skeleton, a_misfit_is_final, is_subtree, left_after, start }
+import ./skeleton { Skeleton, is_subtree, left_after }
 import ./spares { Spares, are_subtrees }
-
-// A valid derivation's rules. The subtree that starts at a position is rules[at..ends[at]].
-pub type Tree { pub readonly rules: [Size], pub readonly ends: List<Size> }
-
-pub fn Tree.new(skeleton: Skeleton, rules: [Size]) -> Tree {
-  proved require skeleton.derives(rules)
-  claim result.rules == rules and result.is_of(skeleton)
-
-  var ends = List.filled(rules.size, Size(0))
-  for at in reverse 0..rules.size {
-    invariant ends.size == rules.size
-    invariant every later in at..rules.size { ends_subtree(skeleton, rules, later, ends[later]) }
-
-    proof each_rule_fits(skeleton, rules, at)
-    children = skeleton.shapes[rules[at]].children
-    spec name = skeleton.name_of(rules[at])
-    var end = at + 1
-    for child in reverse 0..children.size {
-      invariant at < end <= rules.size
-      invariant left_after(skeleton, [name], rules[at..end]) == children[..child]
-
-      spec left = children[..child + 1]
-      proof the_next_child_follows(skeleton, rules, at, end, left)
-      prove ends_subtree(skeleton, rules, end, ends[end])
-      proof a_subtree_takes_one_name(skeleton, [name], rules[at..end], left, rules[end..ends[end]])
-      prove rules[at..end] + rules[end..ends[end]] == rules[at..ends[end]]
-      end = ends[end]
-    }
-
-    ends[at] = end
-  }
-
-  Tree { rules, ends }
-}
-
-pub fn Tree.rule_at(self, at: Size) -> Size {
-  proved require at < @rules.size
-
-  @rules[at]
-}
-
-pub fn Tree.subtree(self, at: Size) -> [Size] {
-  proved require at < @ends.size and at <= @ends[at] <= @rules.size
-
-  @rules[at..@ends[at]]
-}
-
-// Returns all of the rules, with these in place of one subtree.
-pub fn Tree.replaced(self, at: Size, replacement: [Size]) -> List<Size> {
-  proved require at < @ends.size and at <= @ends[at] <= @rules.size
-
-  @rules[..at] + replacement + @rules[@ends[at]..]
-}
+import ./tree { Tree, a_subtree_takes_one_name }
 
 // smallest has a smallest derivation of each name that uses no banned rule, unless that would be
 // too large to be of use.
@@ -107,21 +53,9 @@ pub fn Moves.shortcuts(self, tree: Tree, at: Size) -> List<[Size]> {
   claim every rules in result { is_subtree(@skeleton, name, rules) }
 
   var found = List<[Size]>()
-  if @smallest[@name_of(tree.rules[at])] is some(smallest) { found.push(smallest) }
+  if @smallest[@skeleton.shape(tree.rules[at]).name] is some(smallest) { found.push(smallest) }
   for inner in @descendants(tree, at) { found.push(tree.subtree(inner)) }
   found
-}
-
-pub fn Moves.name_of(self, rule: Size) -> Size {
-  proved require rule < @skeleton.shapes.size
-
-  @skeleton.shapes[rule].name
-}
-
-pub fn Moves.child_count(self, rule: Size) -> Size {
-  proved require rule < @skeleton.shapes.size
-
-  @skeleton.shapes[rule].children.size
 }
 
 // Returns the subtrees directly below this one, leftmost first.
@@ -150,10 +84,10 @@ fn Moves.descendants(self, tree: Tree, at: Size) -> List<Size> {
       and @skeleton.name_of(tree.rules[inner]) == @skeleton.name_of(tree.rules[at])
   }
 
-  name = @name_of(tree.rules[at])
+  name = @skeleton.shape(tree.rules[at]).name
   var found = List<Size>(), open_ends = List<Size>()
   for inner in at + 1..tree.ends[at] {
-    if @name_of(tree.rules[inner]) != name { continue }
+    if @skeleton.shape(tree.rules[inner]).name != name { continue }
     while open_ends.last() is some(end) and end <= inner { _ = open_ends.pop() }
     open_ends.push(tree.ends[inner])
     if open_ends.size.is_power_of_two() { found.push(inner) }
@@ -190,16 +124,4 @@ pub fn Moves.apply(self, rule: Size, spares: Spares) -> List<Size>? {
   }
 
   rules
-}
-
-// The terms that the claims use.
-
-pub spec fn Tree.is_of(self, skeleton: Skeleton) -> Bool {
-  skeleton.derives(@rules)
-    and @ends.size == @rules.size
-    and every at, end in @ends { ends_subtree(skeleton, @rules, at, end) }
-}
-
-spec fn ends_subtree(skeleton: Skeleton, rules: [Size], at: Int, end: Int) -> Bool {
-  0 <= at < end <= rules.size and is_subtree(skeleton, skeleton.name_of(rules[at]), rules[at..end])
 }

@@ -3,12 +3,12 @@ import ./choices {
   Place, Task, allowed_derivations_finish, each_finish_has_a_number, each_number_finishes, effort,
   first_place, number_from, rules_from, some_option_leads_on, ways_by_options, ways_on,
 }
-import ./moves { Tree }
 import ./natural { Natural }
 import ./quota_counts { QuotaCounts, are_weights, weighing_gives_the_ways }
 import ./quotas { Quotas }
 import ./refusal { QuotaRefusal, Refusal }
 import ./skeleton { Derivation, start }
+import ./tree { Tree }
 import ./uniform { bits_for, max_tries, pick, words_for, words_heard }
 import ./walk { Walk }
 

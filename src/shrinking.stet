@@ -1,10 +1,11 @@
 // The search for a simpler derivation that still fails. The moves only propose, and this decides.
 import ./kinds { Kinds }
-import ./moves { Moves, Tree, replacing_keeps_it_valid }
+import ./moves { Moves }
 import ./quota { meets_all }
 import ./quotas { Quotas }
 import ./skeleton { Derivation, Skeleton, is_subtree }
 import ./spares { Spares, are_subtrees }
+import ./tree { Tree, replacing_keeps_it_valid }
 
 // Starts from a valid derivation that meets the quotas and fails, and goes on until no move finds a
 // simpler one.
@@ -98,7 +99,7 @@ fn find_simpler_at<E>(
   }
 
   (current, children) = (tree.rule_at(at), moves.children(tree, at))
-  name = moves.name_of(current)
+  name = moves.skeleton.shape(current).name
   kinds.add_name(name, quotas)
   var turns = kinds.turns(name)
   while turns.next() is some(kind) {
@@ -174,7 +175,7 @@ fn Site.judge_rule<E>(
     is_step(@skeleton, @quotas, @tree.rules, simpler.rules) and ask(simpler, _) returned true
   }
 
-  if moves.child_count(rule) >= @weight.0 { return :unfit }
+  if @skeleton.shape(rule).children.size >= @weight.0 { return :unfit }
 
   // Making a long rule's replacement for every turn would take the square of its length. A turn
   // swaps just one child for another, so `least` can tell that most of them are no simpler.
@@ -203,7 +204,7 @@ fn leave_out(child: [Size], moves: Moves, edit spares: Spares, least: Weight) ->
   proved require are_subtrees(moves.skeleton, [child]) and spares.are_of(moves.skeleton)
   claim spares.are_of(moves.skeleton)
 
-  name = moves.name_of(child[0])
+  name = moves.skeleton.shape(child[0]).name
   dropped = weight_of(try spares.drop_first(name))
   added = weight_of(spares.for_last_child(name) else try moves.smallest[name])
   (max(least.0 - max(dropped.0 - added.0, 0), 0), max(least.1 - max(dropped.1 - added.1, 0), 0))

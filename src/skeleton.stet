@@ -57,6 +57,12 @@ pub fn Skeleton.new(name_count: Size, take shapes: List<Shape>) -> Skeleton {
   Skeleton { shapes, alternatives }
 }
 
+pub fn Skeleton.shape(self, rule: Size) -> read Shape {
+  proved require rule < @shapes.size
+
+  @shapes[rule]
+}
+
 pub spec fn Skeleton.rules_for(self, name: Size) -> [Size] {
   if name < @alternatives.size { @alternatives[name] } else { [] }
 }

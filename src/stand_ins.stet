@@ -1,9 +1,9 @@
 // The user's stand-ins, and the pass that fills a shrunk derivation with them.
-import ./moves { Tree, replacing_keeps_it_valid }
 import ./quotas { Quotas }
 import ./refusal { StandInRefusal }
 import ./shrinking { ask }
 import ./skeleton { Derivation, Skeleton, is_subtree, start }
+import ./tree { Tree, replacing_keeps_it_valid }
 
 // They're kept by name, so the order in which they were listed is forgotten.
 pub type StandIns { pub readonly quotas: read Quotas, by_name: List<List<Size>?> }

@@ -9,7 +9,6 @@ import ./choices {
   some_option_leads_on, ways_by_options, ways_on,
 }
 import ./counts { share_in }
-import ./moves { Tree }
 import ./natural { Natural }
 import ./order { turn_of }
 import ./quota_counts {
@@ -19,6 +18,7 @@ import ./quota_counts {
 import ./quotas { Quotas }
 import ./skeleton { start }
 import ./tallies { is_tally }
+import ./tree { Tree }
 
 // The leftmost task is last. For each task, weights has how many ways there are to finish those
 // to its right and meet the quotas, from each tally.

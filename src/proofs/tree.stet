@@ -1,5 +1,5 @@
 // Shows that a subtree can stand wherever its name does.
-part of moves
+part of tree
 
 proof fn one_part_then_another(skeleton: Skeleton, names: [Size], a: [Size], b: [Size]) {
   claim match left_after(skeleton, names, a) {
@@ -20,7 +20,7 @@ proof fn later_names_wait(skeleton: Skeleton, later: [Size], names: [Size], rule
   }
 }
 
-proof fn a_subtree_takes_one_name(
+pub proof fn a_subtree_takes_one_name(
   skeleton: Skeleton,
   names: [Size],
   rules: [Size],
