@@ -1,4 +1,5 @@
 // The search for a simpler derivation that still fails. The moves only propose, and this decides.
+import ./complexity { Complexity, is_simpler, lowered }
 import ./kinds { Kinds }
 import ./moves { Moves }
 import ./quota { meets_all }
@@ -90,7 +91,7 @@ fn find_simpler_at<E>(
     quotas,
     tree,
     at,
-    weight: weight_of(tree.subtree(at)),
+    complexity: Complexity(tree.subtree(at)),
     fitness: Map(),
   }
 
@@ -125,11 +126,11 @@ type Site {
   quotas: read Quotas,
   tree: read Tree,
   at: Size,
-  weight: Weight,
+  complexity: Complexity,
   fitness: Map<List<Size>, Bool?>,
 }
   claim @tree.is_of(@skeleton) and @at < @tree.rules.size
-  claim @weight == weight_of(@tree.subtree(@at))
+  claim @complexity == Complexity(@tree.subtree(@at))
 
 // A replacement is unfit if it's no simpler, or would miss a quota.
 type Verdict = unfit | passed | failed(Derivation)
@@ -146,7 +147,7 @@ fn Site.judge<E>(
   }
 
   // These look only at the subtree, so they come before the whole candidate is built.
-  if not is_simpler(replacement, @weight) { return :unfit }
+  if not is_simpler(replacement, @complexity) { return :unfit }
   edit is_fit = @fitness.get_or_insert(replacement, none)
   if is_fit is none {
     candidate = Derivation { rules: @tree.replaced(@at, replacement) }
@@ -175,19 +176,23 @@ fn Site.judge_rule<E>(
     is_step(@skeleton, @quotas, @tree.rules, simpler.rules) and ask(simpler, _) returned true
   }
 
-  if @skeleton.shape(rule).children.size >= @weight.0 { return :unfit }
+  // Each child takes at least one rule.
+  if @skeleton.shape(rule).children.size >= @complexity.size { return :unfit }
 
-  // Making a long rule's replacement for every turn would take the square of its length. A turn
-  // swaps just one child for another, so `least` can tell that most of them are no simpler.
-  var spares = Spares(@skeleton, rule, children), least: Weight = (0, 0), verdict = Verdict.unfit
+  // Making a long rule's replacement for every turn would take the square of its length. But each
+  // turn swaps just one child for another, so it's cheap to keep a floor under the replacement's
+  // complexity. If even the floor is no simpler, `judge` would find the replacement unfit without
+  // asking the test, so skipping it changes no call.
+  var spares = Spares(@skeleton, rule, children), floor = Complexity([]), verdict = Verdict.unfit
   for first in 0..=children.size {
     if first > 0 {
-      least = leave_out(children[first - 1], moves, edit spares, least) else continue
+      (dropped, added) = leave_out(children[first - 1], moves, edit spares) else continue
+      floor = lowered(floor, dropped, added)
     }
 
-    if least >= @weight { continue }
+    if floor >= @complexity { continue }
     replacement = moves.apply(rule, spares) else break
-    least = weight_of(replacement)
+    floor = Complexity(replacement)
     match @judge(replacement, still_fails) {
       :unfit => {}
       :passed => verdict = :passed
@@ -198,37 +203,22 @@ fn Site.judge_rule<E>(
   verdict
 }
 
-// Drops the leftmost child from the spares, and returns a weight that the replacement still has at
-// the least. Returns none if there's no new replacement, as when the rule had no use for the child.
-fn leave_out(child: [Size], moves: Moves, edit spares: Spares, least: Weight) -> Weight? {
+// Drops the leftmost child from the spares. The others of its name each move up one place, so the
+// replacement loses just that child, and gains just what the last place now takes. Returns their
+// complexities, or none if there's no new replacement, as when the rule had no use for the child.
+fn leave_out(child: [Size], moves: Moves, edit spares: Spares) -> (Complexity, Complexity)? {
   proved require are_subtrees(moves.skeleton, [child]) and spares.are_of(moves.skeleton)
   claim spares.are_of(moves.skeleton)
 
   name = moves.skeleton.shape(child[0]).name
-  dropped = weight_of(try spares.drop_first(name))
-  added = weight_of(spares.for_last_child(name) else try moves.smallest[name])
-  (max(least.0 - max(dropped.0 - added.0, 0), 0), max(least.1 - max(dropped.1 - added.1, 0), 0))
+  dropped = Complexity(try spares.drop_first(name))
+  added = Complexity(spares.for_last_child(name) else try moves.smallest[name])
+  (dropped, added)
 }
 
 // Every call of the user's test goes through here, since a claim can't name the calls of a closure.
 pub fn ask<E>(candidate: Derivation, still_fails: fn(Derivation) -> Bool fails E) -> Bool fails E {
   still_fails(candidate)
-}
-
-// Fewer rules are simpler, and so are as many rules from earlier in the grammar. Neither can fall
-// forever, which is why shrinking ends whatever the test says.
-fn is_simpler(rules: [Size], than: Weight) -> Bool {
-  rules.size < than.0 or weight_of(rules) < than
-}
-
-// How many rules there are, and the sum of their positions.
-type Weight = (Size, Total)
-type Total = i128 where it >= 0
-
-fn weight_of(rules: [Size]) -> Weight {
-  claim result.0 == rules.size and result.1 == rules.sum()
-
-  (rules.size, rules.sum(rule => i128(rule)))
 }
 
 // The terms that the claims use.
