@@ -2,9 +2,8 @@
 import ./complexity { Complexity, is_simpler, lowered }
 import ./kinds { Kinds }
 import ./moves { Moves }
-import ./quota { meets_all }
 import ./quotas { Quotas }
-import ./skeleton { Derivation, Skeleton, is_subtree }
+import ./skeleton { Derivation, is_subtree }
 import ./spares { Spares, are_subtrees }
 import ./tree { Tree, replacing_keeps_it_valid }
 
@@ -23,47 +22,41 @@ pub fn shrink<E>(
       and (result == failing or ask(result, _) returned true)
   }
 
-  skeleton = quotas.skeleton
-  moves = Moves(skeleton, quotas, failing.size())
-  var kinds = Kinds(skeleton), best = failing, from: Size = 0
+  var search = Search { moves: Moves(quotas, failing.size()), kinds: Kinds(quotas.skeleton) }
+  var best = failing, from: Size = 0
   loop {
     // The best so far is always an answer that could be returned.
     invariant quotas.allow(best)
     invariant best == failing or ask(best, _) returned true
-    invariant best.size() <= failing.size() and kinds.skeleton == skeleton
+    invariant best.size() <= failing.size() and search.moves.quotas == quotas
     decreases (best.size(), best.rules.sum())
 
-    (simpler, at) =
-      find_simpler(skeleton, quotas, moves, edit kinds, best, from, still_fails) else return best
+    (simpler, at) = search.find_simpler(best, from, still_fails) else return best
     best = simpler
     from = at
   }
 }
 
+// What's worked out once and then used for the whole of one shrink.
+type Search { moves: Moves, kinds: Kinds }
+  claim @kinds.skeleton == @moves.quotas.skeleton
+
 // Returns the first simpler derivation that fails, and the position that was changed. It starts
 // where the last change was made and wraps around, since what came before that was just tried.
-fn find_simpler<E>(
-  skeleton: Skeleton,
-  quotas: Quotas,
-  moves: Moves,
-  edit kinds: Kinds,
+fn Search.find_simpler<E>(
+  edit self,
   best: Derivation,
   from: Size,
   still_fails: fn(Derivation) -> Bool fails E,
 ) -> (Derivation, Size)? fails E {
-  proved require skeleton.derives(best.rules) and moves.skeleton == skeleton
-  proved require kinds.skeleton == skeleton
-  claim kinds.skeleton == skeleton
-  claim if succeeds and result is some((simpler, _)) {
-    is_step(skeleton, quotas, best.rules, simpler.rules) and ask(simpler, _) returned true
-  }
+  proved require @moves.quotas.skeleton.derives(best.rules)
+  claim @moves.quotas == old @moves.quotas
+  claim if succeeds and result is some((simpler, _)) { is_step(@moves.quotas, best.rules, simpler) }
 
-  tree = Tree(skeleton, best.rules)
+  tree = Tree(@moves.quotas.skeleton, best.rules)
   for step in 0..best.size() {
     at = (from + step) % best.size()
-    if find_simpler_at(quotas, moves, edit kinds, tree, at, still_fails) is some(simpler) {
-      return (simpler, at)
-    }
+    if @find_simpler_at(tree, at, still_fails) is some(simpler) { return (simpler, at) }
   }
 
   none
@@ -71,43 +64,31 @@ fn find_simpler<E>(
 
 // Tries the moves on one subtree, boldest first. There can be very many, so each is made only when
 // its turn comes.
-fn find_simpler_at<E>(
-  quotas: Quotas,
-  moves: Moves,
-  edit kinds: Kinds,
+fn Search.find_simpler_at<E>(
+  edit self,
   tree: Tree,
   at: Size,
   still_fails: fn(Derivation) -> Bool fails E,
 ) -> Derivation? fails E {
-  proved require tree.is_of(moves.skeleton) and at < tree.rules.size
-  proved require kinds.skeleton == moves.skeleton
-  claim kinds.skeleton == moves.skeleton
-  claim if succeeds and result is some(simpler) {
-    is_step(moves.skeleton, quotas, tree.rules, simpler.rules) and ask(simpler, _) returned true
-  }
+  proved require tree.is_of(@moves.quotas.skeleton) and at < tree.rules.size
+  claim @moves.quotas == old @moves.quotas
+  claim if succeeds and result is some(simpler) { is_step(@moves.quotas, tree.rules, simpler) }
 
-  var site = Site {
-    skeleton: moves.skeleton,
-    quotas,
-    tree,
-    at,
-    complexity: Complexity(tree.subtree(at)),
-    fitness: Map(),
-  }
-
-  for replacement in moves.shortcuts(tree, at) {
+  complexity = Complexity(tree.subtree(at))
+  var site = Site { moves: @moves, tree, at, complexity, verdicts: Map() }
+  for replacement in @moves.shortcuts(tree, at) {
     if site.judge(replacement, still_fails) is :failed(simpler) { return simpler }
   }
 
-  (current, children) = (tree.rule_at(at), moves.children(tree, at))
-  name = moves.skeleton.shape(current).name
-  kinds.add_name(name, quotas)
-  var turns = kinds.turns(name)
+  (current, children) = (tree.rule_at(at), @moves.children(tree, at))
+  name = @moves.quotas.skeleton.shape(current).name
+  @kinds.add_name(name, @moves.quotas)
+  var turns = @kinds.turns(name)
   while turns.next() is some(kind) {
     decreases turns.left()
 
     if kind.first != current {
-      match site.judge_rule(moves, kind.first, children, still_fails) {
+      match site.judge_rule(kind.first, children, still_fails) {
         :unfit => continue  // Then so are the later rules of its kind.
         :passed => {}
         :failed(simpler) => return simpler
@@ -120,19 +101,20 @@ fn find_simpler_at<E>(
   none
 }
 
-// One subtree, and whether each simpler replacement so far was fit, so that none is tried twice.
+// One subtree, and the verdict on each simpler replacement so far, so that none is tried twice. One
+// that fails ends the search here, so its verdict is left as none.
 type Site {
-  skeleton: read Skeleton,
-  quotas: read Quotas,
+  moves: read Moves,
   tree: read Tree,
   at: Size,
   complexity: Complexity,
-  fitness: Map<List<Size>, Bool?>,
+  verdicts: Map<List<Size>, Verdict?>,
 }
-  claim @tree.is_of(@skeleton) and @at < @tree.rules.size
+  claim @tree.is_of(@moves.quotas.skeleton) and @at < @tree.rules.size
   claim @complexity == Complexity(@tree.subtree(@at))
+  claim every _, verdict in @verdicts { verdict is not some(:failed(_)) }
 
-// A replacement is unfit if it's no simpler, or would miss a quota.
+// A replacement is unfit if it's no simpler, or would miss a quota. Otherwise the test is asked.
 type Verdict = unfit | passed | failed(Derivation)
 
 fn Site.judge<E>(
@@ -140,58 +122,55 @@ fn Site.judge<E>(
   replacement: [Size],
   still_fails: fn(Derivation) -> Bool fails E,
 ) -> Verdict fails E {
-  proved require is_subtree(@skeleton, @skeleton.name_of(@tree.rules[@at]), replacement)
+  proved require is_subtree(@moves.quotas.skeleton, @name(), replacement)
   claim @is_where(old self)
-  claim if succeeds and result is :failed(simpler) {
-    is_step(@skeleton, @quotas, @tree.rules, simpler.rules) and ask(simpler, _) returned true
-  }
+  claim if succeeds and result is :failed(simpler) { is_step(@moves.quotas, @tree.rules, simpler) }
 
   // These look only at the subtree, so they come before the whole candidate is built.
   if not is_simpler(replacement, @complexity) { return :unfit }
-  edit is_fit = @fitness.get_or_insert(replacement, none)
-  if is_fit is none {
-    candidate = Derivation { rules: @tree.replaced(@at, replacement) }
-    is_fit = @quotas.first_missed(candidate.rules) is none
-    proof replacing_keeps_it_valid(@skeleton, @tree, @at, replacement)
-    if is_fit == true and ask(candidate, still_fails) { return :failed(candidate) }
-  }
+  edit known = @verdicts.get_or_insert(replacement, none)
+  if known is some(verdict) { return verdict }
 
-  if is_fit == true { :passed } else { :unfit }
+  candidate = Derivation { rules: @tree.replaced(@at, replacement) }
+  proof replacing_keeps_it_valid(@moves.quotas.skeleton, @tree, @at, replacement)
+  is_fit = @moves.quotas.first_missed(candidate.rules) is none
+  if is_fit and ask(candidate, still_fails) { return :failed(candidate) }
+  verdict: Verdict = if is_fit { :passed } else { :unfit }
+  known = verdict
+  verdict
 }
 
 // Tries another rule in the subtree's place, which is unfit if all of its replacements are. It may
 // have room for only some of the children, so each has a turn at coming first.
 fn Site.judge_rule<E>(
   edit self,
-  moves: Moves,
   rule: Size,
   children: [[Size]],
   still_fails: fn(Derivation) -> Bool fails E,
 ) -> Verdict fails E {
-  proved require moves.skeleton == @skeleton and are_subtrees(@skeleton, children)
-  proved require rule < @skeleton.shapes.size
-  proved require @skeleton.name_of(rule) == @skeleton.name_of(@tree.rules[@at])
+  proved require are_subtrees(@moves.quotas.skeleton, children)
+  proved require rule < @moves.quotas.skeleton.shapes.size
+  proved require @moves.quotas.skeleton.name_of(rule) == @name()
   claim @is_where(old self)
-  claim if succeeds and result is :failed(simpler) {
-    is_step(@skeleton, @quotas, @tree.rules, simpler.rules) and ask(simpler, _) returned true
-  }
+  claim if succeeds and result is :failed(simpler) { is_step(@moves.quotas, @tree.rules, simpler) }
 
   // Each child takes at least one rule.
-  if @skeleton.shape(rule).children.size >= @complexity.size { return :unfit }
+  skeleton = @moves.quotas.skeleton
+  if skeleton.shape(rule).children.size >= @complexity.size { return :unfit }
 
   // Making a long rule's replacement for every turn would take the square of its length. But each
   // turn swaps just one child for another, so it's cheap to keep a floor under the replacement's
   // complexity. If even the floor is no simpler, `judge` would find the replacement unfit without
   // asking the test, so skipping it changes no call.
-  var spares = Spares(@skeleton, rule, children), floor = Complexity([]), verdict = Verdict.unfit
+  var spares = Spares(skeleton, rule, children), floor = Complexity([]), verdict = Verdict.unfit
   for first in 0..=children.size {
     if first > 0 {
-      (dropped, added) = leave_out(children[first - 1], moves, edit spares) else continue
+      (dropped, added) = leave_out(children[first - 1], @moves, edit spares) else continue
       floor = lowered(floor, dropped, added)
     }
 
     if floor >= @complexity { continue }
-    replacement = moves.apply(rule, spares) else break
+    replacement = @moves.apply(rule, spares) else break
     floor = Complexity(replacement)
     match @judge(replacement, still_fails) {
       :unfit => {}
@@ -207,10 +186,11 @@ fn Site.judge_rule<E>(
 // replacement loses just that child, and gains just what the last place now takes. Returns their
 // complexities, or none if there's no new replacement, as when the rule had no use for the child.
 fn leave_out(child: [Size], moves: Moves, edit spares: Spares) -> (Complexity, Complexity)? {
-  proved require are_subtrees(moves.skeleton, [child]) and spares.are_of(moves.skeleton)
-  claim spares.are_of(moves.skeleton)
+  proved require are_subtrees(moves.quotas.skeleton, [child])
+    and spares.are_of(moves.quotas.skeleton)
+  claim spares.are_of(moves.quotas.skeleton)
 
-  name = moves.skeleton.shape(child[0]).name
+  name = moves.quotas.skeleton.shape(child[0]).name
   dropped = Complexity(try spares.drop_first(name))
   added = Complexity(spares.for_last_child(name) else try moves.smallest[name])
   (dropped, added)
@@ -223,16 +203,16 @@ pub fn ask<E>(candidate: Derivation, still_fails: fn(Derivation) -> Bool fails E
 
 // The terms that the claims use.
 
-// Whether shrinking may go from the one derivation to the other.
-spec fn is_step(skeleton: Skeleton, quotas: Quotas, from: [Size], to: [Size]) -> Bool {
-  skeleton.derives(to)
-    and meets_all(quotas.list, to)
-    and (to.size < from.size or (to.size == from.size and to.sum() < from.sum()))
+// Whether shrinking may go from these rules to this derivation. It has to be allowed and simpler,
+// and the test has to have said that it fails.
+spec fn is_step(quotas: Quotas, from: [Size], to: Derivation) -> Bool {
+  quotas.allow(to)
+    and (to.rules.size < from.size or (to.rules.size == from.size and to.rules.sum() < from.sum()))
+    and ask(to, _) returned true
 }
 
+spec fn Site.name(self) -> Size { @moves.quotas.skeleton.name_of(@tree.rules.get(@at) else 0) }
+
 spec fn Site.is_where(self, other: Site) -> Bool {
-  @skeleton == other.skeleton
-    and @quotas == other.quotas
-    and @tree == other.tree
-    and @at == other.at
+  @moves == other.moves and @tree == other.tree and @at == other.at
 }
