@@ -125,9 +125,11 @@ pub spec fn ways_by_options(quotas: Quotas, place: Place, count: Int) -> Int {
   ways_by_options(quotas, place, count - 1) + ways_on(quotas, place.after(quotas, count - 1))
 }
 
-pub spec fn Place.are_alike(self, quotas: Quotas, option: Int, count: Int) -> Bool {
-  option + count <= @options(quotas)
-    and every other in option..option + count { @after(quotas, other) == @after(quotas, option) }
+// Whether this many options in a row each leave as many ways on.
+pub spec fn Place.has_equal_blocks(self, quotas: Quotas, option: Int, count: Int) -> Bool {
+  option + count <= @options(quotas) and every other in option..option + count {
+    ways_on(quotas, @after(quotas, other)) == ways_on(quotas, @after(quotas, option))
+  }
 }
 
 // Whether these rules do all of the tasks, and the quotas are then met.

@@ -1,101 +1,53 @@
-// Sorts a name's rules into kinds, such as all of a text's characters. Rules of one kind have the
-// same children and are listed by the same quotas, so shrinking sees only their positions differ.
+// Sorts a name's rules into kinds, such as all of a text's characters. One rule of a kind can take
+// another's place in any derivation, and it stays valid and meets the quotas just if it did. So
+// numbering under quotas weighs each kind once (blocks.stet), and shrinking can rule out a whole
+// kind at once (turns.stet).
 import ./quotas { Quotas }
-import ./skeleton { Skeleton }
+import ./tallies { a_banned_rule_has_no_tally, tally_of, the_watchers_decide_a_tally }
 
-// It starts with no names, since a short shrink would spend most of its time on sorting them all.
-pub type Kinds { pub readonly skeleton: read Skeleton, by_name: Map<Size, List<List<Size>>> }
-  claim every name, kinds in @by_name {
-    every rules in kinds { are_for(@skeleton, name, rules) }
-  }
+// Banned rules are all of this kind, whatever their children, since none of them can be used.
+pub const banned: Size = 0
 
-pub fn Kinds.new(skeleton: Skeleton) -> Kinds {
-  claim result.skeleton == skeleton
+// Returns the kind of each of the name's rules. The other kinds are numbered from 1, as they come
+// up.
+pub fn kinds_of(quotas: Quotas, name: Size) -> List<Size> {
+  proved require name < quotas.skeleton.alternatives.size
+  claim are_kinds(quotas, quotas.skeleton.alternatives[name], result)
 
-  Kinds { skeleton, by_name: Map() }
-}
+  // Rules are of one kind if they have the same children, and count toward the same quotas.
+  rules = quotas.skeleton.alternatives[name]
+  var kinds = List.filled(rules.size, banned), seen = Map<([Size], [Size]), Size>()
+  for at, rule in rules {
+    invariant kinds.size == rules.size and are_kinds(quotas, rules[..at], kinds[..at])
+    invariant every later in kinds[at..] { later == banned }
 
-pub fn Kinds.add_name(edit self, name: Size, quotas: Quotas) {
-  proved require name < @skeleton.alternatives.size
-  claim @skeleton == old @skeleton and @has(name)
-
-  if not @by_name.has(name) { @by_name[name] = sort_rules(@skeleton, name, quotas) }
-}
-
-fn sort_rules(skeleton: Skeleton, name: Size, quotas: Quotas) -> List<List<Size>> {
-  proved require name < skeleton.alternatives.size
-  claim every rules in result { are_for(skeleton, name, rules) }
-
-  var kinds = Map<([Size], [Size]), List<Size>>()
-  for rule in skeleton.alternatives[name] {
     if quotas.bans(rule) { continue }
-    kinds.get_or_insert((skeleton.shapes[rule].children[..], quotas.listing(rule)), []).push(rule)
+    key = (quotas.skeleton.shapes[rule].children[..], quotas.listing(rule))
+    kinds[at] = seen.get_or_insert(key, seen.size + 1)
   }
 
-  kinds.values()
+  kinds
 }
-
-// Rules of one kind, in the grammar's order.
-pub data Kind { first: Size, later: [Size] }
-
-// Gives out a name's rules in the grammar's order, apart from banned ones. Each rule takes the rest
-// of its kind with it, and they get their turns only if they're put back.
-pub type Turns {
-  pub readonly skeleton: read Skeleton,
-  pub readonly name: Size,
-  waiting: Heap<Kind>,
-}
-  claim every kind in @waiting.items() { kind.is_for(@skeleton, @name) }
-
-pub fn Kinds.turns(self, name: Size) -> Turns {
-  proved require @has(name)
-  claim result.skeleton == @skeleton and result.name == name
-
-  kinds = (@by_name.get(name) else never).filter_map(rules => kind_of(rules))
-  Turns { skeleton: @skeleton, name, waiting: Heap.of(kinds, starts_earlier) }
-}
-
-pub fn Turns.next(edit self) -> Kind? {
-  claim @skeleton == old @skeleton and @name == old @name
-  claim if result is some(kind) {
-    kind.is_for(@skeleton, @name) and @left() + kind.later.size < (old self).left()
-  }
-
-  @waiting.pop(starts_earlier)
-}
-
-pub fn Turns.put_back(edit self, later: [Size]) {
-  from later
-
-  proved require are_for(@skeleton, @name, later)
-  claim @skeleton == old @skeleton and @name == old @name
-  claim @left() == (old self).left() + later.size
-
-  if kind_of(later) is some(kind) { @waiting.push(kind, starts_earlier) }
-}
-
-fn kind_of(rules: [Size]) -> Kind? { Kind { first: try rules.first(), later: rules[1..] } }
-
-fn starts_earlier(a: Kind, b: Kind) -> Bool { a.first < b.first }
 
 // The terms that the claims use.
 
-pub spec fn Kinds.has(self, name: Size) -> Bool { @by_name.has(name) }
-
-pub spec fn Turns.left(self) -> Int {
-  claim result >= 0
-
-  @waiting.items().sum(kind => 1 + kind.later.size)
-}
-
-pub spec fn Kind.is_for(self, skeleton: Skeleton, name: Size) -> Bool {
-  @first < skeleton.shapes.size
-    and skeleton.name_of(@first) == name
-    and are_for(skeleton, name, @later)
-}
-
-pub spec fn are_for(skeleton: Skeleton, name: Size, rules: [Size]) -> Bool {
-  every rule in rules {
-    rule < skeleton.shapes.size and skeleton.name_of(rule) == name
+pub spec fn are_kinds(quotas: Quotas, rules: [Size], kinds: [Size]) -> Bool {
+  kinds.size == rules.size and are_numbered_in_order(kinds) and every at, kind in kinds {
+    if kind == banned {
+      tally_of(quotas.list, [rules[at]]) is none
+    } else {
+      every other, other_kind in kinds {
+        kind != other_kind or are_of_one_kind(quotas, rules[at], rules[other])
+      }
+    }
   }
+}
+
+pub spec fn are_numbered_in_order(kinds: [Size]) -> Bool {
+  every at, kind in kinds { kind <= 1 or kinds[..at].has(kind - 1) }
+}
+
+spec fn are_of_one_kind(quotas: Quotas, a: Size, b: Size) -> Bool {
+  quotas.skeleton.children_of(a) == quotas.skeleton.children_of(b)
+    and tally_of(quotas.list, [a]) == tally_of(quotas.list, [b])
 }

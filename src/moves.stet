@@ -32,11 +32,13 @@ fn Moves.improve_smallest(edit self, max_size: Size) -> Bool {
   claim @quotas == old @quotas
 
   var has_improved = false
-  for rule in 0..@quotas.skeleton.shapes.size {
-    if @quotas.bans(rule) { continue }
-    shape = @quotas.skeleton.shapes[rule]
+  quotas = @quotas
+  for rule, shape in quotas.skeleton.shapes {
+    // Each child takes at least one rule, which rules out most of a name's many rules quickly.
+    to_beat = @smallest[shape.name]?.size else max_size + 1
+    if 1 + shape.children.size >= to_beat or quotas.bans(rule) { continue }
     size = 1 + shape.children.sum(child => i128(@smallest[child]?.size else max_size))
-    if size < (@smallest[shape.name]?.size else max_size + 1) {
+    if size < to_beat {
       @smallest[shape.name] = @apply(rule, Spares.empty())
       has_improved = true
     }

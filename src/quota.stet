@@ -35,6 +35,15 @@ pub spec fn meets_all(list: [Quota], applied: [Size]) -> Bool {
   every quota in list { quota.is_met_by(applied) }
 }
 
+// Whether a use of this rule can change whether the quota is met.
+internal spec fn Quota.watches(self, rule: Size) -> Bool {
+  @rules.has(rule) and (@least > 0 or @most is not none)
+}
+
+internal spec fn bans(list: [Quota], rule: Size) -> Bool {
+  any quota in list { quota.most == 0 and quota.rules.has(rule) }
+}
+
 pub spec fn Quota.is_good(self, rule_count: Int) -> Bool {
   not @rules.is_empty()
     and (every rule in @rules { rule < rule_count })

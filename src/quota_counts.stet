@@ -3,6 +3,7 @@ part proofs/quota_counts
 
 import ./choices { Place, Task, ways_by_options, ways_on }
 import ./counts { is_run, nth_share, runs_of, share_in }
+import ./kinds { are_kinds, kinds_of }
 import ./natural { Natural }
 import ./quota { cost_of }
 import ./quotas { Quotas }
@@ -13,18 +14,15 @@ import ./tallies { Tallies, is_tally, sum_of, sums_regroup, tally_of, zero_adds_
 pub data Term { tally: Size, count: Natural }
 
 // Each run has a column, with a list of terms for each size. Most tallies never occur, and those
-// are left out. For each of a name's rules, first_alike has the place among them of the first with
-// the same children and tally.
+// are left out. For each name, kinds has the kind of each of its rules.
 pub type QuotaCounts {
   pub readonly tallies: Tallies,
-  pub readonly first_alike: List<List<Size>?>,
+  pub readonly kinds: List<List<Size>>,
   columns: Map<List<Size>, List<List<Term>>>,
 }
-  claim @first_alike.size == @tallies.quotas.skeleton.alternatives.size
-  claim every name, found in @first_alike {
-    if found is some(firsts) {
-      are_alike(@tallies.quotas, @tallies.quotas.skeleton.alternatives[name], firsts)
-    }
+  claim @kinds.size == @tallies.quotas.skeleton.alternatives.size
+  claim every name, kinds in @kinds {
+    are_kinds(@tallies.quotas, @tallies.quotas.skeleton.alternatives[name], kinds)
   }
 
   claim every run: List<Size> { @columns.has(run) == is_run(@tallies.quotas.skeleton, run) }
@@ -38,8 +36,11 @@ pub fn QuotaCounts.new(quotas: Quotas, max_size: Size) -> QuotaCounts {
 
   tallies = Tallies(quotas)
   runs = runs_of(tallies.quotas.skeleton)
-  first_alike = tallies.quotas.skeleton.alternatives.map(rules => find_alike(tallies, rules))
-  var counts = QuotaCounts { tallies, first_alike, columns: Map<List<Size>, List<List<Term>>>() }
+  kinds = List.filled_by(
+    tallies.quotas.skeleton.alternatives.size,
+    name => kinds_of(tallies.quotas, name),
+  )
+  var counts = QuotaCounts { tallies, kinds, columns: Map<List<Size>, List<List<Term>>>() }
 
   for run in runs { counts.columns[run] = [] }
   prove every run: List<Size> { counts.columns.has(run) == runs.has(run) }
@@ -54,26 +55,6 @@ pub fn QuotaCounts.new(quotas: Quotas, max_size: Size) -> QuotaCounts {
   }
 
   counts
-}
-
-// Returns none unless most of the rules are like earlier ones, since it wouldn't save any time.
-fn find_alike(tallies: Tallies, rules: [Size]) -> List<Size>? {
-  proved require every rule in rules { rule < tallies.quotas.skeleton.shapes.size }
-  claim if result is some(firsts) { are_alike(tallies.quotas, rules, firsts) }
-
-  var firsts = List<Size>(), seen = Map<([Size], Size?), Size>()
-  for at, rule in rules {
-    invariant every key, first in seen {
-      first < at
-        and key.0 == tallies.quotas.skeleton.children_of(rules[first])
-        and key.1 == tally_of(tallies.quotas.list, [rules[first]])
-    }
-
-    children = tallies.quotas.skeleton.shapes[rule].children[..]
-    firsts.push(seen.get_or_insert((children, tallies.of_rule(rule)), at))
-  }
-
-  if rules.size > 4 * seen.size { firsts } else { none }
 }
 
 pub fn QuotaCounts.quotas(self) -> read Quotas { @tallies.quotas }
@@ -255,14 +236,6 @@ pub fn QuotaCounts.weights_before(
 }
 
 // The terms that the claims use.
-
-pub spec fn are_alike(quotas: Quotas, rules: [Size], firsts: [Size]) -> Bool {
-  firsts.size == rules.size and every at, first in firsts {
-    first <= at
-      and quotas.skeleton.children_of(rules[first]) == quotas.skeleton.children_of(rules[at])
-      and tally_of(quotas.list, [rules[first]]) == tally_of(quotas.list, [rules[at]])
-  }
-}
 
 // How many sizes have been counted for a run.
 pub spec fn QuotaCounts.height(self, run: [Size]) -> Int { @columns.get(run)?.size else 0 }

@@ -1,4 +1,5 @@
 // Finds the quotas that list a rule, without searching their lists, which may be very long.
+// Idle quotas are left out, so that they don't split up a kind of rules.
 part of quotas
 
 // Returns, for each rule, the positions of the quotas that list it.
@@ -10,6 +11,7 @@ fn index_by_rule(list: [Quota], rule_count: Size) -> List<List<Size>> {
   for at, quota in list {
     invariant every rule, positions in by_rule { is_listing(list[..at], rule, positions) }
 
+    if quota.effect() is :idle { continue }
     spec before = by_rule
     for done, rule in quota.rules {
       invariant every other, positions in by_rule {
@@ -24,14 +26,18 @@ fn index_by_rule(list: [Quota], rule_count: Size) -> List<List<Size>> {
   by_rule
 }
 
-// Returns the positions of the quotas that list this rule.
+// Returns the positions of the quotas that list this rule, and aren't idle.
 internal fn Quotas.listing(self, rule: Size) -> [Size] {
   claim is_listing(@list, rule, result)
 
   @by_rule.get(rule) else []
 }
 
-internal fn Quotas.bans(self, rule: Size) -> Bool { @listing(rule).any(at => @list[at].most == 0) }
+internal fn Quotas.bans(self, rule: Size) -> Bool {
+  claim result == bans(@list, rule)
+
+  @listing(rule).any(at => @list[at].most == 0)
+}
 
 // Returns the position of the first quota that these rules miss, and how many uses it found.
 internal fn Quotas.first_missed(self, applied: [Size]) -> (Size, Size)? {
@@ -47,7 +53,9 @@ internal fn Quotas.first_missed(self, applied: [Size]) -> (Size, Size)? {
 
   var uses = List.filled(@list.size, Size(0))
   for done, rule in applied {
-    invariant every at, quota in @list { uses[at] == quota.uses_in(applied[..done]) }
+    invariant every at, quota in @list {
+      quota.effect() is :idle or uses[at] == quota.uses_in(applied[..done])
+    }
 
     spec before = uses
     listing = @listing(rule)
@@ -75,9 +83,9 @@ spec fn is_index_of(list: [Quota], by_rule: [List<Size>]) -> Bool {
   every rule: Size { is_listing(list, rule, by_rule.get(rule) else []) }
 }
 
-// Each quota that lists the rule is there once, in order, and no other is.
+// Each quota that watches the rule is there once, in order, and no other is.
 pub spec fn is_listing(list: [Quota], rule: Size, positions: [Size]) -> Bool {
   (every at, position in positions {
     position < list.size and every earlier in positions[..at] { earlier < position }
-  }) and every at, quota in list { positions.has(at) == quota.rules.has(rule) }
+  }) and every at, quota in list { positions.has(at) == quota.watches(rule) }
 }

@@ -1,7 +1,7 @@
 // Counts, numbers and samples just the derivations that meet some quotas.
 import ./choices {
   Place, Task, allowed_derivations_finish, each_finish_has_a_number, each_number_finishes, effort,
-  first_place, number_from, rules_from, some_option_leads_on, ways_by_options, ways_on,
+  first_place, number_from, rules_from, some_option_leads_on, ways_on,
 }
 import ./natural { Natural }
 import ./quota_counts { QuotaCounts, are_weights, weighing_gives_the_ways }
@@ -82,24 +82,16 @@ pub fn QuotaNumbering.derivation(self, size: Size, number: Natural) -> Derivatio
   proof each_number_finishes(quotas, first_place(size), 0, number.value())
   proof allowed_derivations_finish(quotas, size, rules)
 
-  // Each option has a block of numbers, which starts where the one before it ends.
-  var walk = Walk(@counts, size), option: Size = 0, within = copy number
+  var walk = Walk(@counts, size), within = copy number
   while not walk.is_done() {
-    invariant walk.counts.quotas() == quotas and option <= walk.place().options(quotas)
-    invariant ways_by_options(quotas, walk.place(), option) + within.value()
-      < ways_on(quotas, walk.place())
-    invariant walk.rules + rules_from(quotas, walk.place(), option, within.value()) == rules
-    decreases (effort(walk.place().tasks), walk.place().options(quotas) - option)
+    // The rules that are left are the way on that has this number.
+    invariant walk.counts.quotas() == quotas and within.value() < ways_on(quotas, walk.place())
+    invariant walk.rules + rules_from(quotas, walk.place(), 0, within.value()) == rules
+    decreases effort(walk.place().tasks)
 
-    if option == 0 and walk.is_repetitive() { (option, within) = walk.pass_over(within) }
-    ways = walk.ways_after(option)
-    if within.is_below(ways) {
-      walk.choose(option)
-      option = 0
-    } else {
-      within = within.minus(ways) else never
-      option += 1
-    }
+    (option, rest) = walk.find_block(within)
+    walk.choose(option)
+    within = rest
   }
 
   Derivation { rules: walk.rules }
@@ -129,19 +121,9 @@ pub fn QuotaNumbering.number(self, derivation: Derivation) -> Natural fails Refu
     decreases effort(walk.place().tasks)
 
     spec rest = derivation.rules[walk.rules.size..]
-    spec before = number.value()
     proof some_option_leads_on(quotas, walk.place(), rest)
     option = walk.option_toward(tree)
-    if walk.is_repetitive() {
-      number = number.plus(walk.ways_before(option))
-    } else {
-      for earlier in 0..option {
-        invariant number.value() == before + ways_by_options(quotas, walk.place(), earlier)
-
-        number = number.plus(walk.ways_after(earlier))
-      }
-    }
-
+    number = walk.add_blocks_before(option, number)
     walk.choose(option)
   }
 

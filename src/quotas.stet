@@ -2,7 +2,7 @@
 part quota_index
 
 import ./grammar { Grammar }
-import ./quota { Quota, cost_of, cost_only_grows, meets_all }
+import ./quota { Quota, bans, cost_of, cost_only_grows, meets_all }
 import ./refusal { QuotaRefusal, Refusal, StandInRefusal }
 import ./shrinking { ask }
 import ./skeleton { Derivation, Skeleton }

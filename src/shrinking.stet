@@ -1,11 +1,11 @@
 // The search for a simpler derivation that still fails. The moves only propose, and this decides.
 import ./complexity { Complexity, is_simpler, lowered }
-import ./kinds { Kinds }
 import ./moves { Moves }
 import ./quotas { Quotas }
 import ./skeleton { Derivation, is_subtree }
 import ./spares { Spares, are_subtrees }
 import ./tree { Tree, replacing_keeps_it_valid }
+import ./turns { RulesByKind }
 
 // Starts from a valid derivation that meets the quotas and fails, and goes on until no move finds a
 // simpler one.
@@ -22,7 +22,7 @@ pub fn shrink<E>(
       and (result == failing or ask(result, _) returned true)
   }
 
-  var search = Search { moves: Moves(quotas, failing.size()), kinds: Kinds(quotas.skeleton) }
+  var search = Search { moves: Moves(quotas, failing.size()), by_name: Map() }
   var best = failing, from: Size = 0
   loop {
     // The best so far is always an answer that could be returned.
@@ -37,9 +37,12 @@ pub fn shrink<E>(
   }
 }
 
-// What's worked out once and then used for the whole of one shrink.
-type Search { moves: Moves, kinds: Kinds }
-  claim @kinds.skeleton == @moves.quotas.skeleton
+// What's worked out once and then used for the whole of one shrink. by_name has just the names that
+// have come up, since a short shrink would spend most of its time on sorting them all.
+type Search { moves: Moves, by_name: Map<Size, RulesByKind> }
+  claim every name, rules in @by_name {
+    rules.name == name and rules.skeleton == @moves.quotas.skeleton
+  }
 
 // Returns the first simpler derivation that fails, and the position that was changed. It starts
 // where the last change was made and wraps around, since what came before that was just tried.
@@ -81,9 +84,9 @@ fn Search.find_simpler_at<E>(
   }
 
   (current, children) = (tree.rule_at(at), @moves.children(tree, at))
-  name = @moves.quotas.skeleton.shape(current).name
-  @kinds.add_name(name, @moves.quotas)
-  var turns = @kinds.turns(name)
+  quotas = @moves.quotas
+  name = quotas.skeleton.shape(current).name
+  var turns = @by_name.get_or_insert_by(name, () => RulesByKind(quotas, name)).turns()
   while turns.next() is some(kind) {
     decreases turns.left()
 

@@ -3,7 +3,7 @@
 // above a most have no tally.
 part proofs/tallies
 
-import ./quota { Quota, cost_of, cost_only_grows, meets_all }
+import ./quota { Quota, bans, cost_of, cost_only_grows, meets_all }
 import ./quotas { Quotas, max_cost }
 
 // Counting adds tallies far too often to take them apart each time, so the answers are kept.

@@ -2,13 +2,14 @@
 //
 // order.stet numbers each child alone. That can't be done here, since how many derivations a child
 // has to choose from depends on the quotas that those to its left have used.
-part repetitive
+part blocks
 
 import ./choices {
-  Place, Task, a_subtree_is_taken_whole, alike_options_go_together, first_place, rules_from,
+  Place, Task, a_subtree_is_taken_whole, equal_blocks_go_together, first_place, rules_from,
   some_option_leads_on, ways_by_options, ways_on,
 }
 import ./counts { share_in }
+import ./kinds { are_kinds, are_numbered_in_order, banned }
 import ./natural { Natural }
 import ./order { turn_of }
 import ./quota_counts {
@@ -21,15 +22,18 @@ import ./tallies { is_tally }
 import ./tree { Tree }
 
 // The leftmost task is last. For each task, weights has how many ways there are to finish those
-// to its right and meet the quotas, from each tally.
+// to its right and meet the quotas, from each tally. block_sizes is where blocks.stet keeps
+// a size for each kind of option. It's here so that each choice needn't allocate a list.
 pub type Walk {
   pub readonly counts: read QuotaCounts,
   tasks: List<Task>,
   weights: List<List<Natural>>,
   tally: Size?,
+  block_sizes: List<Natural>,
   pub readonly rules: List<Size>,
 }
   claim is_tally(@counts.quotas().list, @tally) and @weights.size == @tasks.size
+  claim @block_sizes.size > 0 and @block_sizes[banned].value() == 0
   claim every task in @tasks { @counts.has_counted(task) }
   claim every at, weights in @weights { are_weights(@counts.quotas(), weights, @tasks[..at]) }
 
@@ -43,6 +47,7 @@ pub fn Walk.new(counts: QuotaCounts, size: Size) -> Walk {
     tasks: [Task { run: [start], size }],
     weights: [counts.final_weights()],
     tally: 0,
+    block_sizes: [Natural(0)],
     rules: [],
   }
 }
@@ -55,18 +60,27 @@ pub fn Walk.is_done(self) -> Bool {
   @tasks.is_empty()
 }
 
-// Returns how many derivations that meet the quotas go on from here with this option.
-pub fn Walk.ways_after(self, option: Size) -> Natural {
+fn Walk.option_count(self) -> Size {
+  proved require @place().options(@counts.quotas()) > 0
+  claim result == @place().options(@counts.quotas())
+
+  task = @tasks[@tasks.size - 1]
+  match task.run {
+    [] => 1
+    [name] => @counts.quotas().skeleton.alternatives[name].size
+    else => task.size - 1
+  }
+}
+
+// Returns how many derivations that meet the quotas go on from here with this option. No caller
+// needs that for the last one, and so not for an empty run, which has no other.
+fn Walk.ways_after(self, option: Size) -> Natural {
   spec quotas = @counts.quotas()
-  proved require option < @place().options(quotas)
+  proved require option + 1 < @place().options(quotas)
   claim result.value() == ways_on(quotas, @place().after(quotas, option))
 
   top = @tasks.size - 1
   (run, size) = (@tasks[top].run[..], @tasks[top].size)
-  if run.is_empty() {
-    return if @tally is some(tally) { @weights[top][tally] } else { Natural(0) }
-  }
-
   if run.size == 1 {
     rule = @counts.quotas().skeleton.alternatives[run[0]][option]
     children = @counts.quotas().skeleton.shapes[rule].children
@@ -122,11 +136,12 @@ pub fn Walk.choose(edit self, option: Size) {
     @rules.push(rule)
   } else {
     share = share_in(option, size)
-    rest = Task { run: run[..run.size - 1], size: size - share }
+    var rest = Task { run, size: size - share }
+    leftmost = Task { run: rest.run.split_off(rest.run.size - 1), size: share }
     weights = @counts.weights_before(rest, @weights[@tasks.size], proof_only(@tasks))
     @weights.push(weights)
     @tasks.push(rest)
-    @tasks.push(Task { run: run[run.size - 1..], size: share })
+    @tasks.push(leftmost)
   }
 }
 

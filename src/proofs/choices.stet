@@ -212,14 +212,14 @@ pub proof fn each_finish_has_a_number(quotas: Quotas, place: Place, rules: [Size
   }
 }
 
-pub proof fn alike_options_go_together(
+pub proof fn equal_blocks_go_together(
   quotas: Quotas,
   place: Place,
   option: Int,
   count: Int,
   number: Int,
 ) {
-  require option >= 0, count >= 0, place.are_alike(quotas, option, count)
+  require option >= 0, count >= 0, place.has_equal_blocks(quotas, option, count)
   decreases count
 
   spec ways = count * ways_on(quotas, place.after(quotas, option))
@@ -231,6 +231,6 @@ pub proof fn alike_options_go_together(
   }
 
   if count > 0 {
-    alike_options_go_together(quotas, place, option, count - 1, number)
+    equal_blocks_go_together(quotas, place, option, count - 1, number)
   }
 }

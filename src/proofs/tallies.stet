@@ -96,3 +96,18 @@ proof fn widening_gives_the_sums(list: [Quota], sums: [List<Size?>], wider: [Lis
     }
   }
 }
+
+pub proof fn a_banned_rule_has_no_tally(list: [Quota], rule: Size) {
+  require bans(list, rule)
+  claim tally_of(list, [rule]) is none
+
+  others = list[..list.size - 1]
+  if bans(others, rule) { a_banned_rule_has_no_tally(others, rule) }
+}
+
+pub proof fn the_watchers_decide_a_tally(list: [Quota], a: Size, b: Size) {
+  require every quota in list { quota.watches(a) == quota.watches(b) }
+  claim tally_of(list, [a]) == tally_of(list, [b])
+
+  if list.size > 0 { the_watchers_decide_a_tally(list[..list.size - 1], a, b) }
+}
