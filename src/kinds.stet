@@ -2,7 +2,7 @@
 // another's place in any derivation, and it stays valid and meets the quotas just if it did. So
 // numbering under quotas weighs each kind once (blocks.stet), and shrinking can rule out a whole
 // kind at once (turns.stet).
-import ./quotas { Quotas }
+import ./quotas { Quotas, is_listing }
 import ./tallies { a_banned_rule_has_no_tally, tally_of, the_watchers_decide_a_tally }
 
 // Banned rules are all of this kind, whatever their children, since none of them can be used.
@@ -17,13 +17,38 @@ pub fn kinds_of(quotas: Quotas, name: Size) -> List<Size> {
   // Rules are of one kind if they have the same children, and count toward the same quotas.
   rules = quotas.skeleton.alternatives[name]
   var kinds = List.filled(rules.size, banned), seen = Map<([Size], [Size]), Size>()
+  spec var firsts: List<Size> = []
   for at, rule in rules {
-    invariant kinds.size == rules.size and are_kinds(quotas, rules[..at], kinds[..at])
-    invariant every later in kinds[at..] { later == banned }
+    // Each key and each rule so far is like the first rule of its kind.
+    invariant kinds.size == rules.size and firsts.size == seen.size
+    invariant every key, kind in seen {
+      firsts.get(kind - 1) is some(first)
+        and key.0 == quotas.skeleton.children_of(first)
+        and is_listing(quotas.list, first, key.1)
+    }
 
-    if quotas.bans(rule) { continue }
+    invariant every earlier, kind in kinds[..at] {
+      is_of_kind(quotas, rules[earlier], kind, firsts)
+    }
+
+    invariant every later in kinds[at..] { later == banned }
+    invariant are_numbered_in_order(kinds) and (seen.size == 0 or kinds[..at].has(seen.size))
+
+    if quotas.bans(rule) {
+      proof a_banned_rule_has_no_tally(quotas.list, rule)
+      continue
+    }
+
     key = (quotas.skeleton.shapes[rule].children[..], quotas.listing(rule))
+    spec before = kinds
     kinds[at] = seen.get_or_insert(key, seen.size + 1)
+    prove kinds[..at] == before[..at] and (kinds[at] <= 1 or before[..at].has(kinds[at] - 1))
+    prove every other, kind in kinds { kind <= 1 or kinds[..other].has(kind - 1) } by {
+      if other < at { prove kinds[..other] == before[..other] }
+    }
+
+    spec firsts = if kinds[at] > firsts.size { firsts + [rule] } else { firsts }
+    proof the_watchers_decide_a_tally(quotas.list, rule, firsts[kinds[at] - 1])
   }
 
   kinds
@@ -50,4 +75,9 @@ pub spec fn are_numbered_in_order(kinds: [Size]) -> Bool {
 spec fn are_of_one_kind(quotas: Quotas, a: Size, b: Size) -> Bool {
   quotas.skeleton.children_of(a) == quotas.skeleton.children_of(b)
     and tally_of(quotas.list, [a]) == tally_of(quotas.list, [b])
+}
+
+spec fn is_of_kind(quotas: Quotas, rule: Size, kind: Size, firsts: [Size]) -> Bool {
+  if kind == banned { return tally_of(quotas.list, [rule]) is none }
+  firsts.get(kind - 1) is some(first) and are_of_one_kind(quotas, rule, first)
 }

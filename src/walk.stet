@@ -2,7 +2,7 @@
 //
 // order.stet numbers each child alone. That can't be done here, since how many derivations a child
 // has to choose from depends on the quotas that those to its left have used.
-part blocks
+part blocks, proofs/blocks
 
 import ./choices {
   Place, Task, a_subtree_is_taken_whole, equal_blocks_go_together, first_place, rules_from,
