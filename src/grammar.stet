@@ -180,7 +180,6 @@ pub fn Grammar.shrink<Token: Owned, E>(
   claim if succeeds { ask(result, _) returned true }
 
   if not @is_valid(derivation) { fail Refusal.invalid_derivation }
-  if not ask(derivation, still_fails) { fail Refusal.does_not_fail }
   shrinking.shrink(@no_quotas, derivation, still_fails)
 }
 

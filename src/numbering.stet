@@ -7,7 +7,7 @@ import ./natural { Natural }
 import ./order { Label, Subtree, fits, label_of, labels_of, parent_of, size_of }
 import ./refusal { Refusal }
 import ./skeleton { Derivation, Skeleton, left_after, start }
-import ./uniform { bits_for, max_tries, pick, words_for, words_heard }
+import ./uniform { number_for_sample, words_are_few, words_pick }
 
 // A grammar's counts, for every size up to max_size. It never changes once it's made.
 pub type Numbering { counts: Counts, pub readonly max_size: Size }
@@ -116,30 +116,13 @@ pub fn Numbering.number(self, derivation: Derivation) -> Natural fails Refusal {
 // every derivation of the size is equally likely.
 pub fn Numbering.sample<E>(self, size: Size, next_word: fn() -> u64 fails E) -> Derivation
     fails Refusal | E {
+  spec count = @count_of(size)
   claim if succeeds { @derives(result) and result.size() == size }
-  claim if fails Refusal or succeeds {
-    words_heard().size <= max_tries * words_for(bits_for(@count_of(size)))
-  }
+  claim if succeeds { words_pick(count, @number_of(result)) }
+  claim if fails Refusal and size <= @max_size and count > 0 { words_pick(count, none) }
+  claim if fails Refusal or succeeds { words_are_few(count) }
 
-  claim every words: List<u64> {
-    if succeeds and words_heard().is_prefix_of(words) {
-      pick(words, @count_of(size), max_tries) == @number_of(result)
-    }
-  }
-
-  claim every words: List<u64> {
-    if fails Refusal
-        and size <= @max_size
-        and @count_of(size) > 0
-        and words_heard().is_prefix_of(words) {
-      pick(words, @count_of(size), max_tries) is none
-    }
-  }
-
-  count = @count(size)
-  if count.is_zero() { fail Refusal.no_derivations(size) }
-  number = uniform.below(count, next_word) else fail Refusal.bits_not_random
-  @derivation(size, number)
+  @derivation(size, number_for_sample(size, @count(size), next_word))
 }
 
 // The terms that the claims use.

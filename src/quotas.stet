@@ -97,7 +97,6 @@ pub fn Quotas.shrink<E>(
   claim if succeeds { ask(result, _) returned true }
 
   @insist_on(derivation)
-  if not ask(derivation, still_fails) { fail Refusal.does_not_fail }
   shrinking.shrink(self, derivation, still_fails)
 }
 

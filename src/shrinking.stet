@@ -2,32 +2,31 @@
 import ./complexity { Complexity, is_simpler, lowered }
 import ./moves { Moves }
 import ./quotas { Quotas }
+import ./refusal { Refusal }
 import ./skeleton { Derivation, is_subtree }
 import ./spares { Spares, are_subtrees }
 import ./tree { Tree, replacing_keeps_it_valid }
 import ./turns { RulesByKind }
 
-// Starts from a valid derivation that meets the quotas and fails, and goes on until no move finds a
-// simpler one.
+// Starts from a valid derivation that meets the quotas, and goes on until no move finds a simpler
+// one that fails. It's refused if the start itself passes.
 pub fn shrink<E>(
   quotas: Quotas,
   failing: Derivation,
   still_fails: fn(Derivation) -> Bool fails E,
-) -> Derivation fails E {
+) -> Derivation fails Refusal | E {
   proved require quotas.allow(failing)
   claim terminates
-  claim if succeeds {
-    quotas.allow(result)
-      and result.size() <= failing.size()
-      and (result == failing or ask(result, _) returned true)
-  }
+  claim if succeeds { quotas.allow(result) and result.size() <= failing.size() }
+  claim if succeeds { ask(result, _) returned true }
+
+  if not ask(failing, still_fails) { fail Refusal.does_not_fail }
 
   var search = Search { moves: Moves(quotas, failing.size()), by_name: Map() }
   var best = failing, from: Size = 0
   loop {
     // The best so far is always an answer that could be returned.
-    invariant quotas.allow(best)
-    invariant best == failing or ask(best, _) returned true
+    invariant quotas.allow(best) and ask(best, _) returned true
     invariant best.size() <= failing.size() and search.moves.quotas == quotas
     decreases (best.size(), best.rules.sum())
 

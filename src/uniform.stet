@@ -2,27 +2,33 @@
 part proofs/fairness, proofs/uniform
 
 import ./natural { Natural, value_of }
+import ./refusal { Refusal }
 
 // Each try succeeds more than half of the time, so random bits fail this many in a row less than
 // once in 2^128 calls. Without a limit, a source that's stuck could hang its caller.
 pub const max_tries = 128
 
-// Draws as many bits as the bound needs, and draws again if they come to too much. Taking a
-// remainder instead would favor the low numbers. Returns none if every try is too much.
-pub fn below<E>(bound: Natural, next_word: fn() -> u64 fails E) -> Natural? fails E {
-  require not bound.is_zero()
-  claim if succeeds and result is some(number) { number.value() < bound.value() }
-  claim every words: List<u64> {
-    if succeeds and words_heard().is_prefix_of(words) {
-      match result {
-        some(number) => pick(words, bound.value(), max_tries) == number.value()
-        none => pick(words, bound.value(), max_tries) is none
-      }
-    }
+// Returns the number of a uniform sample, given how many derivations its size has.
+pub fn number_for_sample<E>(size: Size, count: Natural, next_word: fn() -> u64 fails E) -> Natural
+    fails Refusal | E {
+  claim if succeeds {
+    result.value() < count.value() and words_pick(count.value(), result.value())
   }
 
+  claim if fails Refusal and count.value() > 0 { words_pick(count.value(), none) }
+  claim if fails Refusal or succeeds { words_are_few(count.value()) }
+
+  if count.is_zero() { fail Refusal.no_derivations(size) }
+  below(count, next_word) else fail Refusal.bits_not_random
+}
+
+// Draws as many bits as the bound needs, and draws again if they come to too much. Taking a
+// remainder instead would favor the low numbers. Returns none if every try is too much.
+fn below<E>(bound: Natural, next_word: fn() -> u64 fails E) -> Natural? fails E {
+  require not bound.is_zero()
+  claim if succeeds and result is some(number) { number.value() < bound.value() }
   claim if succeeds {
-    words_heard().size <= max_tries * words_for(bits_for(bound.value()))
+    words_pick(bound.value(), result?.value()) and words_are_few(bound.value())
   }
 
   bits = bits_needed(bound)
@@ -70,6 +76,17 @@ fn ask<E>(next_word: fn() -> u64 fails E) -> u64 fails E { next_word() }
 // The terms that the claims use.
 
 pub spec fn words_heard() -> [u64] { ask.calls.map(call => call.result else 0) }
+
+// Whether the words that were heard pick this number, whatever words would have come after them.
+pub spec fn words_pick(bound: Int, number: Int?) -> Bool {
+  every words: List<u64> {
+    if words_heard().is_prefix_of(words) { pick(words, bound, max_tries) == number }
+  }
+}
+
+pub spec fn words_are_few(bound: Int) -> Bool {
+  words_heard().size <= max_tries * words_for(bits_for(bound))
+}
 
 // The first number below the bound that these words hold, if it's within this many tries.
 pub spec fn pick(words: [u64], bound: Int, tries: Int) -> Int? {
