@@ -1,4 +1,6 @@
 // The package's laws, stated on the calls that its users make. Users can't import this file.
+// Most are stated twice, without quotas and then under them. Quotas.new claims that they allow just
+// the grammar's derivations that meet every quota, and QuotaNumbering.new that it allows the same.
 
 // These cover every function in the package, and the stack. In derivations.stet they would also
 // cover the closures that the demo and the scripts pass in.
@@ -15,7 +17,7 @@ import ./src/shrinking { ask }
 import ./src/stand_ins { StandIns }
 import ./src/uniform { bits_for, exchanged, exchanging_is_fair, pick, words_for, words_heard }
 
-// The first two laws pair off the derivations of a size with the numbers below its count, so the
+// Numbers. These laws pair off the derivations of a size with the numbers below its count, so the
 // count is exactly how many there are.
 
 pub fn every_number_has_a_derivation(
@@ -52,114 +54,6 @@ pub fn every_derivation_has_a_number(
   number.is_below(numbering.count(derivation.size())) and back == derivation
 }
 
-// Stands for the user's source of random bits.
-pub port UsersBits {
-  next_word() -> u64
-}
-
-spec fn words_given() -> [u64] { UsersBits.next_word.calls.map(call => call.result else 0) }
-
-// Whatever words the source has ready, the sample is the derivation whose number they pick, and
-// it's refused only if they pick none in 128 tries.
-pub fn sample_by_any_bits(numbering: Numbering, size: Size) -> Derivation {
-  require size <= numbering.max_size
-
-  spec count = numbering.count_of(size)
-  claim terminates
-  claim never panics
-  claim if succeeds { numbering.derives(result) and result.size() == size }
-  claim words_given().size <= 128 * words_for(bits_for(count))
-  claim every words: List<u64> {
-    if count > 0 and words_given().is_prefix_of(words) {
-      if succeeds {
-        pick(words, count, 128) == numbering.number_of(result)
-      } else {
-        pick(words, count, 128) is none
-      }
-    }
-  }
-
-  sample_from_users_bits(numbering, size)
-}
-
-// The sampler hears just the words that the user gave.
-fn sample_from_users_bits(numbering: Numbering, size: Size) -> Derivation {
-  claim words_given() == words_heard()
-
-  numbering.sample(size, () => UsersBits.next_word())
-}
-
-// The lists of words that pick one derivation pair off with those, of the same length, that pick
-// any other of its size. Uniform bits make all such lists equally likely, and so the derivations.
-pub proof fn no_derivation_is_favored(
-  numbering: Numbering,
-  a: Derivation,
-  b: Derivation,
-  words: [u64],
-) {
-  require numbering.derives(a), numbering.derives(b), a.size() == b.size()
-
-  spec count = numbering.count_of(a.size())
-  spec number_a = numbering.number_of(a)
-  spec number_b = numbering.number_of(b)
-  spec partner = exchanged(words, count, 128, number_a, number_b)
-  claim partner.size == words.size and exchanged(partner, count, 128, number_a, number_b) == words
-  claim (pick(words, count, 128) == number_a) == (pick(partner, count, 128) == number_b)
-
-  // Both numbers are below the count, so either can be picked.
-  number_is_below_count(numbering, a)
-  number_is_below_count(numbering, b)
-  exchanging_is_fair(words, count, 128, number_a, number_b)
-}
-
-// Stands for the user's test. Nothing is known about its answers, which needn't even be consistent.
-pub port UsersTest {
-  still_fails(derivation: Derivation) -> Bool
-}
-
-// Whether each derivation that shrinking heard was failing is one that the user's test said was.
-spec fn hears_the_user() -> Bool {
-  every asked: Derivation {
-    not ask(asked, _) returned true or UsersTest.still_fails(asked) returned true
-  }
-}
-
-pub fn shrink_by_any_test(grammar: Grammar<Int>, failing: Derivation) -> Derivation {
-  claim terminates
-  claim never panics
-  claim if succeeds { grammar.derives(result) and result.size() <= failing.size() }
-  claim before UsersTest.still_fails(candidate) {
-    grammar.derives(candidate) and candidate.size() <= failing.size()
-  }
-
-  claim if succeeds { UsersTest.still_fails(result) returned true }
-  claim if fails and grammar.derives(failing) { UsersTest.still_fails(failing) returned false }
-
-  shrink_by_users_test(grammar, failing)
-}
-
-fn shrink_by_users_test(grammar: Grammar<Int>, failing: Derivation) -> Derivation {
-  claim hears_the_user()
-
-  grammar.shrink(failing, candidate => UsersTest.still_fails(candidate))
-}
-
-// Stands for the user's closure, which may give any value.
-pub port UsersFold {
-  combine(rule: Rule<Int>, pieces: [Piece<Int, Int>]) -> Int
-}
-
-pub fn fold_by_any_closure(grammar: Grammar<Int>, derivation: Derivation) -> Int {
-  claim terminates
-  claim never panics
-  claim succeeds == grammar.derives(derivation)
-
-  grammar.fold(derivation, (rule, pieces) => UsersFold.combine(rule, pieces))
-}
-
-// The same laws under quotas. Quotas.new claims that they allow just the grammar's derivations that
-// meet every quota, and QuotaNumbering.new that it allows the same ones.
-
 pub fn every_number_meets_the_quotas(
   quotas: Quotas,
   max_size: Size,
@@ -194,74 +88,6 @@ pub fn all_that_meet_the_quotas_have_a_number(
   number.is_below(numbering.count(derivation.size())) and back == derivation
 }
 
-pub fn sample_under_quotas(numbering: QuotaNumbering, size: Size) -> Derivation {
-  require size <= numbering.max_size
-
-  spec count = numbering.count_of(size)
-  claim terminates
-  claim never panics
-  claim if succeeds { numbering.allows(result) and result.size() == size }
-  claim words_given().size <= 128 * words_for(bits_for(count))
-  claim every words: List<u64> {
-    if count > 0 and words_given().is_prefix_of(words) {
-      if succeeds {
-        pick(words, count, 128) == numbering.number_of(result)
-      } else {
-        pick(words, count, 128) is none
-      }
-    }
-  }
-
-  sample_under_quotas_from_users_bits(numbering, size)
-}
-
-fn sample_under_quotas_from_users_bits(numbering: QuotaNumbering, size: Size) -> Derivation {
-  claim words_given() == words_heard()
-
-  numbering.sample(size, () => UsersBits.next_word())
-}
-
-pub proof fn quotas_favor_no_derivation(
-  numbering: QuotaNumbering,
-  a: Derivation,
-  b: Derivation,
-  words: [u64],
-) {
-  require numbering.allows(a), numbering.allows(b), a.size() == b.size()
-
-  spec count = numbering.count_of(a.size())
-  spec number_a = numbering.number_of(a)
-  spec number_b = numbering.number_of(b)
-  spec partner = exchanged(words, count, 128, number_a, number_b)
-  claim partner.size == words.size and exchanged(partner, count, 128, number_a, number_b) == words
-  claim (pick(words, count, 128) == number_a) == (pick(partner, count, 128) == number_b)
-
-  // Both numbers are below the count, so either can be picked.
-  quota_numbering.number_is_below_count(numbering, a)
-  quota_numbering.number_is_below_count(numbering, b)
-  exchanging_is_fair(words, count, 128, number_a, number_b)
-}
-
-pub fn shrink_under_quotas(quotas: Quotas, failing: Derivation) -> Derivation {
-  claim terminates
-  claim never panics
-  claim if succeeds { quotas.allow(result) and result.size() <= failing.size() }
-  claim before UsersTest.still_fails(candidate) {
-    quotas.allow(candidate) and candidate.size() <= failing.size()
-  }
-
-  claim if succeeds { UsersTest.still_fails(result) returned true }
-  claim if fails and quotas.allow(failing) { UsersTest.still_fails(failing) returned false }
-
-  shrink_under_quotas_by_users_test(quotas, failing)
-}
-
-fn shrink_under_quotas_by_users_test(quotas: Quotas, failing: Derivation) -> Derivation {
-  claim hears_the_user()
-
-  quotas.shrink(failing, candidate => UsersTest.still_fails(candidate))
-}
-
 // The harm that quotas are there to prevent, without counting uses: a banned rule may crash the
 // user's harness, and an input without a rule that they asked for tests the wrong thing.
 pub proof fn bans_and_demands_are_kept(quotas: Quotas, quota: Quota, derivation: Derivation) {
@@ -275,37 +101,176 @@ pub proof fn bans_and_demands_are_kept(quotas: Quotas, quota: Quota, derivation:
   }
 }
 
-// Stand-ins keep the laws of shrinking, however large they are and whatever rules they use.
+// Sampling. This stands for the user's source of random bits.
+pub port UsersBits {
+  next_word() -> u64
+}
+
+spec fn words_given() -> [u64] { UsersBits.next_word.calls.map(call => call.result else 0) }
+
+spec fn takes_few_words(count: Int) -> Bool {
+  words_given().size <= 128 * words_for(bits_for(count))
+}
+
+// Whatever words the source has ready, the sample is the derivation whose number they pick. If the
+// size has any, it's refused only if they pick none in 128 tries.
+spec fn follows_the_words(count: Int, number: Int?) -> Bool {
+  every words: List<u64> {
+    if count > 0 and words_given().is_prefix_of(words) { pick(words, count, 128) == number }
+  }
+}
+
+pub fn sample_by_any_bits(numbering: Numbering, size: Size) -> Derivation {
+  require size <= numbering.max_size
+
+  spec count = numbering.count_of(size)
+  claim terminates
+  claim never panics
+  claim takes_few_words(count)
+  claim if succeeds { numbering.derives(result) and result.size() == size }
+  claim if succeeds { follows_the_words(count, numbering.number_of(result)) }
+  claim if fails { follows_the_words(count, none) }
+
+  call_sample(numbering, size)
+}
+
+pub fn sample_under_quotas(numbering: QuotaNumbering, size: Size) -> Derivation {
+  require size <= numbering.max_size
+
+  spec count = numbering.count_of(size)
+  claim terminates
+  claim never panics
+  claim takes_few_words(count)
+  claim if succeeds { numbering.allows(result) and result.size() == size }
+  claim if succeeds { follows_the_words(count, numbering.number_of(result)) }
+  claim if fails { follows_the_words(count, none) }
+
+  call_quota_sample(numbering, size)
+}
+
+// The lists of words that pick one number pair off with those, of the same length, that pick the
+// other. Uniform bits make all such lists equally likely, and so the two derivations.
+spec fn pair_off(words: [u64], count: Int, a: Int, b: Int) -> Bool {
+  partner = exchanged(words, count, 128, a, b)
+  partner.size == words.size
+    and exchanged(partner, count, 128, a, b) == words
+    and (pick(words, count, 128) == a) == (pick(partner, count, 128) == b)
+}
+
+pub proof fn no_derivation_is_favored(
+  numbering: Numbering,
+  a: Derivation,
+  b: Derivation,
+  words: [u64],
+) {
+  require numbering.derives(a), numbering.derives(b), a.size() == b.size()
+
+  spec count = numbering.count_of(a.size())
+  claim pair_off(words, count, numbering.number_of(a), numbering.number_of(b))
+
+  // Both numbers are below the count, so either can be picked.
+  number_is_below_count(numbering, a)
+  number_is_below_count(numbering, b)
+  exchanging_is_fair(words, count, 128, numbering.number_of(a), numbering.number_of(b))
+}
+
+pub proof fn quotas_favor_no_derivation(
+  numbering: QuotaNumbering,
+  a: Derivation,
+  b: Derivation,
+  words: [u64],
+) {
+  require numbering.allows(a), numbering.allows(b), a.size() == b.size()
+
+  spec count = numbering.count_of(a.size())
+  claim pair_off(words, count, numbering.number_of(a), numbering.number_of(b))
+
+  // Both numbers are below the count, so either can be picked.
+  quota_numbering.number_is_below_count(numbering, a)
+  quota_numbering.number_is_below_count(numbering, b)
+  exchanging_is_fair(words, count, 128, numbering.number_of(a), numbering.number_of(b))
+}
+
+// Folding. This stands for the user's closure, which may give any value.
+pub port UsersFold {
+  combine(rule: Rule<Int>, pieces: [Piece<Int, Int>]) -> Int
+}
+
+pub fn fold_by_any_closure(grammar: Grammar<Int>, derivation: Derivation) -> Int {
+  claim terminates
+  claim never panics
+  claim succeeds == grammar.derives(derivation)
+
+  grammar.fold(derivation, (rule, pieces) => UsersFold.combine(rule, pieces))
+}
+
+// Shrinking. This stands for the user's test. Nothing is known about its answers, which needn't
+// even be consistent.
+pub port UsersTest {
+  still_fails(derivation: Derivation) -> Bool
+}
+
+// What one of the four calls that shrink was given.
+spec data Shrink { of: Receiver, failing: Derivation }
+spec type Receiver = grammar(Grammar<Int>) | quotas(Quotas)
+
+spec fn Shrink.allows(self, derivation: Derivation) -> Bool {
+  match @of {
+    :grammar(grammar) => grammar.derives(derivation)
+    :quotas(quotas) => quotas.allow(derivation)
+  }
+}
+
+spec fn Shrink.may_show(self, candidate: Derivation) -> Bool {
+  @allows(candidate) and candidate.size() <= @failing.size()
+}
+
+spec fn Shrink.may_return(self, shrunk: Derivation) -> Bool {
+  @may_show(shrunk) and UsersTest.still_fails(shrunk) returned true
+}
+
+spec fn Shrink.may_refuse(self) -> Bool {
+  not @allows(@failing) or UsersTest.still_fails(@failing) returned false
+}
+
+pub fn shrink_by_any_test(grammar: Grammar<Int>, failing: Derivation) -> Derivation {
+  spec call = Shrink { of: :grammar(grammar), failing }
+  claim terminates
+  claim never panics
+  claim before UsersTest.still_fails(candidate) { call.may_show(candidate) }
+  claim if succeeds { call.may_return(result) }
+  claim if fails { call.may_refuse() }
+
+  call_shrink(grammar, failing)
+}
+
+pub fn shrink_under_quotas(quotas: Quotas, failing: Derivation) -> Derivation {
+  spec call = Shrink { of: :quotas(quotas), failing }
+  claim terminates
+  claim never panics
+  claim before UsersTest.still_fails(candidate) { call.may_show(candidate) }
+  claim if succeeds { call.may_return(result) }
+  claim if fails { call.may_refuse() }
+
+  call_quota_shrink(quotas, failing)
+}
+
+// Good stand-ins keep those laws, however large they are and whatever rules they use.
 
 pub fn fill_by_any_test(
   grammar: Grammar<Int>,
   failing: Derivation,
   stand_ins: [Derivation],
 ) -> Derivation {
+  spec call = Shrink { of: :grammar(grammar), failing }
   claim terminates
   claim never panics
-  claim if succeeds { grammar.derives(result) and result.size() <= failing.size() }
-  claim before UsersTest.still_fails(candidate) {
-    grammar.derives(candidate) and candidate.size() <= failing.size()
-  }
-
-  claim if succeeds { UsersTest.still_fails(result) returned true }
+  claim before UsersTest.still_fails(candidate) { call.may_show(candidate) }
+  claim if succeeds { call.may_return(result) }
+  claim if fails and grammar.accepts_stand_ins(stand_ins) { call.may_refuse() }
   claim if not grammar.accepts_stand_ins(stand_ins) { fails and UsersTest.still_fails never called }
-  claim if fails and grammar.accepts_stand_ins(stand_ins) and grammar.derives(failing) {
-    UsersTest.still_fails(failing) returned false
-  }
 
-  fill_by_users_test(grammar, failing, stand_ins)
-}
-
-fn fill_by_users_test(
-  grammar: Grammar<Int>,
-  failing: Derivation,
-  stand_ins: [Derivation],
-) -> Derivation {
-  claim hears_the_user()
-
-  grammar.shrink_with_stand_ins(failing, stand_ins, candidate => UsersTest.still_fails(candidate))
+  call_fill(grammar, failing, stand_ins)
 }
 
 pub fn fill_under_quotas(
@@ -313,30 +278,15 @@ pub fn fill_under_quotas(
   failing: Derivation,
   stand_ins: [Derivation],
 ) -> Derivation {
+  spec call = Shrink { of: :quotas(quotas), failing }
   claim terminates
   claim never panics
-  claim if succeeds { quotas.allow(result) and result.size() <= failing.size() }
-  claim before UsersTest.still_fails(candidate) {
-    quotas.allow(candidate) and candidate.size() <= failing.size()
-  }
-
-  claim if succeeds { UsersTest.still_fails(result) returned true }
+  claim before UsersTest.still_fails(candidate) { call.may_show(candidate) }
+  claim if succeeds { call.may_return(result) }
+  claim if fails and quotas.accept_stand_ins(stand_ins) { call.may_refuse() }
   claim if not quotas.accept_stand_ins(stand_ins) { fails and UsersTest.still_fails never called }
-  claim if fails and quotas.accept_stand_ins(stand_ins) and quotas.allow(failing) {
-    UsersTest.still_fails(failing) returned false
-  }
 
-  fill_under_quotas_by_users_test(quotas, failing, stand_ins)
-}
-
-fn fill_under_quotas_by_users_test(
-  quotas: Quotas,
-  failing: Derivation,
-  stand_ins: [Derivation],
-) -> Derivation {
-  claim hears_the_user()
-
-  quotas.shrink_with_stand_ins(failing, stand_ins, candidate => UsersTest.still_fails(candidate))
+  call_quota_fill(quotas, failing, stand_ins)
 }
 
 // Users' claims may have the shorter names, so the laws above hold of those too.
@@ -367,4 +317,54 @@ pub fn the_order_of_stand_ins_is_forgotten(
 
   (from_a, from_b) = (StandIns(quotas, a), StandIns(quotas, b))
   proof_only(if is_permutation(a, b) { identical(from_a, from_b) })
+}
+
+// Each function below makes one public call for the laws above, with a port as the user's closure.
+// The package's own claims can't name a closure's calls, so they're about what it heard through its
+// `ask` functions. These show that it heard just what the user said. That's a step in a proof, but
+// it has to be a function's claim, or the prover searches for it again in each law and doesn't
+// finish.
+
+spec fn hears_the_bits() -> Bool { words_given() == words_heard() }
+
+spec fn hears_the_test() -> Bool {
+  every asked: Derivation {
+    not ask(asked, _) returned true or UsersTest.still_fails(asked) returned true
+  }
+}
+
+fn call_sample(numbering: Numbering, size: Size) -> Derivation {
+  claim hears_the_bits()
+
+  numbering.sample(size, () => UsersBits.next_word())
+}
+
+fn call_quota_sample(numbering: QuotaNumbering, size: Size) -> Derivation {
+  claim hears_the_bits()
+
+  numbering.sample(size, () => UsersBits.next_word())
+}
+
+fn call_shrink(grammar: Grammar<Int>, failing: Derivation) -> Derivation {
+  claim hears_the_test()
+
+  grammar.shrink(failing, candidate => UsersTest.still_fails(candidate))
+}
+
+fn call_quota_shrink(quotas: Quotas, failing: Derivation) -> Derivation {
+  claim hears_the_test()
+
+  quotas.shrink(failing, candidate => UsersTest.still_fails(candidate))
+}
+
+fn call_fill(grammar: Grammar<Int>, failing: Derivation, stand_ins: [Derivation]) -> Derivation {
+  claim hears_the_test()
+
+  grammar.shrink_with_stand_ins(failing, stand_ins, candidate => UsersTest.still_fails(candidate))
+}
+
+fn call_quota_fill(quotas: Quotas, failing: Derivation, stand_ins: [Derivation]) -> Derivation {
+  claim hears_the_test()
+
+  quotas.shrink_with_stand_ins(failing, stand_ins, candidate => UsersTest.still_fails(candidate))
 }
