@@ -221,25 +221,19 @@ spec fn Shrink.allows(self, derivation: Derivation) -> Bool {
   }
 }
 
-spec fn Shrink.may_show(self, candidate: Derivation) -> Bool {
-  @allows(candidate) and candidate.size() <= @failing.size()
-}
-
-spec fn Shrink.may_return(self, shrunk: Derivation) -> Bool {
-  @may_show(shrunk) and UsersTest.still_fails(shrunk) returned true
-}
-
-spec fn Shrink.may_refuse(self) -> Bool {
-  not @allows(@failing) or UsersTest.still_fails(@failing) returned false
+// Whether the call may show this to the test, or return it.
+spec fn Shrink.may_give(self, derivation: Derivation) -> Bool {
+  @allows(derivation) and derivation.size() <= @failing.size()
 }
 
 pub fn shrink_by_any_test(grammar: Grammar<Int>, failing: Derivation) -> Derivation {
   spec call = Shrink { of: :grammar(grammar), failing }
   claim terminates
   claim never panics
-  claim before UsersTest.still_fails(candidate) { call.may_show(candidate) }
-  claim if succeeds { call.may_return(result) }
-  claim if fails { call.may_refuse() }
+  claim before UsersTest.still_fails(candidate) { call.may_give(candidate) }
+  claim if succeeds { call.may_give(result) }
+  claim if succeeds { UsersTest.still_fails(result) returned true }
+  claim if fails and call.allows(failing) { UsersTest.still_fails(failing) returned false }
 
   call_shrink(grammar, failing)
 }
@@ -248,14 +242,16 @@ pub fn shrink_under_quotas(quotas: Quotas, failing: Derivation) -> Derivation {
   spec call = Shrink { of: :quotas(quotas), failing }
   claim terminates
   claim never panics
-  claim before UsersTest.still_fails(candidate) { call.may_show(candidate) }
-  claim if succeeds { call.may_return(result) }
-  claim if fails { call.may_refuse() }
+  claim before UsersTest.still_fails(candidate) { call.may_give(candidate) }
+  claim if succeeds { call.may_give(result) }
+  claim if succeeds { UsersTest.still_fails(result) returned true }
+  claim if fails and call.allows(failing) { UsersTest.still_fails(failing) returned false }
 
   call_quota_shrink(quotas, failing)
 }
 
-// Good stand-ins keep those laws, however large they are and whatever rules they use.
+// Good stand-ins keep those laws, however large they are and whatever rules they use. Bad ones are
+// refused before the test is called.
 
 pub fn fill_by_any_test(
   grammar: Grammar<Int>,
@@ -265,10 +261,15 @@ pub fn fill_by_any_test(
   spec call = Shrink { of: :grammar(grammar), failing }
   claim terminates
   claim never panics
-  claim before UsersTest.still_fails(candidate) { call.may_show(candidate) }
-  claim if succeeds { call.may_return(result) }
-  claim if fails and grammar.accepts_stand_ins(stand_ins) { call.may_refuse() }
-  claim if not grammar.accepts_stand_ins(stand_ins) { fails and UsersTest.still_fails never called }
+  claim before UsersTest.still_fails(candidate) { call.may_give(candidate) }
+  claim if succeeds { call.may_give(result) }
+  claim if succeeds { UsersTest.still_fails(result) returned true }
+
+  spec are_good = grammar.accepts_stand_ins(stand_ins)
+  claim if not are_good { fails and UsersTest.still_fails never called }
+  claim if fails and are_good and call.allows(failing) {
+    UsersTest.still_fails(failing) returned false
+  }
 
   call_fill(grammar, failing, stand_ins)
 }
@@ -281,10 +282,15 @@ pub fn fill_under_quotas(
   spec call = Shrink { of: :quotas(quotas), failing }
   claim terminates
   claim never panics
-  claim before UsersTest.still_fails(candidate) { call.may_show(candidate) }
-  claim if succeeds { call.may_return(result) }
-  claim if fails and quotas.accept_stand_ins(stand_ins) { call.may_refuse() }
-  claim if not quotas.accept_stand_ins(stand_ins) { fails and UsersTest.still_fails never called }
+  claim before UsersTest.still_fails(candidate) { call.may_give(candidate) }
+  claim if succeeds { call.may_give(result) }
+  claim if succeeds { UsersTest.still_fails(result) returned true }
+
+  spec are_good = quotas.accept_stand_ins(stand_ins)
+  claim if not are_good { fails and UsersTest.still_fails never called }
+  claim if fails and are_good and call.allows(failing) {
+    UsersTest.still_fails(failing) returned false
+  }
 
   call_quota_fill(quotas, failing, stand_ins)
 }
