@@ -1,10 +1,10 @@
 # derivations
-A Stet package that counts, numbers, samples and shrinks the derivations of any context-free grammar, over your own token type. It turns uniform random bits into uniform test inputs of the size that you choose. Use it to fuzz a parser, or to deal out puzzles.
+This Stet package turns random bits into test inputs. You give it a context-free grammar over your own token type, and it returns inputs of the size that you choose, each as likely as any other. When one breaks your program, it shrinks that input to a small one that still does. Use it to fuzz a parser, or to deal out puzzles.
 
-A derivation's *size* is how many rules it applies, so counts are finite even if rules are empty or cyclic. The package uses no ports: you bring the random bits.
+An input is a *derivation*, which is the list of rules that were applied to make it. Its *size* is how many rules it applies, so each size has a finite count, even if rules are empty or cyclic. The package counts the derivations of each size and numbers them, so a random number picks a random derivation. It uses no ports, so you bring the random bits.
 
 ## Start here
-Add it to your project with `stet add PATH/TO/THIS/FOLDER local/derivations`.
+Add the package to your project with `stet add PATH/TO/THIS/FOLDER local/derivations`. Then save this program as example.stet, and run it with `stet run example.stet`. It counts some sums, samples them until one breaks a parser, and shrinks that one. The comments show what it prints.
 
 ```stet
 import local/derivations { Grammar, Natural, Numbering, Rule }
@@ -79,6 +79,21 @@ fn next_64(edit rng: random.Rng) -> u64 {
 fn next_32(edit rng: random.Rng) -> u32 { u32.wrap(rng.next()) }
 ```
 
+## Numbers and their order
+A size and a number name the same derivation for as long as the grammar and any quotas are unchanged, so you can save the two to replay a failure.
+
+Derivations of a size are ordered by their first rule, as you listed them. Then come the size of that rule's leftmost child, that child's own number, and the other children in the same way. If a child and those to its right have n rules between them, its sizes go 1, n − 1, 2, n − 2 and so on, and a size with no derivations is passed over.
+
+Samples are uniform over derivations, and not over strings. An ambiguous grammar favors the strings that have several parses, and a rule that's written twice counts twice.
+
+## Shrinking
+Shrinking tries three moves on each subtree of a derivation:
+- It puts in the smallest derivation of the subtree's name.
+- It puts in a subtree of the same name that's 1, 2, 4, 8… repeats of that name further down.
+- It puts in another rule for the name, which keeps what children it can.
+
+It stops when no move gives a simpler derivation that still fails your test, though a smaller one may exist. Fewer rules are simpler. Of two derivations with the same size, the simpler is the one whose rules' positions add up to less. Those are positions in the whole list, so put the simplest rules early in it, and not just first among their name's.
+
 ## Quotas
 Quotas aim the samples at the rules that you care about, and keep them uniform. A quota has some `rules`, given by position from 0, a `least`, and optionally a `most`. A derivation *meets* it if it applies those rules, all added together, from `least` to `most` times. A position listed twice counts once, and a `most` of 0 bans the rules. Give any number of quotas. They may share rules, and a derivation must meet them all.
 
@@ -111,8 +126,9 @@ fn main() {
 ```
 - **They're ordinary derivations** of your grammar, so you can spell them, fold them and number them without quotas.
 - **The order** is the one without quotas, with the others left out and the numbers closed up. So quotas that exclude nothing change no number, and no sample from the same bits. A sample takes no more draws when they're rare.
+- **Shrinking keeps to them.** It skips a move that would miss a quota, and a name's smallest derivation is the smallest with no banned rule.
 - **Quotas that nothing meets** are allowed, and leave sizes empty.
-- **Their cost** is the product, over the quotas, of one more than the `most`, or than the `least` if there's no `most`. So "at least once" doubles it, and a ban is free. Above 1,024 is refused. See Speed for what it does to the time.
+- **Their cost** is the product, over the quotas, of one more than the `most`, or than the `least` if there's no `most`. So "at least once" doubles it, and a ban is free. A cost above 1,024 is refused. Speed, below, says what the cost does to the time.
 
 ## Stand-ins
 Shrinking fills whatever doesn't matter with a name's smallest derivation. If that's misleading, as NULL is in a bug report, give a *stand-in* for the name. It's one whole derivation of any name, and its name is that of its first rule. Give any number, one to a name, in any order.
@@ -168,52 +184,23 @@ A call that's refused fails with a `Refusal`, with a `QuotaRefusal` if a quota i
 
 A `Derivation` has one field, `rules`, which lists the positions of the rules that it applies, each to the leftmost name that's left. Counts and numbers are `Natural`s, of any size. Make one with `Natural(5)`, `Natural.parse("123")` or `Natural.from_words`. It prints in decimal, and has `to_u64`, `is_zero`, `is_below`, `bit_width`, `plus`, `minus`, `times` and `divided_by`.
 
-- **It's derivations that are uniform.** An ambiguous grammar favors the strings that have several parses, and a rule that's written twice counts twice.
-- **The order.** Derivations of a size are ordered by their first rule, as you listed them. Then come the size of that rule's leftmost child, that child's own number, and the other children in the same way. If a child and those to its right have n rules between them, its sizes go 1, n − 1, 2, n − 2 and so on, and a size with no derivations is passed over. A size and a number name the same derivation for as long as the grammar and any quotas are unchanged.
-- **Shrinking** replaces a subtree with its name's smallest derivation, with a subtree of the same name that's 1, 2, 4, 8… repeats of that name further down, or with another rule that keeps what children it can. It stops when none of those gives a simpler derivation that fails. Of two with the same size, the simpler is the one whose rules' positions add up to less. Those are positions in the whole list, so put the simplest rules early in it, and not just first among their name's. Under quotas, a name's smallest derivation is the smallest with no banned rule, and a move that would miss a quota is skipped.
-
 ## Speed
-Doubling `max_size` makes counting 4 to 16 times slower, since there are more products and the numbers are longer. These times are from test/large.stet, on one core, and were up to twice as long when the machine was busy.
+Counting is done once, when you make a numbering, and samples are then quick. These times are for one core, and were up to twice as long when the machine was busy. The scripts in test/ print them.
 
-| Grammar | Size | Counting, once | One sample |
-|-|-:|-:|-:|
-| Arithmetic, 7 rules | 100 | 0.2 ms | 13 µs |
-| Arithmetic, 7 rules | 2,000 | 0.9 s | 1.1 ms |
-| 1,000 rules | 200 | 0.6 s | 73 µs |
-
-Very long rules are costly. Counting far enough to use a rule with 500 names takes 0.5 s, and with 2,000 names 30 s. Memory grows with the square of a rule's length even if `max_size` is too small to use it, to 140 MB for 4,000 names and 2 GB for 16,000. Tokens cost nothing here.
-
-With quotas, each count is split up by the uses of each quota, into at most as many parts as their cost. So memory can grow in proportion to the cost, and the time to count or sample with its square, though combinations of uses that never occur take little of either. These times are from test/quotas.stet.
-
-| Grammar | Quotas | Cost | Size | Counting, once | One sample |
+| Grammar | Quotas | Their cost | Size | Counting | One sample |
 |-|-|-:|-:|-:|-:|
+| Arithmetic, 7 rules | None | | 100 | 0.2 ms | 13 µs |
+| Arithmetic, 7 rules | None | | 2,000 | 0.9 s | 1.1 ms |
+| 1,000 rules | None | | 200 | 0.6 s | 73 µs |
 | SQL, 62 rules | A JOIN, an EXISTS, at most 4 operators | 20 | 100 | 0.1 s | 0.2 ms |
 | SQL, 62 rules | Ten rules, each at least once | 1,024 | 70 | 1 s | 7 ms |
-| Sums, as above | At most 31 ones, at least 31 twos | 1,024 | 200 | 20 ms | 6 ms |
+| Texts, with a rule for each of 65,536 characters | At least one that isn't ASCII | 2 | 201 | 0.2 s | 5 ms |
 
-The second takes 14 s to count to size 100.
-
-How many rules a quota lists makes little difference. These are texts with a rule for each character, under a quota of cost 2, from test/speed.stet.
-
-| Characters | At least one | Size | Counting, once | One sample |
-|-:|-|-:|-:|-:|
-| 65,536 | That isn't ASCII | 201 | 0.2 s | 5 ms |
-| 1,114,112 | Above 65,535 | 21 | 0.6 s | |
-
-A quota whose rules are scattered, such as every second character, is slower to sample. That takes about three times as long as with no quota, where the first row's sample takes 35 ms.
-
-Shrinking builds a whole derivation for each call of your test, so its time follows the number of calls times the derivation's size. These times are from test/speed.stet too.
-
-| Input | It fails with | Calls | Shrinking |
-|-|-|-:|-:|
-| A text of 1,100, from 65,536 characters | Over 1,024 characters | 21,570 | 70 ms |
-| A text of 10,000, from 256 characters | Over 8,192 characters | 221,258 | 6 s |
-| A text of 100, under the first quota above | Three given characters | 354,338 | 0.2 s |
-| A picture, with two rules of 4,096 names | One given pixel | 2,734 | 60 ms |
-
-Moves that don't reach your test can still add up. If a name has many rules that all have different children, each is looked at wherever the name is used. And a very long rule can take the square of its length there, if its moves repeat each other or miss a quota.
-
-Stand-ins add at most one call of your test for each rule of the shrunk derivation, and each call takes time in proportion to the derivation's size. Making 5,000 swaps in one derivation takes 0.1 s.
+- **Large sizes are costly.** Doubling `max_size` makes counting 4 to 16 times slower, since there are more products and the numbers are longer.
+- **Very long rules are costly.** Counting far enough to use a rule with 500 names takes 0.5 s, and one with 2,000 names takes 30 s. Memory grows with the square of a rule's length even if `max_size` is too small to use it, to 2 GB for 16,000 names. Tokens cost nothing here.
+- **Quotas take memory in proportion to their cost, and time in proportion to its square,** at worst. How many rules a quota lists makes little difference. But if they're scattered, such as every second character, a sample takes up to three times as long as with no quota.
+- **Shrinking's time follows the number of calls of your test, times the derivation's size.** Shrinking a text of 1,100 characters that has to stay above 1,024 takes 21,570 calls and 70 ms. For one of 10,000 that has to stay above 8,192, it takes 221,258 calls and 6 s. Stand-ins add at most one call for each rule of the shrunk derivation.
+- **Moves that never reach your test can still add up.** If a name has many rules that all have different children, each is looked at wherever the name is used. A very long rule can take the square of its length there, if its moves repeat each other or miss a quota.
 
 ## What's proved
 These hold for every grammar, size and number. proved.stet states the main ones on the calls above, with Int as the token type, since none of this code looks at a token. A derivation is *valid* if each of its rules, as you wrote it, replaces the leftmost name, and only tokens are left at the end.
@@ -227,16 +214,16 @@ These hold for every grammar, size and number. proved.stet states the main ones 
 - **Arithmetic.** `Natural`'s `is_below`, `plus`, `minus`, `times`, `divided_by`, `bit_width` and `to_u64` are exact.
 - **No call panics or runs forever,** unless you divide a `Natural` by zero. The stack that a call needs has a fixed limit, however long a rule or deep a derivation is.
 
-**Where the proofs stop.** They assume that your closures return an answer, that memory doesn't run out, that your thread has that much stack left, and that Stet's own library does what it claims.
+The proofs assume that your closures return an answer, that memory doesn't run out, that your thread has that much stack left, and that Stet's own library does what it claims.
 
 `stet add` warns of 3 guards that could panic and 8 loops that may not end. The proofs above rule those out, and `stet prove deps` checks them in your project. Your own release proves a few of them again, for your token type.
 
-**Only tested:**
-- That numbers follow the order given above. They're compared with a slow model on generated grammars, which have up to 10 names, 30 rules and 7 names in a rule, and with saved numbers of up to 23 digits.
-- That the order under quotas is that order with the others left out, and so that quotas which exclude nothing change nothing. It's compared with the slow model, with the numbers without quotas, and with one saved number of 36 digits.
-- The rules and pieces that `fold` passes to your closure, their order, and the value that it returns.
-- How far shrinking gets. The proofs would allow it to return what it was given, so its moves are checked on generated grammars, as is that a ban doesn't stall them. Its result, and every call of your test in order, are compared with a slow model.
-- That stand-ins are swapped in at all, where and in what order, and that a swap is kept only if your test fails with it. The proofs cover your test's answer just for the final result. That result and every call of the test are compared with `shrink` followed by a slow model, on generated grammars.
-- How long anything takes. Shrinking, and counting and sampling under quotas, are timed on generated grammars with very many rules or very long ones.
-- The digits that a `Natural` prints and reads, which are compared with Stet's own big numbers.
-- Which `Refusal`, `QuotaRefusal` or `StandInRefusal` you get, and what it names, and that a failure of your own closure is passed on.
+## What's only tested
+- **The order of the numbers** is compared with a slow model on generated grammars, which have up to 10 names, 30 rules and 7 names in a rule. It's also compared with saved numbers of up to 23 digits.
+- **The order under quotas** is compared with the slow model, with the numbers without quotas, and with one saved number of 36 digits. So it's only tested that quotas which exclude nothing change nothing.
+- **What `fold` passes to your closure** is tested, as are the order of its calls and the value that it returns.
+- **How far shrinking gets** is checked on generated grammars, as is that a ban doesn't stall it. The proofs would allow it to return what it was given. Its result, and every call of your test in order, are compared with a slow model.
+- **Where stand-ins are swapped in,** in what order, and that a swap is kept only if your test fails with it, are compared with `shrink` followed by a slow model. The proofs cover your test's answer just for the final result.
+- **The times** are only measured. Shrinking, and counting and sampling under quotas, are timed on generated grammars with very many rules or very long ones.
+- **The digits that a `Natural` prints and reads** are compared with Stet's own big numbers.
+- **Which refusal you get,** and what it names, are tested. So is that a failure of your own closure is passed on.
