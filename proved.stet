@@ -148,6 +148,22 @@ pub fn sample_under_quotas(numbering: QuotaNumbering, size: Size) -> Derivation 
   call_quota_sample(numbering, size)
 }
 
+// These two make the calls for the laws above. The package's own claims can't name a closure's
+// calls, so they're about the words that it heard, and these show that it heard the user's. That's
+// only a step, but the laws are much quicker to prove when it's the claim of another function.
+
+fn call_sample(numbering: Numbering, size: Size) -> Derivation {
+  claim words_given() == words_heard()
+
+  numbering.sample(size, () => UsersBits.next_word())
+}
+
+fn call_quota_sample(numbering: QuotaNumbering, size: Size) -> Derivation {
+  claim words_given() == words_heard()
+
+  numbering.sample(size, () => UsersBits.next_word())
+}
+
 // The lists of words that pick one number pair off with those, of the same length, that pick the
 // other. Uniform bits make all such lists equally likely, and so the two derivations.
 spec fn pair_off(words: [u64], count: Int, a: Int, b: Int) -> Bool {
@@ -210,8 +226,9 @@ pub port UsersTest {
   still_fails(derivation: Derivation) -> Bool
 }
 
-// What one of the four calls that shrink was given.
-spec data Shrink { of: Receiver, failing: Derivation }
+// What one of the four calls that shrink was given. Their laws differ only in this, and hold
+// however large the stand-ins are and whatever rules they use.
+spec data Shrink { of: Receiver, failing: Derivation, stand_ins: List<Derivation> }
 spec type Receiver = grammar(Grammar<Int>) | quotas(Quotas)
 
 spec fn Shrink.allows(self, derivation: Derivation) -> Bool {
@@ -221,57 +238,52 @@ spec fn Shrink.allows(self, derivation: Derivation) -> Bool {
   }
 }
 
-// Whether the call may show this to the test, or return it.
+spec fn Shrink.has_good_stand_ins(self) -> Bool {
+  @stand_ins.is_empty() or match @of {
+    :grammar(grammar) => grammar.accepts_stand_ins(@stand_ins)
+    :quotas(quotas) => quotas.accept_stand_ins(@stand_ins)
+  }
+}
+
+// First come the laws on what a call shows the test, and returns. With a bad stand-in it may do
+// neither, so it's refused before the test is called.
+
 spec fn Shrink.may_give(self, derivation: Derivation) -> Bool {
-  @allows(derivation) and derivation.size() <= @failing.size()
+  @has_good_stand_ins() and @allows(derivation) and derivation.size() <= @failing.size()
 }
 
 pub fn shrink_by_any_test(grammar: Grammar<Int>, failing: Derivation) -> Derivation {
-  spec call = Shrink { of: :grammar(grammar), failing }
+  spec call = Shrink { of: :grammar(grammar), failing, stand_ins: [] }
   claim terminates
   claim never panics
   claim before UsersTest.still_fails(candidate) { call.may_give(candidate) }
   claim if succeeds { call.may_give(result) }
-  claim if succeeds { UsersTest.still_fails(result) returned true }
-  claim if fails and call.allows(failing) { UsersTest.still_fails(failing) returned false }
 
-  call_shrink(grammar, failing)
+  grammar.shrink(failing, candidate => UsersTest.still_fails(candidate))
 }
 
 pub fn shrink_under_quotas(quotas: Quotas, failing: Derivation) -> Derivation {
-  spec call = Shrink { of: :quotas(quotas), failing }
+  spec call = Shrink { of: :quotas(quotas), failing, stand_ins: [] }
   claim terminates
   claim never panics
   claim before UsersTest.still_fails(candidate) { call.may_give(candidate) }
   claim if succeeds { call.may_give(result) }
-  claim if succeeds { UsersTest.still_fails(result) returned true }
-  claim if fails and call.allows(failing) { UsersTest.still_fails(failing) returned false }
 
-  call_quota_shrink(quotas, failing)
+  quotas.shrink(failing, candidate => UsersTest.still_fails(candidate))
 }
-
-// Good stand-ins keep those laws, however large they are and whatever rules they use. Bad ones are
-// refused before the test is called.
 
 pub fn fill_by_any_test(
   grammar: Grammar<Int>,
   failing: Derivation,
   stand_ins: [Derivation],
 ) -> Derivation {
-  spec call = Shrink { of: :grammar(grammar), failing }
+  spec call = Shrink { of: :grammar(grammar), failing, stand_ins }
   claim terminates
   claim never panics
   claim before UsersTest.still_fails(candidate) { call.may_give(candidate) }
   claim if succeeds { call.may_give(result) }
-  claim if succeeds { UsersTest.still_fails(result) returned true }
 
-  spec are_good = grammar.accepts_stand_ins(stand_ins)
-  claim if not are_good { fails and UsersTest.still_fails never called }
-  claim if fails and are_good and call.allows(failing) {
-    UsersTest.still_fails(failing) returned false
-  }
-
-  call_fill(grammar, failing, stand_ins)
+  grammar.shrink_with_stand_ins(failing, stand_ins, candidate => UsersTest.still_fails(candidate))
 }
 
 pub fn fill_under_quotas(
@@ -279,20 +291,75 @@ pub fn fill_under_quotas(
   failing: Derivation,
   stand_ins: [Derivation],
 ) -> Derivation {
-  spec call = Shrink { of: :quotas(quotas), failing }
+  spec call = Shrink { of: :quotas(quotas), failing, stand_ins }
   claim terminates
   claim never panics
   claim before UsersTest.still_fails(candidate) { call.may_give(candidate) }
   claim if succeeds { call.may_give(result) }
-  claim if succeeds { UsersTest.still_fails(result) returned true }
 
-  spec are_good = quotas.accept_stand_ins(stand_ins)
-  claim if not are_good { fails and UsersTest.still_fails never called }
-  claim if fails and are_good and call.allows(failing) {
-    UsersTest.still_fails(failing) returned false
+  quotas.shrink_with_stand_ins(failing, stand_ins, candidate => UsersTest.still_fails(candidate))
+}
+
+// Then come the laws on the test's answers, which take minutes to prove if they're beside those.
+// The result is one that the test said fails, and a good start is refused only if the test said it
+// passes.
+
+// The package's own claims can't name a closure's calls, so they're about what it heard through
+// `ask`. This says that what it heard was failing is what the user's test said was.
+spec fn hears_the_test() -> Bool {
+  every asked: Derivation {
+    not ask(asked, _) returned true or UsersTest.still_fails(asked) returned true
   }
+}
 
-  call_quota_fill(quotas, failing, stand_ins)
+spec fn Shrink.may_refuse(self) -> Bool {
+  not @has_good_stand_ins()
+    or not @allows(@failing)
+    or UsersTest.still_fails(@failing) returned false
+}
+
+pub fn shrink_heeds_the_test(grammar: Grammar<Int>, failing: Derivation) -> Derivation {
+  spec call = Shrink { of: :grammar(grammar), failing, stand_ins: [] }
+  claim hears_the_test()
+  claim if succeeds { UsersTest.still_fails(result) returned true }
+  claim if fails { call.may_refuse() }
+
+  grammar.shrink(failing, candidate => UsersTest.still_fails(candidate))
+}
+
+pub fn shrink_under_quotas_heeds_the_test(quotas: Quotas, failing: Derivation) -> Derivation {
+  spec call = Shrink { of: :quotas(quotas), failing, stand_ins: [] }
+  claim hears_the_test()
+  claim if succeeds { UsersTest.still_fails(result) returned true }
+  claim if fails { call.may_refuse() }
+
+  quotas.shrink(failing, candidate => UsersTest.still_fails(candidate))
+}
+
+pub fn fill_heeds_the_test(
+  grammar: Grammar<Int>,
+  failing: Derivation,
+  stand_ins: [Derivation],
+) -> Derivation {
+  spec call = Shrink { of: :grammar(grammar), failing, stand_ins }
+  claim hears_the_test()
+  claim if succeeds { UsersTest.still_fails(result) returned true }
+  claim if fails { call.may_refuse() }
+
+  grammar.shrink_with_stand_ins(failing, stand_ins, candidate => UsersTest.still_fails(candidate))
+}
+
+pub fn fill_under_quotas_heeds_the_test(
+  quotas: Quotas,
+  failing: Derivation,
+  stand_ins: [Derivation],
+) -> Derivation {
+  spec call = Shrink { of: :quotas(quotas), failing, stand_ins }
+  claim hears_the_test()
+  claim if succeeds { UsersTest.still_fails(result) returned true }
+  claim if fails { call.may_refuse() }
+
+  quotas.shrink_with_stand_ins(failing, stand_ins, candidate => UsersTest.still_fails(candidate))
 }
 
 // Users' claims may have the shorter names, so the laws above hold of those too.
@@ -323,54 +390,4 @@ pub fn the_order_of_stand_ins_is_forgotten(
 
   (from_a, from_b) = (StandIns(quotas, a), StandIns(quotas, b))
   proof_only(if is_permutation(a, b) { identical(from_a, from_b) })
-}
-
-// Each function below makes one public call for the laws above, with a port as the user's closure.
-// The package's own claims can't name a closure's calls, so they're about what it heard through its
-// `ask` functions. These show that it heard just what the user said. That's a step in a proof, but
-// it has to be a function's claim, or the prover searches for it again in each law and doesn't
-// finish.
-
-spec fn hears_the_bits() -> Bool { words_given() == words_heard() }
-
-spec fn hears_the_test() -> Bool {
-  every asked: Derivation {
-    not ask(asked, _) returned true or UsersTest.still_fails(asked) returned true
-  }
-}
-
-fn call_sample(numbering: Numbering, size: Size) -> Derivation {
-  claim hears_the_bits()
-
-  numbering.sample(size, () => UsersBits.next_word())
-}
-
-fn call_quota_sample(numbering: QuotaNumbering, size: Size) -> Derivation {
-  claim hears_the_bits()
-
-  numbering.sample(size, () => UsersBits.next_word())
-}
-
-fn call_shrink(grammar: Grammar<Int>, failing: Derivation) -> Derivation {
-  claim hears_the_test()
-
-  grammar.shrink(failing, candidate => UsersTest.still_fails(candidate))
-}
-
-fn call_quota_shrink(quotas: Quotas, failing: Derivation) -> Derivation {
-  claim hears_the_test()
-
-  quotas.shrink(failing, candidate => UsersTest.still_fails(candidate))
-}
-
-fn call_fill(grammar: Grammar<Int>, failing: Derivation, stand_ins: [Derivation]) -> Derivation {
-  claim hears_the_test()
-
-  grammar.shrink_with_stand_ins(failing, stand_ins, candidate => UsersTest.still_fails(candidate))
-}
-
-fn call_quota_fill(quotas: Quotas, failing: Derivation, stand_ins: [Derivation]) -> Derivation {
-  claim hears_the_test()
-
-  quotas.shrink_with_stand_ins(failing, stand_ins, candidate => UsersTest.still_fails(candidate))
 }
