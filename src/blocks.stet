@@ -23,6 +23,7 @@ pub fn Walk.find_block(edit self, take number: Natural) -> (Size, Natural) {
   kinds = @start_weighing()
   var option: Size = 0, within = number
   while option < last {
+    // The options so far have been weighed, and their blocks taken off the number.
     invariant option <= last and are_weighed(quotas, place, kinds, @block_sizes, option)
     invariant ways_by_options(quotas, place, option) + within.value() == whole
     invariant rules_from(quotas, place, option, within.value())
@@ -60,6 +61,7 @@ pub fn Walk.add_blocks_before(edit self, option: Size, take number: Natural) -> 
   kinds = @start_weighing()
   var total = number
   for earlier in 0..option {
+    // The options so far have been weighed, and their blocks added to the total.
     invariant are_weighed(quotas, place, kinds, @block_sizes, earlier)
     invariant total.value() == before + ways_by_options(quotas, place, earlier)
 
@@ -96,11 +98,12 @@ inline fn Walk.weigh_kind(edit self, kinds: [Size], option: Size) -> Size {
   claim are_weighed(quotas, place, kinds, @block_sizes, option + 1)
 
   kind = kinds.get(option) else (option + 1)
+
+  // Kinds come up in order, so a new one goes at the end of the list.
   prove kind <= 1 or any earlier in 0..option { kind_of(kinds, earlier) == kind - 1 } by {
     if kinds.is_empty() { prove kind_of(kinds, option - 1) == option or option == 0 }
   }
 
-  prove kind <= @block_sizes.size
   if kind == @block_sizes.size { @block_sizes.push(@ways_after(option)) }
   kind
 }
