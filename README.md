@@ -216,7 +216,7 @@ These hold for every grammar, size and number. proved.stet states the main ones 
 
 The proofs assume that your closures return an answer, that memory doesn't run out, that your thread has that much stack left, and that Stet's own library does what it claims.
 
-`stet add` warns of 3 guards that could panic and 8 loops that may not end. The proofs above rule those out, and `stet prove deps` checks them in your project. Your own release proves a few of them again, for your token type.
+`stet add` warns of 2 guards that could panic and 8 loops that may not end. The proofs above rule those out, and `stet prove deps` checks them in your project. Your own release proves a few of them again, for your token type.
 
 ## What's only tested
 - **The order of the numbers** is compared with a slow model on generated grammars, which have up to 10 names, 30 rules and 7 names in a rule. It's also compared with saved numbers of up to 23 digits.
